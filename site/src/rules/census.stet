@@ -1,0 +1,112 @@
+// Where every shade is. Other modules can only move one through these methods, so none can be lost
+// or counted twice, whatever they do.
+import ./deck { Stance }
+import ./longings { Longing, Shade, longing_of, party_size, population }
+
+// `rank` is how many with the same longing were aboard before this one.
+pub data Passenger { shade: Shade, rank: u32, stance: Stance }
+
+// x is measured from the ferry's line, and `distance` from the landing where the queue waits.
+pub data Wader { shade: Shade, x: Int, distance: Int, ticks_wet: Int = 0 }
+
+pub type Census {
+  pub readonly queuing: List<Shade>,
+  pub readonly aboard: List<Passenger> = [],
+  pub readonly wading: List<Wader> = [],
+  pub readonly delivered: List<Shade> = [],
+}
+  // Every shade is in exactly one of the four places, and there's nobody else in any of them.
+  claim every shade: Shade {
+    @queuing.count(other => other == shade)
+        + @aboard.count(passenger => passenger.shade == shade)
+        + @wading.count(wader => wader.shade == shade)
+        + @delivered.count(other => other == shade)
+      == (if shade < population { 1 } else { 0 })
+  }
+  claim @queuing.size + @aboard.size + @wading.size + @delivered.size == population
+
+// Everyone begins in the queue, where the seed decides the order of the parties.
+pub fn Census.new(seed: u32) -> Census {
+  claim result.queuing.size == population
+
+  var queuing = List<Shade>()
+  for ticket in 0..population {
+    invariant queuing.size == ticket
+    invariant every shade: Shade {
+      queuing.count(other => other == shade) == (if shade < ticket { 1 } else { 0 })
+    }
+
+    queuing.push(Shade(ticket))
+  }
+
+  queuing.sort_by(shade => scramble(scramble(seed) +% shade / party_size))
+  Census { queuing }
+}
+
+fn scramble(number: u32) -> u32 {
+  once = (number ^ (number >> 16)) *% 0x7feb352d
+  twice = (once ^ (once >> 15)) *% 0x846ca68b
+  twice ^ (twice >> 16)
+}
+
+// How many of these passengers have a longing.
+pub fn headcount(passengers: [Passenger], longing: Longing) -> Size {
+  passengers.count(passenger => longing_of(passenger.shade) == longing)
+}
+
+// Takes shades from the front of the queue. `place` is given each one's ticket and rank.
+pub fn Census.board(edit self, count: Size, place: pure fn(Shade, u32) -> Stance) {
+  require count <= @queuing.size
+  claim @queuing == (old @queuing)[count..]
+  claim @aboard.size == old @aboard.size + count
+  claim identical(@aboard[..old @aboard.size], (old @aboard)[..])
+  claim @wading == old @wading and @delivered == old @delivered
+
+  var ranks = Longing.all.map(longing => u32(headcount(@aboard, longing)))
+  for shade in @queuing[..count] {
+    edit rank = ranks[Int(longing_of(shade))]
+    @aboard.push(Passenger { shade, rank, stance: place(shade, rank) })
+    rank += 1
+  }
+
+  @queuing.remove_range(0, count)
+}
+
+// Moves the passengers about the deck.
+pub fn Census.walk(edit self, step: pure fn(Shade, u32, edit Stance)) {
+  claim identical(self, Census { ..old self, aboard: @aboard })
+  claim @aboard.map(passenger => passenger.shade) == (old @aboard).map(passenger => passenger.shade)
+
+  for edit passenger in @aboard { step(passenger.shade, passenger.rank, edit passenger.stance) }
+}
+
+// Drops a passenger in the river, just where they stood. The ferry has come `distance` so far.
+pub fn Census.spill(edit self, index: Size, distance: Int) {
+  require index < @aboard.size
+  claim @wading.size == old @wading.size + 1
+  claim @wading.last()?.shade == old @aboard[index].shade
+  claim @queuing == old @queuing and @delivered == old @delivered
+
+  Passenger { shade, stance, .. } = @aboard.swap_remove(index)
+  @wading.push(Wader { shade, x: stance.x, distance: distance - stance.y })
+}
+
+// Brings each wader nearer to the landing. Those who reach it join the back of the queue.
+pub fn Census.wade(edit self, stride: pure fn(Wader) -> Size) {
+  claim @queuing[..old @queuing.size] == old @queuing
+  claim identical(@aboard, old @aboard) and @delivered == old @delivered
+
+  for index in reverse 0..@wading.size {
+    @wading[index].distance -= stride(@wading[index])
+    @wading[index].ticks_wet += 1
+    if @wading[index].distance <= 0 { @queuing.push(@wading.swap_remove(index).shade) }
+  }
+}
+
+pub fn Census.deliver(edit self, index: Size) {
+  require index < @aboard.size
+  claim @delivered == old @delivered + [old @aboard[index].shade]
+  claim @queuing == old @queuing and @wading == old @wading
+
+  @delivered.push(@aboard.swap_remove(index).shade)
+}

@@ -1,0 +1,38 @@
+// Places on the ferry and in the river. The rules measure them in whole millimetres.
+
+pub const metre = 1000
+pub const half_beam = 30 * metre
+pub const half_length = 44 * metre
+
+pub table Side | sign: Int {
+  left         | -1
+  right        | 1
+}
+
+pub fn Side.opposite(self) -> Side {
+  claim result != self
+
+  if self == :left { :right } else { :left }
+}
+
+pub type Across = i32 where -half_beam <= it <= half_beam
+pub type Along = i32 where -half_length <= it <= half_length
+
+// Where a passenger stands, from the middle of the deck: x runs to the right, and y to the stern.
+// The rules read nothing else here. The speeds are in metres a second, and `thrill` is from 0 to 1.
+pub data Stance { x: Across, y: Along, speed_x: F32 = 0, speed_y: F32 = 0, thrill: F32 = 0 }
+
+// How far it is from the keel to either rail. The deck narrows to a point at each end.
+pub fn rail_at(y: Along) -> Int {
+  taper = Int(y) * y / (half_length * half_length / 1000)
+  half_beam - half_beam * taper * (35_000 + 65 * taper) / 100_000_000
+}
+
+pub fn Stance.is_at_rail(self, side: Side) -> Bool { side.sign * @x > max(rail_at(@y) - metre, 0) }
+
+pub fn Stance.is_at_bow(self) -> Bool { @y < 5 * metre - half_length }
+
+expect rail_at(0) == half_beam and rail_at(half_length) == 0 and rail_at(-half_length) == 0
+expect Stance { x: -29_500, y: 0 }.is_at_rail(:left)
+expect not Stance { x: -29_500, y: 0 }.is_at_rail(:right)
+expect not Stance { x: -28_000, y: 0 }.is_at_rail(:left)
