@@ -1,0 +1,66 @@
+// What drifts past on a crossing, and what will balance each sight for the booked load.
+import random { Rng }
+import ./census { Passenger, headcount }
+import ./deck { Side, metre }
+import ./longings { Longing }
+
+// Passengers rush toward a thing from when it's this far ahead until it's this far astern.
+pub const notice_range = 44 * metre
+
+const first_sight = 95 * metre
+const sight_spacing = 115 * metre
+
+// Two crowds at opposite rails keep the booked load dry if they differ by no more than this.
+pub const tolerance = 1000
+
+// `remedy` is the kind of lost property that's packed to answer this sight.
+pub data Sight { longing: Longing, side: Side, distance: Int, remedy: Longing }
+
+// Whether an item on the far side balances a sight. Either it draws another crowd of about the
+// same size, or it's for the same crowd, and splits that in two.
+pub spec fn balances(booked: [Passenger], sight: Longing, item: Longing) -> Bool {
+  item == sight or -tolerance <= headcount(booked, item) - headcount(booked, sight) <= tolerance
+}
+
+fn remedy_for(sight: Longing, booked: [Passenger], edit rng: Rng) -> Longing {
+  claim balances(booked, sight, result)
+
+  crowd = headcount(booked, sight)
+  first = rng.below(Longing.all.size)
+  for offset in 0..Longing.all.size {
+    item = Longing.all[(first + offset) % Longing.all.size]
+    if item != sight and (headcount(booked, item) - crowd).abs() <= tolerance { return item }
+  }
+
+  sight
+}
+
+// A full booking passes five sights. The last stragglers of the night are let off with two.
+pub fn chart(booked: [Passenger], edit rng: Rng) -> List<Sight> {
+  claim 2 <= result.size <= 5
+  claim every sight in result { balances(booked, sight.longing, sight.remedy) }
+
+  // No two sights are ever in range together, so each remedy has a crowd that's free to answer it.
+  claim every i in 1..result.size {
+    result[i].distance - result[i - 1].distance > 2 * notice_range
+  }
+
+  var order: List<Longing> = Longing.all
+  rng.shuffle(edit order)
+  var sights = List<Sight>()
+  for i in 0..min(2 + booked.size / 10_000, 5) {
+    sights.push(Sight {
+      longing: order[i],
+      side: if rng.chance(0.5) { :left } else { :right },
+      distance: first_sight + i * sight_spacing,
+      remedy: remedy_for(order[i], booked, edit rng),
+    })
+  }
+
+  sights
+}
+
+// The Styx is as wide as it needs to be.
+pub fn river_width(sights: [Sight]) -> Int { first_sight + sights.size * sight_spacing }
+
+pub fn is_in_range(thing: Int, ferry: Int) -> Bool { (thing - ferry).abs() <= notice_range }
