@@ -1,7 +1,7 @@
 // Where every shade is. Other modules can only move one through these methods, so none can be lost
 // or counted twice, whatever they do.
 import ./deck { Stance }
-import ./longings { Longing, Shade, longing_of, party_size, population }
+import ./longings { Longing, Shade, longing_of, party_size, population, scramble }
 
 // `rank` is how many with the same longing were aboard before this one.
 pub data Passenger { shade: Shade, rank: u32, stance: Stance }
@@ -41,12 +41,6 @@ pub fn Census.new(seed: u32) -> Census {
 
   queuing.sort_by(shade => scramble(scramble(seed) +% shade / party_size))
   Census { queuing }
-}
-
-fn scramble(number: u32) -> u32 {
-  once = (number ^ (number >> 16)) *% 0x7feb352d
-  twice = (once ^ (once >> 15)) *% 0x846ca68b
-  twice ^ (twice >> 16)
 }
 
 // How many of these passengers have a longing.

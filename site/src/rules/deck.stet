@@ -1,4 +1,5 @@
 // Places on the ferry and in the river. The rules measure them in whole millimetres.
+import shading { Vec2, vec2 }
 
 pub const metre = 1000
 pub const half_beam = 30 * metre
@@ -21,6 +22,19 @@ pub type Along = i32 where -half_length <= it <= half_length
 // Where a passenger stands, from the middle of the deck: x runs to the right, and y to the stern.
 // The rules read nothing else here. The speeds are in metres a second, and `thrill` is from 0 to 1.
 pub data Stance { x: Across, y: Along, speed_x: F32 = 0, speed_y: F32 = 0, thrill: F32 = 0 }
+
+pub fn in_metres(millimetres: Int) -> F32 { F32(millimetres) / metre }
+
+pub fn Stance.place(self) -> Vec2 { vec2(F32(@x), F32(@y)) / metre }
+
+pub fn Stance.velocity(self) -> Vec2 { vec2(@speed_x, @speed_y) }
+
+// Steps to a place in metres, or as near to it as the rails allow.
+pub fn Stance.move_to(edit self, place: Vec2) {
+  @y = Along((place.y * metre).to_int_clamped(-half_length, half_length))
+  rail = rail_at(@y)
+  @x = Across((place.x * metre).to_int_clamped(-rail, rail))
+}
 
 // How far it is from the keel to either rail. The deck narrows to a point at each end.
 pub fn rail_at(y: Along) -> Int {

@@ -20,3 +20,14 @@ pub fn longing_of(shade: Shade) -> Longing {
     else => :music
   }
 }
+
+// A number from 0 to 1 that looks random, and is always the same for one shade and one topic.
+pub fn quirk(shade: Shade, topic: u32) -> F32 {
+  F32(scramble(shade +% topic *% 0x9e3779b9) >> 8) / 0x100_0000
+}
+
+pub fn scramble(number: u32) -> u32 {
+  once = (number ^ (number >> 16)) *% 0x7feb352d
+  twice = (once ^ (once >> 15)) *% 0x846ca68b
+  twice ^ (twice >> 16)
+}
