@@ -6,7 +6,7 @@ import ./longings { Longing, Shade, longing_of, party_size, population, scramble
 // `rank` is how many with the same longing were aboard before this one.
 pub data Passenger { shade: Shade, rank: u32, stance: Stance }
 
-// x is measured from the ferry's line, and `distance` from the landing where the queue waits.
+// x is measured from the ferry's line, and `distance` from where the ferry sets out.
 pub data Wader { shade: Shade, x: Int, distance: Int, ticks_wet: Int = 0 }
 
 pub type Census {
@@ -85,7 +85,7 @@ pub fn Census.spill(edit self, index: Size, distance: Int) {
   @wading.push(Wader { shade, x: stance.x, distance: distance - stance.y })
 }
 
-// Brings each wader nearer to the landing. Those who reach it join the back of the queue.
+// Brings each wader nearer to the bank. Those who reach it join the back of the queue.
 pub fn Census.wade(edit self, stride: pure fn(Wader) -> Size) {
   claim @queuing[..old @queuing.size] == old @queuing
   claim identical(@aboard, old @aboard) and @delivered == old @delivered
@@ -93,7 +93,7 @@ pub fn Census.wade(edit self, stride: pure fn(Wader) -> Size) {
   for index in reverse 0..@wading.size {
     @wading[index].distance -= stride(@wading[index])
     @wading[index].ticks_wet += 1
-    if @wading[index].distance <= 0 { @queuing.push(@wading.swap_remove(index).shade) }
+    if @wading[index].distance <= -deck.mooring { @queuing.push(@wading.swap_remove(index).shade) }
   }
 }
 

@@ -26,7 +26,7 @@ test "a shade that spills wades back from where it stood, and joins the end of t
   census.spill(1, 10_000)
   expect census.wading == [Wader { shade, x: -2000, distance: 7000 }]
 
-  census.wade(_ => 6999)
+  census.wade(_ => 6999 + deck.mooring)
   expect census.wading.size == 1
   census.wade(_ => 1)
   expect census.wading.is_empty() and census.queuing.last() == shade

@@ -16,6 +16,8 @@ pub const tolerance = 1000
 // `remedy` is the kind of lost property that's packed to answer this sight.
 pub data Sight { longing: Longing, side: Side, distance: Int, remedy: Longing }
 
+pub fn Sight.x(self) -> Int { @side.sign * 43 * metre }
+
 // Whether an item on the far side balances a sight. Either it draws another crowd of about the
 // same size, or it's for the same crowd, and splits that in two.
 pub spec fn balances(booked: [Passenger], sight: Longing, item: Longing) -> Bool {

@@ -5,9 +5,16 @@ pub const metre = 1000
 pub const half_beam = 30 * metre
 pub const half_length = 44 * metre
 
+// How far the middle of the deck is from a bank that the ferry is moored to.
+pub const mooring = half_length + 4 * metre
+
 pub table Side | sign: Int {
   left         | -1
   right        | 1
+}
+
+pub fn Side.of(x: Int) -> Side {
+  if x < 0 { :left } else { :right }
 }
 
 pub fn Side.opposite(self) -> Side {
@@ -46,6 +53,7 @@ pub fn Stance.is_at_rail(self, side: Side) -> Bool { side.sign * @x > max(rail_a
 
 pub fn Stance.is_at_bow(self) -> Bool { @y < 5 * metre - half_length }
 
+expect Side.of(-200) == :left and Side.of(200) == :right
 expect rail_at(0) == half_beam and rail_at(half_length) == 0 and rail_at(-half_length) == 0
 expect Stance { x: -29_500, y: 0 }.is_at_rail(:left)
 expect not Stance { x: -29_500, y: 0 }.is_at_rail(:right)

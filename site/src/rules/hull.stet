@@ -1,6 +1,5 @@
 // How the ferry leans, and when the river comes in.
 import ./census { Passenger }
-import ./deck { Side }
 
 // The ferry is booked for thirty thousand, and has room for thirty thousand more.
 pub const booked_load = 30_000
@@ -18,10 +17,6 @@ const buckets_bailed = 6
 // stored, so it can't disagree with where the passengers stand.
 pub fn lean(aboard: [Passenger]) -> Int {
   aboard.sum(passenger => Int(passenger.stance.x)) / stiffness
-}
-
-pub fn low_side(lean: Int) -> Side {
-  if lean < 0 { :left } else { :right }
 }
 
 // How high the rails of a level deck are above the river. At zero, the ferry is swamped.

@@ -9,7 +9,6 @@ test "one crowd at a rail puts it under, and another at the far rail lifts it ou
   expect lean(standing(5000, -20_000)) == -1000
   expect lean(standing(5000, -20_000) + standing(4000, 20_000)) == -200
   expect 200 < freeboard(booked_load, 0) < 1000
-  expect low_side(-200) == :left and low_side(200) == :right
 }
 
 test "extras and bilge water both bring the rails down" {

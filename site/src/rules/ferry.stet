@@ -1,0 +1,266 @@
+// A night's work: the ferry boards, crosses, lands and comes back, until the queue is gone.
+import random { Rng }
+import shading { vec2 }
+import ./census { Census }
+import ./course { Sight, balances, is_in_range, river_width }
+import ./crowd { Lure, Surroundings }
+import ./deck { Side, in_metres, metre }
+import ./hull { booked_load, full_load }
+import ./longings { Longing, population }
+import ./lost_property { LostProperty }
+
+// These are all for one tick.
+pub const sailing_speed = metre / 2
+const returning_speed = 5 * metre
+const gangway_flow = 200
+
+// How far ahead or astern Charon can throw, and how far from the keel.
+pub const throwing_range = 64 * metre
+const nearest_throw = 36 * metre
+const farthest_throw = 56 * metre
+
+// While it's `ready`, the booked load is aboard and extras can be waved on.
+pub type Phase = boarding | ready | sailing | landing | swamped | returning | dawn
+
+// A piece of lost property that has been tossed in the river.
+pub data Item { longing: Longing, x: Int, distance: Int, tossed_at: Int }
+
+// `invited` counts the booked load and the extras, whether or not they've come aboard yet.
+// `spilled` is for this crossing, and `soakings` for the whole night.
+pub type Ferry {
+  pub readonly census: Census,
+  pub readonly phase: Phase = :boarding,
+  pub readonly crossing: Int = 1,
+  pub readonly booked: Size = 0,
+  pub readonly invited: Size = booked_load,
+  pub readonly sights: List<Sight> = [],
+  pub readonly box: LostProperty = LostProperty.empty(),
+  pub readonly tossed: List<Item> = [],
+  pub readonly distance: Int = 0,
+  pub readonly bilge: Size = 0,
+  pub readonly spilled: Size = 0,
+  pub readonly soakings: Size = 0,
+  pub readonly ticks: Int = 0,
+  rng: Rng,
+}
+  claim @census.aboard.size <= @invited <= full_load
+  claim if @phase == :boarding { @invited == booked_load }
+  claim if @phase == :returning { @census.aboard.is_empty() }
+  claim if @phase == :dawn { @census.delivered.size == population }
+  // Whenever the ferry could cast off, the box has an item for each sight that balances it for the
+  // booked load.
+  claim if @phase == :ready {
+    @booked <= @census.aboard.size and @box.answers(@sights) and every sight in @sights {
+      balances(@census.aboard[..@booked], sight.longing, sight.remedy)
+    }
+  }
+
+// The night begins with the first booked load already aboard.
+pub fn Ferry.new(seed: u32) -> Ferry {
+  var census = Census(seed)
+  census.board(booked_load, crowd.settled)
+  var ferry = Ferry { census, rng: random.new(seed) }
+  ferry.close_booking()
+  ferry
+}
+
+// ## How it sits in the water
+
+pub fn Ferry.lean(self) -> Int {
+  claim result == @census.aboard.sum(passenger => Int(passenger.stance.x)) / hull.stiffness
+
+  hull.lean(@census.aboard)
+}
+
+pub fn Ferry.freeboard(self) -> Int { hull.freeboard(@census.aboard.size, @bilge) }
+
+// How far the low rail is under water.
+pub fn Ferry.dip(self) -> Size { max(@lean().abs() - @freeboard(), 0) }
+
+// The sight that's alongside, or else the next one to come.
+pub fn Ferry.next_sight(self) -> Sight? {
+  @sights.first_where(sight => sight.distance + course.notice_range >= @distance)
+}
+
+// ## What Charon can do
+
+// How many more could be waved aboard.
+pub fn Ferry.room(self) -> Size {
+  if @phase != :ready { return 0 }
+  max(min(full_load, @census.aboard.size + @census.queuing.size) - @invited, 0)
+}
+
+pub fn Ferry.wave_aboard(edit self, count: Size) { @invited += min(count, @room()) }
+
+// Anyone who hasn't reached the gangway stays in the queue.
+pub fn Ferry.cast_off(edit self) {
+  if @phase == :ready { @phase = :sailing }
+}
+
+// Throws an item as near to a place in the river as Charon can. Returns false if he has none of
+// that kind, or isn't under way.
+pub fn Ferry.toss(edit self, longing: Longing, x: Int, distance: Int) -> Bool {
+  claim result == (old @phase == :sailing and old @box.count(longing) > 0)
+  claim identical(@census, old @census)
+
+  if @phase != :sailing or not @box.take_out(longing) { return false }
+  @tossed.push(Item {
+    longing,
+    x: Side.of(x).sign * x.abs().clamp(nearest_throw, farthest_throw),
+    distance: distance.clamp(@distance - throwing_range, @distance + throwing_range),
+    tossed_at: @ticks,
+  })
+
+  true
+}
+
+// Throws an item level with the next sight, so that the two drift out of view together.
+pub fn Ferry.toss_abreast(edit self, longing: Longing, side: Side) -> Bool {
+  @toss(longing, side.sign * 41 * metre, @next_sight()?.distance else @distance)
+}
+
+// ## One tick
+
+pub fn Ferry.step(edit self) {
+  // Nobody is ever taken back from the far bank.
+  claim @census.delivered[..old @census.delivered.size] == old @census.delivered
+
+  @ticks += 1
+  crowd.step(edit @census, Surroundings {
+    ticks: @ticks,
+    lures: @lures(),
+    is_landing: @phase == :landing,
+  })
+
+  // The waders put on a spurt when there's a ferry to catch.
+  haste = if @phase is :returning | :boarding | :ready { 6 } else { 1 }
+  @census.wade(wader => (100 + Int(wader.shade % 97) * 2) * haste)
+
+  match @phase {
+    :boarding => @board_the_booked()
+    :ready => @admit()
+    :sailing => @sail()
+    :landing => @land()
+    :swamped => @abandon_ship()
+    :returning => @row_back()
+    :dawn => {}
+  }
+}
+
+// What the passengers can see from the deck.
+pub fn Ferry.lures(self) -> List<Lure> {
+  if @phase != :sailing { return [] }
+  afloat = @sights.map(sight => (sight.longing, sight.x(), sight.distance))
+    + @tossed.map(item => (item.longing, item.x, item.distance))
+  afloat
+    .filter(((_, _, distance)) => is_in_range(distance, @distance))
+    .map(((longing, x, distance)) => Lure {
+      longing,
+      place: vec2(in_metres(x), in_metres(@distance - distance)),
+    })
+}
+
+fn Ferry.admit(edit self) {
+  require @phase is :boarding | :ready
+
+  waiting = min(@invited - @census.aboard.size, @census.queuing.size)
+  if waiting > 0 { @census.board(min(waiting, gangway_flow), crowd.embarking) }
+}
+
+// If the queue runs out, the ferry waits for those who are still wading.
+fn Ferry.board_the_booked(edit self) {
+  @admit()
+  is_everyone = @census.queuing.is_empty() and @census.wading.is_empty()
+  if @census.aboard.size == booked_load or is_everyone { @close_booking() }
+}
+
+fn Ferry.close_booking(edit self) {
+  @booked = @census.aboard.size
+  @invited = @booked
+  @sights = course.chart(@census.aboard, edit @rng)
+  @box = LostProperty.packed_for(@sights, edit @rng)
+  @phase = :ready
+}
+
+fn Ferry.sail(edit self) {
+  require @phase == :sailing
+
+  @distance += eased(sailing_speed, @distance, river_width(@sights) - @distance)
+  @ship_water()
+  if @freeboard() <= 0 {
+    @phase = :swamped
+  } else if @distance >= river_width(@sights) {
+    @phase = :landing
+  }
+}
+
+// The ferry gathers way as it leaves one bank, and loses it as it nears the other.
+fn eased(speed: Int, behind: Int, ahead: Int) -> Int {
+  min(min(speed, speed / 10 + min(behind, ahead) / 16), ahead)
+}
+
+fn Ferry.ship_water(edit self) {
+  // While both rails are clear, no water comes in and nobody falls out.
+  claim if old @dip() == 0 { identical(@census, old @census) and @bilge <= old @bilge }
+  claim if old @dip() > 0 { @bilge > old @bilge }
+
+  (dip, side) = (@dip(), Side.of(@lean()))
+  @bilge = hull.next_bilge(@bilge, dip)
+  if dip == 0 { return }
+
+  var washed_off = dip / 12
+  for index in reverse 0..@census.aboard.size {
+    if washed_off == 0 { return }
+    if @census.aboard[index].stance.is_at_rail(side) {
+      @spill(index)
+      washed_off -= 1
+    }
+  }
+}
+
+fn Ferry.spill(edit self, index: Size) {
+  require @phase is :sailing | :swamped
+
+  @census.spill(index, @distance)
+  @spilled += 1
+  @soakings += 1
+}
+
+fn Ferry.land(edit self) {
+  require @phase == :landing
+
+  for index in reverse 0..@census.aboard.size {
+    if @census.aboard[index].stance.is_at_bow() { @census.deliver(index) }
+  }
+
+  if @census.aboard.is_empty() { @phase = :returning }
+}
+
+fn Ferry.abandon_ship(edit self) {
+  require @phase == :swamped
+
+  for _ in 0..min(600, @census.aboard.size) { @spill(@census.aboard.size - 1) }
+  if @census.aboard.is_empty() { @phase = :returning }
+}
+
+fn Ferry.row_back(edit self) {
+  require @phase == :returning
+
+  @bilge = @bilge * 9 / 10
+  if @census.delivered.size == population {
+    @phase = :dawn
+  } else if @distance > 0 {
+    @distance -= eased(returning_speed, river_width(@sights) - @distance, @distance)
+  } else {
+    @open_booking()
+  }
+}
+
+fn Ferry.open_booking(edit self) {
+  require @phase == :returning
+
+  @crossing += 1
+  (@phase, @invited, @booked) = (:boarding, booked_load, 0)
+  (@sights, @tossed, @box) = ([], [], LostProperty.empty())
+  (@bilge, @spilled) = (0, 0)
+}
