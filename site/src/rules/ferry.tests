@@ -1,3 +1,5 @@
+import ./habit
+
 fn Ferry.run_while(edit self, phase: Phase) {
   while @phase == phase { @step() }
 }
@@ -63,4 +65,62 @@ test "a full ferry that's left to itself is swamped, and everyone wades back to 
   while not ferry.census.wading.is_empty() or ferry.phase == :boarding { ferry.step() }
   expect (ferry.phase, ferry.crossing, ferry.soakings, ferry.bilge) == (:ready, 2, 60_000, 0)
   expect (ferry.census.queuing.size, ferry.census.aboard.size) == (150_000, 30_000)
+}
+
+// A ferry that's boarding the last shades of a night, with these numbers of each longing.
+fn with_only(counts: [Size], seed: u32) -> Ferry {
+  var census = Census(seed)
+  census.board(population, crowd.embarking)
+  for index in reverse 0..population {
+    passenger = census.aboard[index]
+    if passenger.rank < counts[Int(longings.longing_of(passenger.shade))] {
+      census.spill(index, 0)
+    } else {
+      census.deliver(index)
+    }
+  }
+
+  census.wade(_ => 100 * metre)
+  Ferry { census, rng: random.new(seed) }
+}
+
+// Casts off as soon as it can, answers each sight, and returns how near a rail came to the water.
+fn Ferry.cross(edit self, lead: Int) -> Int {
+  @run_while(:boarding)
+  @cast_off()
+  var clearance = @freeboard()
+  while @phase == :sailing {
+    habit.answer_sight(edit self, lead: lead)
+    @step()
+    clearance = min(clearance, @freeboard() - @lean().abs())
+  }
+
+  @run_while(:landing)
+  clearance
+}
+
+test "the box gets the booked load across without shipping a drop" {
+  set_time_limit(5m)
+  var ferry = Ferry(u32(each(1..=4)))
+  expect ferry.cross(throwing_range) > 0
+  expect (ferry.census.delivered.size, ferry.soakings) == (booked_load, 0)
+}
+
+// Those who spill rejoin the queue together, so the last loads of a night can be as odd as these.
+const lopsided_loads: List<List<Size>> = [
+  [30_000, 0, 0, 0, 0, 0],
+  [15_500, 14_500, 0, 0, 0, 0],
+  [1000, 1000, 25_000, 1000, 1000, 1000],
+  [0, 0, 0, 10_500, 9500, 10_000],
+  [5500, 4500, 5500, 4500, 5500, 4500],
+  [0, 0, 0, 0, 0, 1],
+]
+
+test "the box is enough for a lopsided load too" {
+  set_time_limit(5m)
+  counts = lopsided_loads[each(0..lopsided_loads.size)]
+  var ferry = with_only(counts, 1)
+  expect ferry.cross(throwing_range) > 0
+  ferry.step()
+  expect (ferry.phase, ferry.soakings) == (:dawn, 0)
 }
