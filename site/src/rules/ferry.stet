@@ -77,6 +77,11 @@ pub fn Ferry.freeboard(self) -> Int { hull.freeboard(@census.aboard.size, @bilge
 // How far the low rail is under water.
 pub fn Ferry.dip(self) -> Size { max(@lean().abs() - @freeboard(), 0) }
 
+// At 100, the bilge water has used up all of the freeboard.
+pub fn Ferry.percent_flooded(self) -> Int {
+  min(100 - 100 * @freeboard() / hull.freeboard(@census.aboard.size, 0), 100)
+}
+
 // The sight that's alongside, or else the next one to come.
 pub fn Ferry.next_sight(self) -> Sight? {
   @sights.first_where(sight => sight.distance + course.notice_range >= @distance)
