@@ -48,18 +48,25 @@ pub fn headcount(passengers: [Passenger], longing: Longing) -> Size {
   passengers.count(passenger => longing_of(passenger.shade) == longing)
 }
 
-// Takes shades from the front of the queue. `place` is given each one's ticket and rank.
-pub fn Census.board(edit self, count: Size, place: pure fn(Shade, u32) -> Stance) {
+// The same for all of the longings at once, in their order.
+pub fn headcounts(passengers: [Passenger]) -> List<Size> {
+  var counts = List.filled(Longing.all.size, Size(0))
+  for passenger in passengers { counts[Int(longing_of(passenger.shade))] += 1 }
+  counts
+}
+
+// Takes shades from the front of the queue, and stands each one where `place` says.
+pub fn Census.board(edit self, count: Size, place: pure fn(Shade) -> Stance) {
   require count <= @queuing.size
   claim @queuing == (old @queuing)[count..]
   claim @aboard.size == old @aboard.size + count
   claim identical(@aboard[..old @aboard.size], (old @aboard)[..])
   claim @wading == old @wading and @delivered == old @delivered
 
-  var ranks = Longing.all.map(longing => u32(headcount(@aboard, longing)))
+  var ranks = headcounts(@aboard)
   for shade in @queuing[..count] {
     edit rank = ranks[Int(longing_of(shade))]
-    @aboard.push(Passenger { shade, rank, stance: place(shade, rank) })
+    @aboard.push(Passenger { shade, rank: u32(rank), stance: place(shade) })
     rank += 1
   }
 

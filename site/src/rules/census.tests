@@ -1,6 +1,6 @@
 fn with_aboard(count: Size) -> Census {
   var census = Census(1)
-  census.board(count, (_, _) => Stance { x: -2000, y: 3000 })
+  census.board(count, _ => Stance { x: -2000, y: 3000 })
   census
 }
 
@@ -13,7 +13,7 @@ test "the queue keeps its parties together, in an order that depends on the seed
 
 test "passengers are ranked among those who share their longing" {
   var census = with_aboard(4200)
-  census.board(3000, (_, _) => Stance { x: 0, y: 0 })
+  census.board(3000, _ => Stance { x: 0, y: 0 })
   for longing in Longing.all {
     alike = census.aboard.filter(passenger => longing_of(passenger.shade) == longing)
     for index, passenger in alike { expect passenger.rank == index }

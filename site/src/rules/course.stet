@@ -7,8 +7,8 @@ import ./longings { Longing }
 // Passengers rush toward a thing from when it's this far ahead until it's this far astern.
 pub const notice_range = 44 * metre
 
-const first_sight = 95 * metre
-const sight_spacing = 115 * metre
+const first_sight = 80 * metre
+const sight_spacing = 108 * metre
 
 // Two crowds at opposite rails keep the booked load dry if they differ by no more than this.
 pub const tolerance = 1000

@@ -2,7 +2,8 @@ import ./hull
 
 fn booked() -> Census {
   var census = Census(1)
-  census.board(hull.booked_load, settled)
+  census.board(hull.booked_load, embarking)
+  settle(edit census)
   census
 }
 
@@ -16,13 +17,13 @@ fn percent_toward(census: Census, longing: Longing, side: deck.Side) -> Int {
   100 * crowd.count(passenger => side.sign * passenger.stance.x > 12 * deck.metre) / crowd.size
 }
 
-const dog = Lure { longing: :dogs, place: vec2(-40, 0) }
+const dog = Lure { longing: :dogs, side: :left, abreast: 0 }
 
 test "dog lovers surge toward a dog, and wander back when it has gone" {
   var census = booked()
   expect hull.lean(census.aboard).abs() < 20
 
-  watch(edit census, 5, [dog])
+  watch(edit census, 7, [dog])
   expect percent_toward(census, :dogs, :left) >= 95
   expect percent_toward(census, :bread, :left) < 40
   expect hull.lean(census.aboard) < -hull.freeboard(hull.booked_load, 0)
@@ -33,14 +34,14 @@ test "dog lovers surge toward a dog, and wander back when it has gone" {
 
 test "a loaf on the right is a counterweight to a dog on the left" {
   var census = booked()
-  watch(edit census, 5, [dog, Lure { longing: :bread, place: vec2(40, 0) }])
+  watch(edit census, 7, [dog, Lure { longing: :bread, side: :right, abreast: 0 }])
   expect percent_toward(census, :dogs, :left) >= 95
   expect percent_toward(census, :bread, :right) >= 95
 }
 
 test "a crowd with something to see on both sides splits evenly" {
   var census = booked()
-  watch(edit census, 5, [dog, Lure { longing: :dogs, place: vec2(40, 0) }])
+  watch(edit census, 7, [dog, Lure { longing: :dogs, side: :right, abreast: 0 }])
   expect 48 <= percent_toward(census, :dogs, :left) <= 50
   expect 48 <= percent_toward(census, :dogs, :right) <= 50
 }

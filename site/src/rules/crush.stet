@@ -1,29 +1,22 @@
-// How tightly the deck is packed. Shades edge away from the crush, and mind their own kind less
-// than strangers. That's enough to make two crowds that meet head on sort themselves into lanes.
-import shading { Vec2, vec2 }
+// Where the stampede is thickest, so that bystanders can get out of its way.
+import shading { Vec2, clamp, vec2 }
 import ./census { Passenger }
-import ./longings { Longing, longing_of }
+import ./deck
 
 // Each cell is a square metre, and the grid has a margin around the deck.
 const columns = 68
 const rows = 96
-const cells = columns * rows
 
-const kinship: F32 = 0.42
-
-// `by_longing` has a whole grid for each longing, one after another.
-pub type Crush { everyone: List<F32>, by_longing: List<F32> }
+pub type Crush { cells: List<F32> }
 
 pub fn Crush.of(aboard: [Passenger]) -> Crush {
-  var counts = List.filled(Longing.all.size * cells, F32(0))
+  var cells = List.filled(columns * rows, F32(0))
   for passenger in aboard {
-    counts[Int(longing_of(passenger.shade)) * cells + cell_at(passenger.stance.place())] += 1
+    stance = passenger.stance
+    if stance.thrill > 0 { cells[cell_at(stance.place())] += stance.thrill }
   }
 
-  by_longing = blurred(blurred(counts, 1), columns)
-  var everyone = List.filled(cells, F32(0))
-  for cell, count in by_longing { everyone[cell % cells] += count }
-  Crush { everyone, by_longing }
+  Crush { cells: blurred(blurred(cells, 1), columns) }
 }
 
 fn cell_at(place: Vec2) -> Size {
@@ -32,24 +25,21 @@ fn cell_at(place: Vec2) -> Size {
   row * columns + column
 }
 
-fn blurred(counts: [F32], stride: Size) -> List<F32> {
-  var smooth = List.filled(counts.size, F32(0))
-  for cell in stride..counts.size - stride {
-    smooth[cell] = counts[cell] * 0.4 + (counts[cell - stride] + counts[cell + stride]) * 0.3
+fn blurred(cells: [F32], stride: Size) -> List<F32> {
+  var smooth = List.filled(cells.size, F32(0))
+  for cell in stride..cells.size - stride {
+    smooth[cell] = cells[cell] * 0.4 + (cells[cell - stride] + cells[cell + stride]) * 0.3
   }
 
   smooth
 }
 
-// Which way a shade is shoved, and how hard.
-pub fn Crush.shove(self, longing: Longing, place: Vec2) -> Vec2 {
-  cell = cell_at(place)
-  vec2(
-    @felt(longing, cell - 1) - @felt(longing, cell + 1),
-    @felt(longing, cell - columns) - @felt(longing, cell + columns),
-  )
-}
-
-fn Crush.felt(self, longing: Longing, cell: Size) -> F32 {
-  @everyone[cell] - @by_longing[Int(longing) * cells + cell] * kinship
+// Which way a bystander is shoved. Its length is less than 1.
+pub fn Crush.shove(self, place: Vec2) -> Vec2 {
+  // The crush thins out over the side, so it's felt from a few steps inboard. Otherwise bystanders
+  // would be squeezed against the rail.
+  inboard = max(deck.rail_at(place.y) - 4, 0)
+  cell = cell_at(vec2(clamp(place.x, -inboard, inboard), place.y))
+  slope = vec2(@cells[cell - 1] - @cells[cell + 1], @cells[cell - columns] - @cells[cell + columns])
+  slope / (slope.length() + 5)
 }

@@ -27,34 +27,49 @@ pub type Across = i32 where -half_beam <= it <= half_beam
 pub type Along = i32 where -half_length <= it <= half_length
 
 // Where a passenger stands, from the middle of the deck: x runs to the right, and y to the stern.
-// The rules read nothing else here. The speeds are in metres a second, and `thrill` is from 0 to 1.
-pub data Stance { x: Across, y: Along, speed_x: F32 = 0, speed_y: F32 = 0, thrill: F32 = 0 }
+// The other fields are only for walking. They're in metres and seconds, and `thrill` is from 0
+// to 1.
+pub data Stance {
+  x: Across,
+  y: Along,
+  speed_x: F32 = 0,
+  speed_y: F32 = 0,
+  goal_x: F32 = 0,
+  goal_y: F32 = 0,
+  thrill: F32 = 0,
+}
 
 pub fn in_metres(millimetres: Int) -> F32 { F32(millimetres) / metre }
 
-pub fn Stance.place(self) -> Vec2 { vec2(F32(@x), F32(@y)) / metre }
+pub fn Stance.place(self) -> Vec2 { vec2(F32(@x), F32(@y)) * 0.001 }
 
 pub fn Stance.velocity(self) -> Vec2 { vec2(@speed_x, @speed_y) }
+
+pub fn Stance.goal(self) -> Vec2 { vec2(@goal_x, @goal_y) }
+
+pub fn Stance.aim_for(edit self, goal: Vec2) { (@goal_x, @goal_y) = (goal.x, goal.y) }
 
 // Steps to a place in metres, or as near to it as the rails allow.
 pub fn Stance.move_to(edit self, place: Vec2) {
   @y = Along((place.y * metre).to_int_clamped(-half_length, half_length))
-  rail = rail_at(@y)
+  rail = (rail_at(place.y) * metre).to_int_clamped(0, half_beam)
   @x = Across((place.x * metre).to_int_clamped(-rail, rail))
 }
 
-// How far it is from the keel to either rail. The deck narrows to a point at each end.
-pub fn rail_at(y: Along) -> Int {
-  taper = Int(y) * y / (half_length * half_length / 1000)
-  half_beam - half_beam * taper * (35_000 + 65 * taper) / 100_000_000
+// How many metres it is from the keel to either rail. The deck narrows to a point at each end.
+pub fn rail_at(y: F32) -> F32 {
+  taper = (y * (1 / in_metres(half_length))).powi(2)
+  in_metres(half_beam) * (1 - taper * (0.35 + taper * 0.65))
 }
 
-pub fn Stance.is_at_rail(self, side: Side) -> Bool { side.sign * @x > max(rail_at(@y) - metre, 0) }
+pub fn Stance.is_at_rail(self, side: Side) -> Bool {
+  F32(side.sign) * @place().x > max(rail_at(@place().y) - 1.2, 0)
+}
 
 pub fn Stance.is_at_bow(self) -> Bool { @y < 5 * metre - half_length }
 
 expect Side.of(-200) == :left and Side.of(200) == :right
-expect rail_at(0) == half_beam and rail_at(half_length) == 0 and rail_at(-half_length) == 0
+expect rail_at(0) == 30 and rail_at(44) == 0 and rail_at(-44) == 0
 expect Stance { x: -29_500, y: 0 }.is_at_rail(:left)
 expect not Stance { x: -29_500, y: 0 }.is_at_rail(:right)
 expect not Stance { x: -28_000, y: 0 }.is_at_rail(:left)

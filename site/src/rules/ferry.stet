@@ -1,6 +1,5 @@
 // A night's work: the ferry boards, crosses, lands and comes back, until the queue is gone.
 import random { Rng }
-import shading { vec2 }
 import ./census { Census }
 import ./course { Sight, balances, is_in_range, river_width }
 import ./crowd { Lure, Surroundings }
@@ -10,7 +9,7 @@ import ./longings { Longing, population }
 import ./lost_property { LostProperty }
 
 // These are all for one tick.
-pub const sailing_speed = metre / 2
+pub const sailing_speed = 400
 const returning_speed = 5 * metre
 const gangway_flow = 200
 
@@ -58,7 +57,8 @@ pub type Ferry {
 // The night begins with the first booked load already aboard.
 pub fn Ferry.new(seed: u32) -> Ferry {
   var census = Census(seed)
-  census.board(booked_load, crowd.settled)
+  census.board(booked_load, crowd.embarking)
+  crowd.settle(edit census)
   var ferry = Ferry { census, rng: random.new(seed) }
   ferry.close_booking()
   ferry
@@ -161,7 +161,8 @@ pub fn Ferry.lures(self) -> List<Lure> {
     .filter(((_, _, distance)) => is_in_range(distance, @distance))
     .map(((longing, x, distance)) => Lure {
       longing,
-      place: vec2(in_metres(x), in_metres(@distance - distance)),
+      side: Side.of(x),
+      abreast: in_metres(@distance - distance),
     })
 }
 
@@ -213,7 +214,7 @@ fn Ferry.ship_water(edit self) {
   @bilge = hull.next_bilge(@bilge, dip)
   if dip == 0 { return }
 
-  var washed_off = dip / 12
+  var washed_off = dip / 16
   for index in reverse 0..@census.aboard.size {
     if washed_off == 0 { return }
     if @census.aboard[index].stance.is_at_rail(side) {

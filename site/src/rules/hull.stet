@@ -8,8 +8,8 @@ pub const full_load = 2 * booked_load
 // Ten shades who each step ten metres to one side lower that rail by a millimetre.
 pub const stiffness = 100_000
 
-const empty_freeboard = 720
-const shades_per_millimetre = 125
+const empty_freeboard = 1000
+const shades_per_millimetre = 72
 const buckets_per_millimetre = 100
 const buckets_bailed = 6
 
@@ -28,7 +28,7 @@ pub fn freeboard(load: Size, bilge: Size) -> Int {
 pub fn next_bilge(bilge: Size, dip: Size) -> Size {
   claim (result > bilge) == (dip > 0)
 
-  if dip > 0 { bilge + dip.ceil_div(3) } else { max(bilge - buckets_bailed, 0) }
+  if dip > 0 { bilge + dip.ceil_div(4) } else { max(bilge - buckets_bailed, 0) }
 }
 
 // The ferry never leans toward a side that nobody is standing on.

@@ -12,12 +12,12 @@ test "one crowd at a rail puts it under, and another at the far rail lifts it ou
 }
 
 test "extras and bilge water both bring the rails down" {
-  expect freeboard(booked_load, 0) == 480
-  expect freeboard(full_load, 0) == 240
-  expect freeboard(full_load, 24_000) == 0
+  expect freeboard(booked_load, 0) == 584
+  expect freeboard(full_load, 0) == 167
+  expect freeboard(full_load, 16_700) == 0
 }
 
 test "water comes in faster the deeper the rail is, and is bailed while the rail is clear" {
-  expect next_bilge(100, 1) == 101 and next_bilge(100, 300) == 200
+  expect next_bilge(100, 1) == 101 and next_bilge(100, 300) == 175
   expect next_bilge(100, 0) == 94 and next_bilge(2, 0) == 0
 }

@@ -12,12 +12,11 @@ const rail_width: F32 = 1.9
 const oak = rgb(0.3, 0.17, 0.085)
 const bronze = rgb(0.9, 0.55, 0.18)
 
-// Roughly how far a place is outside the deck. It's the same curve as `deck.rail_at`.
+// Roughly how far a place is outside the deck.
 fn outside_deck(place: Vec2) -> F32 {
   along = abs(place.y) / length
-  rail = beam * (1 - along.powi(2) * 0.35 - along.powi(4) * 0.65)
   slope = beam / length * (along * 0.7 + along.powi(3) * 2.6)
-  (abs(place.x) - rail) / sqrt(1 + slope * slope)
+  (abs(place.x) - deck.rail_at(place.y)) / sqrt(1 + slope * slope)
 }
 
 // Draws the ferry over the water at one pixel.
@@ -58,7 +57,7 @@ fn planks(place: Vec2, edge: F32) -> Rgb {
     abs(fract(place.x / 2.5 + 0.5) - 0.5) * 2.5,
     abs(fract(place.y / 19 + plank * 0.38) - 0.5) * 19,
   )
-  oak * (0.2 + grain * 0.2) * smoothstep(-0.08, 0.2, seam) * smoothstep(2, -3, edge)
+  oak * (0.09 + grain * 0.12) * smoothstep(-0.08, 0.2, seam) * smoothstep(2, -3, edge)
 }
 
 // The bilge pools on the low side, and a rail that's under water has the river pouring over it.

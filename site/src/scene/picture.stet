@@ -28,7 +28,7 @@ pub fn draw(canvas: HTMLCanvasElement, ferry: Ferry, stage: Stage) {
       figure = figures.sample(pixel.uv)
       color = backdrop(stage, pixel, glow) * (1 - figure.a)
         + figure.rgb()
-        + halo.sample(pixel.uv).rgb() * 0.2
+        + halo.sample(pixel.uv).rgb() * 0.28
       color.map(amount => 1 - exp(amount * -1.25))
     })
   })

@@ -18,8 +18,8 @@ pub fn water(stage: Stage, at: Vec2, ripple: Vec2, light: Rgb) -> Rgb {
   // The contours of the eddies show as fine threads of current.
   thread = smoothstep(0.86, 1, sin(eddy * 46 + ripple.x * 2.5)) * smoothstep(0.2, 0.8, swirl)
   glint = smoothstep(0.05, 0.5, ripple.x + ripple.y)
-  rgb(0.002, 0.007, 0.014).mix(rgb(0.005, 0.024, 0.034), eddy)
-    + rgb(0.008, 0.032, 0.04) * thread
+  rgb(0.001, 0.003, 0.008).mix(rgb(0.002, 0.013, 0.022), eddy)
+    + rgb(0.004, 0.017, 0.024) * thread
     + light * (0.1 + glint * 0.7 + thread * 0.5)
 }
 
@@ -35,5 +35,5 @@ pub fn wake(stage: Stage, at: Vec2, outside: F32) -> Rgb {
 pub fn mist(stage: Stage, at: Vec2) -> Rgb {
   drift = stage.to_riverbed(at) * vec2(0.012, 0.026) + vec2(stage.time * 0.025, 0)
   thickness = noise(drift) * 0.65 + noise(drift * 2.9 + 5) * 0.35
-  rgb(0.012, 0.018, 0.032) * smoothstep(0.4, 0.95, thickness)
+  rgb(0.008, 0.01, 0.022) * smoothstep(0.4, 0.95, thickness)
 }

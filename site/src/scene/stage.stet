@@ -5,6 +5,7 @@ import shading { Camera2d, Vec2, cos, sin, vec2 }
 // `pixel` is the width of one pixel, and `lag` is how many seconds the picture is behind the latest
 // tick. `lean` and `freeboard` are the rules' own, in metres. `way`,
 // `flood` and `sunk` go from 0 to 1, as the ferry gathers speed, fills with water and goes under.
+// `hush` does so when a rush begins, and dims the bystanders so that the rush stands out.
 pub data Stage {
   camera: Camera2d,
   pixel: F32,
@@ -16,6 +17,7 @@ pub data Stage {
   freeboard: F32,
   flood: F32,
   sunk: F32,
+  hush: F32,
 }
 
 // The true angle would be too slight to see from above, so the picture exaggerates it.
