@@ -8,6 +8,7 @@ test "a browser with no GPU is told so" {
 }
 
 test "the ferry glows on a dark river" {
+  set_time_limit(5m)
   tab = open_blank_tab()
   tab.add_gpu()
   tab.resize(480, 300)

@@ -7,9 +7,11 @@ import shading { vec2 }
 import ./rules/crowd { ticks_per_second }
 import ./rules/ferry { Ferry }
 import ./scene/picture
+import ./scene/shades { Shades }
 import ./scene/viewpoint { Viewpoint }
 
-const first_night = 1
+// This seed opens with a dog on the left, and a loaf in the box.
+const first_night = 265
 
 pub var has_gpu: Bool? = none
 
@@ -26,26 +28,33 @@ task find_gpu {
   }
 }
 
-// Nothing is kept on the GPU between frames, so without one the night just waits where it is.
+// The GPU only ever has a copy of the shades, so without one the night just waits where it is.
 pub fn play(canvas: HTMLCanvasElement) {
   var ferry = Ferry(first_night)
   var viewpoint = Viewpoint.of(ferry)
+  var shades: Shades? = none
   var last_frame = await Window.next_frame(), ticks_due = 0.0
   loop {
     now = await Window.next_frame()
     seconds = (now - replace(edit last_frame, now)) / 1000.0
-    if @has_gpu != true { continue }
+    if @has_gpu != true {
+      shades = none
+      continue
+    }
 
     // A hidden tab gets no frames, so the gap is limited.
     ticks_due += min(seconds, 0.25) * ticks_per_second
     while ticks_due >= 1 {
       ferry.step()
       viewpoint.follow(ferry)
+      shades = none
       ticks_due -= 1
     }
 
     graphics.resize_to_display(canvas)
     pixels = vec2(F32(max(canvas.width, 1)), F32(max(canvas.height, 1)))
-    picture.draw(canvas, ferry, viewpoint.stage(pixels, F32(ticks_due)))
+    uploaded = shades.take() else Shades.of(ferry.census)
+    picture.draw(canvas, uploaded, viewpoint.stage(pixels, F32(ticks_due)))
+    shades = uploaded
   }
 }

@@ -7,7 +7,7 @@ import ./longings { Longing, Shade, longing_of, party_size, population, scramble
 pub data Passenger { shade: Shade, rank: u32, stance: Stance }
 
 // x is measured from the ferry's line, and `distance` from where the ferry sets out.
-pub data Wader { shade: Shade, x: Int, distance: Int, ticks_wet: Int = 0 }
+pub data Wader { shade: Shade, x: i32, distance: i32, ticks_wet: i32 = 0 }
 
 pub type Census {
   pub readonly queuing: List<Shade>,
@@ -89,11 +89,11 @@ pub fn Census.spill(edit self, index: Size, distance: Int) {
   claim @queuing == old @queuing and @delivered == old @delivered
 
   Passenger { shade, stance, .. } = @aboard.swap_remove(index)
-  @wading.push(Wader { shade, x: stance.x, distance: distance - stance.y })
+  @wading.push(Wader { shade, x: stance.x, distance: i32(distance - stance.y) })
 }
 
 // Brings each wader nearer to the bank. Those who reach it join the back of the queue.
-pub fn Census.wade(edit self, stride: pure fn(Wader) -> Size) {
+pub fn Census.wade(edit self, stride: pure fn(Wader) -> u16) {
   claim @queuing[..old @queuing.size] == old @queuing
   claim identical(@aboard, old @aboard) and @delivered == old @delivered
 

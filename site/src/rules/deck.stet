@@ -66,7 +66,7 @@ pub fn Stance.is_at_rail(self, side: Side) -> Bool {
   F32(side.sign) * @place().x > max(rail_at(@place().y) - 1.2, 0)
 }
 
-pub fn Stance.is_at_bow(self) -> Bool { @y < 5 * metre - half_length }
+pub fn Stance.is_at_bow(self) -> Bool { @y < 2 * metre - half_length }
 
 expect Side.of(-200) == :left and Side.of(200) == :right
 expect rail_at(0) == 30 and rail_at(44) == 0 and rail_at(-44) == 0

@@ -139,7 +139,7 @@ pub fn Ferry.step(edit self) {
 
   // The waders put on a spurt when there's a ferry to catch.
   haste = if @phase is :returning | :boarding | :ready { 6 } else { 1 }
-  @census.wade(wader => (100 + Int(wader.shade % 97) * 2) * haste)
+  @census.wade(wader => u16((100 + Int(wader.shade % 97) * 2) * haste))
 
   match @phase {
     :boarding => @board_the_booked()

@@ -80,7 +80,7 @@ fn with_only(counts: [Size], seed: u32) -> Ferry {
     }
   }
 
-  census.wade(_ => 100 * metre)
+  while not census.wading.is_empty() { census.wade(_ => 50 * metre) }
   Ferry { census, rng: random.new(seed) }
 }
 

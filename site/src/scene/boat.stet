@@ -63,13 +63,14 @@ fn planks(place: Vec2, edge: F32) -> Rgb {
 // The bilge pools on the low side, and a rail that's under water has the river pouring over it.
 fn flooded(timber: Rgb, stage: Stage, place: Vec2, edge: F32) -> Rgb {
   drop = stage.lean * place.x / beam
-  inward = vec2(abs(place.x) * 0.35 + stage.time * 3, place.y * 0.9)
-  froth = noise(inward) * 0.6 + noise(inward * 2.7) * 0.4
+  inward = vec2(abs(place.x) * 0.3 + stage.time * 2, place.y * 0.36)
+  froth = noise(inward) * 0.65 + noise(inward.rotate(vec2(2.1, 1.4))) * 0.35
+  lace = smoothstep(0.13, 0, abs(froth - 0.5))
 
   pool = smoothstep(0, 0.02, stage.flood) * stage.inside(edge)
     * smoothstep(0.3, 0.36, stage.flood + drop * 0.6 + froth * 0.1 + smoothstep(-9, 0, edge) * 0.22)
-  wet = timber.mix(rgb(0.01, 0.07, 0.1) + foam * froth.powi(4) * 0.3, pool * 0.85)
-  wet.mix(foam * (0.1 + smoothstep(0.35, 0.75, froth) * 1.6), slop(stage, place, edge, froth))
+  wet = timber.mix(rgb(0.003, 0.022, 0.05) + foam * lace * 0.05, pool * 0.85)
+  wet.mix(rgb(0.01, 0.08, 0.13) + foam * lace * 0.9, slop(stage, place, edge, froth))
 }
 
 fn slop(stage: Stage, place: Vec2, edge: F32, froth: F32) -> F32 {

@@ -1,45 +1,48 @@
 // Puts a frame together. Whatever glows is drawn first, and a blurred copy of it then lights the
 // water and the timbers.
 import browser
-import gpu
 import graphics { Fragment, Frame, Texture }
 import shading { Rgb, Vec2, black, exp, transparent, vec2 }
-import ../rules/ferry { Ferry }
+import ./banks
 import ./boat
 import ./river
-import ./shades
+import ./shades { Shades }
 import ./stage { Stage }
 
 const glow_pixels = 256
 const blur_taps = 8
 
-pub fn draw(canvas: HTMLCanvasElement, ferry: Ferry, stage: Stage) {
+pub fn draw(canvas: HTMLCanvasElement, shades: Shades, stage: Stage) {
   var frame = Frame.new(canvas)
   figures = frame.render_to_texture(frame.width, frame.height, transparent, (edit pass) => {
-    pass.camera = stage.camera
-    shades.draw_passengers(edit pass, stage, gpu.Buffer.of(ferry.census.aboard))
+    pass.camera = stage.camera()
+    shades.draw(edit pass, stage)
   })
 
-  halo = blurred(edit frame, figures, vec2(1.6, 1.6) / stage.camera.size)
-  glow = blurred(edit frame, halo, vec2(13, 13) / stage.camera.size)
+  halo = blurred(edit frame, figures, vec2(1.6, 1.6) / stage.camera().size)
+  glow = blurred(edit frame, halo, vec2(13, 13) / stage.camera().size)
   frame.render_to_screen(black, (edit pass) => {
-    pass.camera = stage.camera
+    pass.camera = stage.camera()
     pass.fill(pixel => {
       figure = figures.sample(pixel.uv)
       color = backdrop(stage, pixel, glow) * (1 - figure.a)
         + figure.rgb()
         + halo.sample(pixel.uv).rgb() * 0.28
-      color.map(amount => 1 - exp(amount * -1.25))
+      (color * (1.1 - (pixel.uv - 0.5).length_squared())).map(developed)
     })
   })
 }
 
+// Deepens the shadows, and lets the brightest colours fade gently to white.
+fn developed(amount: F32) -> F32 { (1 - exp(max(amount, 0) * -1.6)).pow(1.12) }
+
 fn backdrop(stage: Stage, pixel: Fragment, glow: Texture) -> Rgb {
   at = pixel.position_2d()
   ripple = river.ripple(stage, at)
-  reflected = glow.sample(pixel.uv + ripple * vec2(14, 4) / stage.camera.size).rgb()
+  reflected = glow.sample(pixel.uv + ripple * vec2(14, 4) / stage.camera().size).rgb()
   water = river.water(stage, at, ripple, reflected) + river.mist(stage, at)
-  boat.over(water, stage, at, glow.sample(pixel.uv).rgb())
+  light = glow.sample(pixel.uv).rgb()
+  boat.over(banks.over(water, stage, at, light), stage, at, light)
 }
 
 // `reach` is a share of the picture's width and height.

@@ -1,62 +1,111 @@
-// Each shade is a round head with a tail, which streams out behind it when it runs.
+// Draws the shades in each of their four places. Every one in the census has a wisp of its own.
 import gpu
-import graphics { Fragment, RenderPass }
-import shading { Quad, Rgb, Rgba, Vec2, abs, mix, saturate, sin, smoothstep, vec2 }
-import ../rules/census { Passenger }
+import graphics { RenderPass }
+import math { pi }
+import shading { Vec2, direction, exp, mix, sign, sin, smoothstep, sqrt, vec2 }
+import ../rules/census { Census, Passenger, Wader }
 import ../rules/longings { Shade, longing_of, quirk }
-import ./colors { glow_of }
+import ./banks
 import ./stage { Stage }
+import ./wisps { Wisp }
 
-pub const unseen = Quad.square(Vec2.zero(), 0)
+const queuers_per_metre = 52
 
-// Those who are rushing are drawn last, so that they pass in front.
-pub fn draw_passengers(edit pass: RenderPass, stage: Stage, aboard: gpu.Buffer<Passenger>) {
-  idle = mix(0.42, 0.15, stage.hush)
-  for is_rushing in [false, true] {
-    pass.draw_quads(
-      aboard,
-      :premultiplied,
-      passenger => {
-        stance = passenger.stance
-        if (stance.thrill > 0.2) != is_rushing { return unseen }
-        outline(
-          stage,
-          stage.from_deck(stance.place() - stance.velocity() * stage.lag),
-          stance.velocity(),
-        )
-      },
-      (pixel, passenger) => wisp(
-        stage,
-        pixel,
-        passenger.shade,
-        mix(idle, 1.15, passenger.stance.thrill),
-      ),
+// A copy of the census on the GPU.
+pub type Shades {
+  queuing: gpu.Buffer<Shade>,
+  aboard: gpu.Buffer<Passenger>,
+  wading: gpu.Buffer<Wader>,
+  delivered: gpu.Buffer<Shade>,
+}
+
+pub fn Shades.of(census: Census) -> Shades {
+  Shades {
+    queuing: gpu.Buffer.of(census.queuing),
+    aboard: gpu.Buffer.of(census.aboard),
+    wading: gpu.Buffer.of(census.wading),
+    delivered: gpu.Buffer.of(census.delivered),
+  }
+}
+
+pub fn Shades.draw(self, edit pass: RenderPass, stage: Stage) {
+  if banks.shows_near_bank(stage) {
+    wisps.draw(edit pass, stage, @queuing, (index, shade) => queuer(stage, shade, F32(index)))
+  }
+
+  if banks.shows_far_bank(stage) {
+    total = F32(@delivered.size)
+    wisps.draw(
+      edit pass,
+      stage,
+      @delivered,
+      (index, shade) => arrival(stage, shade, total - F32(index)),
     )
   }
-}
 
-// A shade is never drawn much smaller than a pixel, or it would flicker.
-pub fn outline(stage: Stage, head: Vec2, velocity: Vec2) -> Quad {
-  radius = max(0.17, stage.pixel * 0.9)
-  heading = (velocity + vec2(0, -1.5)).normalize_or_zero()
-  tail = radius * 0.6 + min(velocity.length(), 30) * 0.022
-  Quad {
-    center: head - heading * tail,
-    across: heading.perpendicular() * radius,
-    down: heading * -(radius + tail),
+  wisps.draw(edit pass, stage, @wading, (_, soaked) => wader(stage, soaked))
+
+  // Those who are rushing are drawn last, so that they pass in front.
+  for is_rushing in [false, true] {
+    wisps.draw(edit pass, stage, @aboard, (_, standing) => {
+      if (standing.stance.thrill > 0.2) == is_rushing { passenger(stage, standing) } else { none }
+    })
   }
 }
 
-pub fn wisp(stage: Stage, pixel: Fragment, shade: Shade, brightness: F32) -> Rgba {
-  own = quirk(shade, 3)
+pub fn passenger(stage: Stage, standing: Passenger) -> Wisp {
+  stance = standing.stance
+  Wisp {
+    shade: standing.shade,
+    at: stage.from_deck(stance.place() - stance.velocity() * stage.lag),
+    velocity: stance.velocity(),
+    brightness: mix(mix(0.46, 0.21, stage.hush), 1.1, stance.thrill),
+  }
+}
 
-  // The head is a circle of radius 1 at the origin, and the tail ends at a y of 2.2.
-  y = pixel.uv.y * 3.2 - 1
-  x = pixel.uv.x * 2 - 1 + sin(y * 2.5 - stage.time * 7 + own * 40) * saturate(y * 0.5) * 0.25
-  body = if y < 0 { vec2(x, y).length() } else { abs(x) + y * y * 0.2 }
-  twinkle = 0.55 + own.powi(4) * 1.8 + sin(stage.time * 2 + own * 90) * 0.2
-  cover = smoothstep(1, 0.7, body) * smoothstep(2.6, 0, y)
+// Waders flail as they hit the water, and then give the hull a wide berth.
+pub fn wader(stage: Stage, soaked: Wader) -> Wisp {
+  (own, fell_at) = (quirk(soaked.shade, 10), F32(soaked.x) / 1000)
+  (shock, distance) = (exp(F32(soaked.ticks_wet) * -0.07), F32(soaked.distance) / 1000)
+  lane = sign(fell_at) * (35 + own * 7 + quirk(soaked.shade, 11).powi(3) * 11)
+    + sin(distance * 0.11 + own * 3) * 1.8
+  Wisp {
+    shade: soaked.shade,
+    at: vec2(
+      mix(lane, stage.from_deck(vec2(fell_at, 0)).x, shock),
+      stage.travelled - distance - stage.lag * 4,
+    ),
+    velocity: vec2((lane - fell_at) * shock + sin(stage.time * 9 + own * 70) * 2, 5),
+    brightness: 0.9 + shock * 1.5,
+  }
+}
 
-  // A shade hides only part of what's behind it, so a thick crowd is a bright one.
-  ((glow_of(longing_of(shade)) + 0.03) * (brightness * twinkle * cover)).with_alpha(cover * 0.6)
+pub fn queuer(stage: Stage, shade: Shade, ahead: F32) -> Wisp {
+  pace = max(stage.boarding_rate, 0) / queuers_per_metre
+  along = ahead / queuers_per_metre + pace * stage.lag + quirk(shade, 11).powi(3) * 7
+  spine = banks.queue_line(along)
+  forward = (banks.queue_line(along - 0.5) - spine).normalize_or_zero()
+  across = (quirk(shade, 8) + quirk(shade, 9) - 1) * 3.7 + sin(along * 0.3 - stage.time) * 0.25
+  Wisp {
+    shade,
+    at: spine + forward.perpendicular() * across + vec2(0, stage.near_bank()),
+    velocity: forward * (pace * 0.3),
+    brightness: 0.13 + 0.3 * exp(along * -0.003),
+  }
+}
+
+// On the far bank each longing takes a path of its own, and newcomers push the others along it.
+fn arrival(stage: Stage, shade: Shade, behind: F32) -> Wisp {
+  since = max(behind + min(stage.boarding_rate, 0) * stage.lag, 0)
+  radius = sqrt(since) * (0.25 + quirk(shade, 11).powi(4) * 0.09)
+  across =
+    (quirk(shade, 8) + quirk(shade, 9) - 1) * 0.6 + sin(radius * 0.09 - stage.time * 0.5) * 0.22
+  outward = direction((F32(Int(longing_of(shade))) - 2.5 + across) * 0.42 - pi / 2)
+  Wisp {
+    shade,
+    at: vec2(quirk(shade, 10) * 7 - 3.5, stage.far_bank() + 7 - min(since / 110, 13))
+      + outward * radius * smoothstep(4, 16, radius),
+    velocity: outward * 3,
+    brightness: 0.45,
+  }
 }

@@ -1,24 +1,47 @@
 // What every shader needs to know about this frame. The scene is measured in metres from the middle
 // of the ferry, whose bow points up the screen.
 import shading { Camera2d, Vec2, cos, sin, vec2 }
+import ../rules/deck { in_metres, mooring }
 
-// `pixel` is the width of one pixel, and `lag` is how many seconds the picture is behind the latest
-// tick. `lean` and `freeboard` are the rules' own, in metres. `way`,
-// `flood` and `sunk` go from 0 to 1, as the ferry gathers speed, fills with water and goes under.
-// `hush` does so when a rush begins, and dims the bystanders so that the rush stands out.
 pub data Stage {
-  camera: Camera2d,
-  pixel: F32,
+  // The picture is `width` by `span`, and its centre is `aside` and `astern` of the ferry's.
+  width: F32 = 0,
+  span: F32,
+  aside: F32 = 0,
+  astern: F32,
+  pixel: F32 = 0,
+
+  // `lag` is how many seconds the picture is behind the latest tick.
   time: F32,
-  lag: F32,
+  lag: F32 = 0,
+
+  // These come from the rules. The rate is in shades a second, and is negative while they leave.
   travelled: F32,
-  way: F32,
+  river_width: F32,
   lean: F32,
   freeboard: F32,
+  aboard: F32,
+  boarding_rate: F32 = 0,
+
+  // These go from 0 to 1, as the ferry gathers speed, fills with water, and goes under.
+  way: F32,
   flood: F32,
   sunk: F32,
+
+  // This does so when a rush begins, and dims the bystanders so that the rush stands out.
   hush: F32,
 }
+
+pub Stage is vector
+
+pub fn Stage.camera(self) -> Camera2d {
+  size = vec2(@width, @span)
+  Camera2d { top_left: vec2(@aside, @astern) - size / 2, size }
+}
+
+pub fn Stage.near_bank(self) -> F32 { @travelled + in_metres(mooring) }
+
+pub fn Stage.far_bank(self) -> F32 { @travelled - @river_width - in_metres(mooring) }
 
 // The true angle would be too slight to see from above, so the picture exaggerates it.
 pub fn Stage.roll(self) -> F32 { shading.tanh(@lean * 1.2) * 0.34 }

@@ -1,0 +1,63 @@
+// How one shade looks: a round head, and a tail that streams out behind it when it runs.
+import gpu
+import graphics { RenderPass }
+import shading { Rgb, Rgba, Vec2, abs, mix, saturate, sin, smoothstep, vec2 }
+import ../rules/longings { Shade, longing_of, quirk }
+import ./colors { glow_of }
+import ./stage { Stage }
+
+pub data Wisp { shade: Shade, at: Vec2, velocity: Vec2, brightness: F32 }
+
+// In `within`, the head is a circle of radius 1 at the origin, and the tail runs down the y axis.
+data Corner { within: Vec2, color: Rgb, flutter: F32 }
+
+const head_radius: F32 = 0.17
+const tail_end: F32 = 2.2
+
+pub fn draw<T: Plain>(
+  edit pass: RenderPass,
+  stage: Stage,
+  items: gpu.Buffer<T>,
+  wisp_of: pure fn(Size, T) -> Wisp?,
+) {
+  pass.draw(
+    :triangle_strip,
+    4,
+    items.size,
+    :premultiplied,
+    (number, index) => {
+      wisp = try wisp_of(index, try items.items().get(index))
+      within = vec2(if number % 2 == 0 { -1 } else { 1 }, if number < 2 { -1 } else { tail_end })
+      (stage.camera().project(place(stage, wisp, within)), corner(stage, wisp, within))
+    },
+    (_, blended, _) => color(blended),
+  )
+}
+
+// A shade is never drawn much smaller than a pixel, or it would flicker.
+fn drawn_radius(stage: Stage) -> F32 { max(head_radius, stage.pixel * 0.9) }
+
+fn place(stage: Stage, wisp: Wisp, within: Vec2) -> Vec2 {
+  tailward = (vec2(0, 2.5) - wisp.velocity).normalize_or_zero()
+  stretch = saturate(within.y) * min(wisp.velocity.length(), 30) * 0.045
+  wisp.at
+    + (tailward.perpendicular() * within.x + tailward * within.y) * drawn_radius(stage)
+    + tailward * stretch
+}
+
+fn corner(stage: Stage, wisp: Wisp, within: Vec2) -> Corner {
+  own = quirk(wisp.shade, 3)
+  twinkle = 0.55 + own.powi(4) * 1.8 + sin(stage.time * 2 + own * 90) * 0.2
+  color = (glow_of(longing_of(wisp.shade)) + 0.02) * (wisp.brightness * twinkle)
+  Corner { within, color, flutter: own * 40 - stage.time * 7 }
+}
+
+fn color(at: Corner) -> Rgba {
+  y = at.within.y
+  x = at.within.x + sin(y * 2.5 + at.flutter) * saturate(y * 0.5) * 0.25
+  body = if y < 0 { vec2(x, y).length() } else { abs(x) + y * y * 0.2 }
+  cover = smoothstep(1, 0.7, body) * smoothstep(2.6, 0, y)
+
+  // A shade hides only part of what's behind it, so a thick crowd is a bright one.
+  (at.color * cover).with_alpha(cover * 0.65)
+}
