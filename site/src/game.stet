@@ -6,6 +6,7 @@ import graphics
 import shading { vec2 }
 import ./rules/crowd { ticks_per_second }
 import ./rules/ferry { Ferry }
+import ./scene/flotsam
 import ./scene/picture
 import ./scene/shades { Shades }
 import ./scene/viewpoint { Viewpoint }
@@ -54,7 +55,8 @@ pub fn play(canvas: HTMLCanvasElement) {
     graphics.resize_to_display(canvas)
     pixels = vec2(F32(max(canvas.width, 1)), F32(max(canvas.height, 1)))
     uploaded = shades.take() else Shades.of(ferry.census)
-    picture.draw(canvas, uploaded, viewpoint.stage(pixels, F32(ticks_due)))
+    stage = viewpoint.stage(pixels, F32(ticks_due))
+    picture.draw(canvas, uploaded, flotsam.around(ferry, stage), stage)
     shades = uploaded
   }
 }

@@ -21,8 +21,6 @@ fn outside_deck(place: Vec2) -> F32 {
 
 // Draws the ferry over the water at one pixel.
 pub fn over(water: Rgb, stage: Stage, at: Vec2, light: Rgb) -> Rgb {
-  if abs(at.x) > 80 { return water }
-
   // The side of the hull comes into view under the high rail.
   outside_hull = outside_deck(at + vec2(stage.roll() * 9, 0)) - rail_width + abs(stage.roll()) * 2
   afloat = water + river.wake(stage, at, max(outside_hull, 0))

@@ -5,6 +5,8 @@ import graphics { Fragment, Frame, Texture }
 import shading { Rgb, Vec2, black, exp, transparent, vec2 }
 import ./banks
 import ./boat
+import ./fittings
+import ./flotsam { Flotsam }
 import ./river
 import ./shades { Shades }
 import ./stage { Stage }
@@ -12,11 +14,15 @@ import ./stage { Stage }
 const glow_pixels = 256
 const blur_taps = 8
 
-pub fn draw(canvas: HTMLCanvasElement, shades: Shades, stage: Stage) {
+// Neither the wake nor the lantern shows any farther to the side than this.
+const ferry_reach = 120
+
+pub fn draw(canvas: HTMLCanvasElement, shades: Shades, things: List<Flotsam>, stage: Stage) {
   var frame = Frame.new(canvas)
   figures = frame.render_to_texture(frame.width, frame.height, transparent, (edit pass) => {
     pass.camera = stage.camera()
     shades.draw(edit pass, stage)
+    flotsam.draw(edit pass, stage, things)
   })
 
   halo = blurred(edit frame, figures, vec2(1.6, 1.6) / stage.camera().size)
@@ -42,7 +48,9 @@ fn backdrop(stage: Stage, pixel: Fragment, glow: Texture) -> Rgb {
   reflected = glow.sample(pixel.uv + ripple * vec2(14, 4) / stage.camera().size).rgb()
   water = river.water(stage, at, ripple, reflected) + river.mist(stage, at)
   light = glow.sample(pixel.uv).rgb()
-  boat.over(banks.over(water, stage, at, light), stage, at, light)
+  land = banks.over(water, stage, at, light)
+  if at.x.abs() > ferry_reach { return land }
+  fittings.over(boat.over(land, stage, at, light), stage, stage.to_deck(at))
 }
 
 // `reach` is a share of the picture's width and height.

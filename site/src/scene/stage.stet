@@ -30,6 +30,9 @@ pub data Stage {
 
   // This does so when a rush begins, and dims the bystanders so that the rush stands out.
   hush: F32,
+
+  // And this does when Charon peers ahead before a crossing.
+  peering: F32,
 }
 
 pub Stage is vector

@@ -8,8 +8,8 @@ import ./stage { Stage }
 
 // How far astern the picture is centred, and how much of the river's length it shows.
 table framing_for(phase: Phase) -> (F32, F32) {
-  :boarding or :ready  => (16, 150)
-  :sailing or :swamped => (-4, 116)
+  :boarding or :ready  => (10, 162)
+  :sailing or :swamped => (-3, 118)
   :landing             => (-36, 170)
   :returning           => (0, 190)
   :dawn                => (-70, 230)
@@ -39,6 +39,7 @@ fn stage_of(ferry: Ferry) -> Stage {
     way: if ferry.phase is :sailing | :returning { 1 } else { 0 },
     sunk: if ferry.phase == :swamped { 1 } else { 0 },
     hush: if ferry.lures().is_empty() { 0 } else { 1 },
+    peering: if ferry.phase == :ready { 1 } else { 0 },
   }
 }
 
@@ -46,8 +47,8 @@ fn stage_of(ferry: Ferry) -> Stage {
 pub fn Viewpoint.follow(edit self, ferry: Ferry) {
   @before = @latest
   now = stage_of(ferry)
-  Stage { astern, span, way, sunk, hush, .. } = @before + (now - @before) * 0.05
-  @latest = Stage { ..now, astern, span, way, sunk, hush }
+  Stage { astern, span, way, sunk, hush, peering, .. } = @before + (now - @before) * 0.05
+  @latest = Stage { ..now, astern, span, way, sunk, hush, peering }
 }
 
 // `progress` is how far the picture has come from the tick before to the latest, from 0 to 1.

@@ -21,11 +21,14 @@ pub fn draw<T: Plain>(
   wisp_of: pure fn(Size, T) -> Wisp?,
 ) {
   pass.draw(
-    :triangle_strip,
-    4,
-    items.size,
+    :triangles,
+    items.size * 6,
+    1,
     :premultiplied,
-    (number, index) => {
+    (vertex, _) => {
+      // Each wisp is a quad, whose two triangles have the corners 0, 1, 2 and 1, 2, 3.
+      (index, of_six) = (u32.wrap(vertex) / 6, u32.wrap(vertex) % 6)
+      number = of_six % 3 + of_six / 3
       wisp = try wisp_of(index, try items.items().get(index))
       within = vec2(if number % 2 == 0 { -1 } else { 1 }, if number < 2 { -1 } else { tail_end })
       (stage.camera().project(place(stage, wisp, within)), corner(stage, wisp, within))
