@@ -8,7 +8,7 @@ import ./longings { Longing }
 pub const notice_range = 44 * metre
 
 const first_sight = 80 * metre
-const sight_spacing = 108 * metre
+const sight_spacing = 114 * metre
 
 // Two crowds at opposite rails keep the booked load dry if they differ by no more than this.
 pub const tolerance = 1000

@@ -13,16 +13,16 @@ pub const sailing_speed = 400
 const returning_speed = 5 * metre
 const gangway_flow = 200
 
-// How far ahead or astern Charon can throw, and how far from the keel.
-pub const throwing_range = 64 * metre
-const nearest_throw = 36 * metre
-const farthest_throw = 56 * metre
+// A toss always clears the rail, and never goes out of sight.
+const nearest_throw = 38 * metre
+const farthest_throw = 52 * metre
 
 // While it's `ready`, the booked load is aboard and extras can be waved on.
 pub type Phase = boarding | ready | sailing | landing | swamped | returning | dawn
 
-// A piece of lost property that has been tossed in the river.
-pub data Item { longing: Longing, x: Int, distance: Int, tossed_at: Int }
+// A piece of lost property that has been tossed in the river. Wherever it splashes, the current
+// brings it level with the next sight, so that the two drift out of view together.
+pub data Item { longing: Longing, x: Int, splash: Int, distance: Int, tossed_at: Int }
 
 // `invited` counts the booked load and the extras, whether or not they've come aboard yet.
 // `spilled` is for this crossing, and `soakings` for the whole night.
@@ -104,24 +104,25 @@ pub fn Ferry.cast_off(edit self) {
 
 // Throws an item as near to a place in the river as Charon can. Returns false if he has none of
 // that kind, or isn't under way.
-pub fn Ferry.toss(edit self, longing: Longing, x: Int, distance: Int) -> Bool {
+pub fn Ferry.toss(edit self, longing: Longing, x: Int, ahead: Int) -> Bool {
   claim result == (old @phase == :sailing and old @box.count(longing) > 0)
   claim identical(@census, old @census)
 
   if @phase != :sailing or not @box.take_out(longing) { return false }
+  splash = @distance + ahead.clamp(-farthest_throw, farthest_throw)
   @tossed.push(Item {
     longing,
     x: Side.of(x).sign * x.abs().clamp(nearest_throw, farthest_throw),
-    distance: distance.clamp(@distance - throwing_range, @distance + throwing_range),
+    splash,
+    distance: @next_sight()?.distance else splash,
     tossed_at: @ticks,
   })
 
   true
 }
 
-// Throws an item level with the next sight, so that the two drift out of view together.
-pub fn Ferry.toss_abreast(edit self, longing: Longing, side: Side) -> Bool {
-  @toss(longing, side.sign * 41 * metre, @next_sight()?.distance else @distance)
+pub fn Ferry.toss_off(edit self, longing: Longing, side: Side) -> Bool {
+  @toss(longing, side.sign * 41 * metre, (@next_sight()?.distance else @distance) - @distance)
 }
 
 // ## One tick

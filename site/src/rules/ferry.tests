@@ -31,7 +31,7 @@ test "nobody boards after the ferry has cast off" {
   expect ferry.census.aboard.size == 30_200
 }
 
-test "an item can only be tossed under way, and lands in the river within Charon's reach" {
+test "an item can only be tossed under way, lands in the river, and drifts level with the next sight" {
   var ferry = Ferry(1)
   longing = ferry.sights[0].remedy
   held = ferry.box.count(longing)
@@ -39,7 +39,15 @@ test "an item can only be tossed under way, and lands in the river within Charon
 
   ferry.cast_off()
   expect ferry.toss(longing, -1, 900 * metre)
-  expect ferry.tossed == [Item { longing, x: -36 * metre, distance: 64 * metre, tossed_at: 0 }]
+  expect ferry.tossed == [
+    Item {
+      longing,
+      x: -38 * metre,
+      splash: 52 * metre,
+      distance: ferry.sights[0].distance,
+      tossed_at: 0,
+    },
+  ]
   expect ferry.box.count(longing) == held - 1
 }
 
@@ -102,7 +110,7 @@ fn Ferry.cross(edit self, lead: Int) -> Int {
 test "the box gets the booked load across without shipping a drop" {
   set_time_limit(5m)
   var ferry = Ferry(u32(each(1..=4)))
-  expect ferry.cross(throwing_range) > 0
+  expect ferry.cross(course.notice_range) > 0
   expect (ferry.census.delivered.size, ferry.soakings) == (booked_load, 0)
 }
 
@@ -120,7 +128,7 @@ test "the box is enough for a lopsided load too" {
   set_time_limit(5m)
   counts = lopsided_loads[each(0..lopsided_loads.size)]
   var ferry = with_only(counts, 1)
-  expect ferry.cross(throwing_range) > 0
+  expect ferry.cross(course.notice_range) > 0
   ferry.step()
   expect (ferry.phase, ferry.soakings) == (:dawn, 0)
 }

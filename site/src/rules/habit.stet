@@ -4,12 +4,12 @@ import ./deck { metre }
 import ./ferry { Ferry }
 
 // He lets the rush get going before he reaches for the box.
-const usual_lead = course.notice_range - 4 * metre
+const usual_lead = course.notice_range - 2 * metre
 
 // Tosses what was packed for the next sight off the far side, once it's within `lead`.
 pub fn answer_sight(edit ferry: Ferry, lead: Int = usual_lead) {
   sight = ferry.next_sight() else return
   is_answered = ferry.tossed.any(item => item.distance == sight.distance)
   if is_answered or sight.distance - ferry.distance > lead { return }
-  _ = ferry.toss_abreast(sight.remedy, sight.side.opposite())
+  _ = ferry.toss_off(sight.remedy, sight.side.opposite())
 }

@@ -45,10 +45,12 @@ fn drifting(stage: Stage, sight: Sight, turn: F32) -> Flotsam {
 fn tossed(stage: Stage, item: Item) -> Flotsam {
   seconds = max(stage.time - F32(item.tossed_at) / ticks_per_second, 0)
   flown = saturate(seconds / flight_seconds)
+  drifted = in_river(stage, item.x, item.splash)
+    .mix(in_river(stage, item.x, item.distance), smoothstep(flight_seconds, 3, seconds))
   Flotsam {
     longing: item.longing,
     is_sight: false,
-    at: vec2(0, in_metres(half_length)).mix(in_river(stage, item.x, item.distance), flown),
+    at: vec2(0, in_metres(half_length)).mix(drifted, flown),
     radius: item_radius * (1 + flown * (1 - flown) * 4),
     afloat: seconds - flight_seconds,
   }

@@ -4,7 +4,7 @@ test "the dog and the loaf are drawn level with each other, on opposite sides" {
   var ferry = Ferry(265)
   ferry.cast_off()
   while ferry.distance < 40_000 { ferry.step() }
-  expect ferry.toss_abreast(:bread, :right)
+  expect ferry.toss_off(:bread, :right)
   for _ in 0..100 { ferry.step() }
 
   things = around(ferry, Viewpoint.of(ferry).stage(vec2(800, 500), 1))
