@@ -87,6 +87,10 @@ pub fn Ferry.next_sight(self) -> Sight? {
   @sights.first_where(sight => sight.distance + course.notice_range >= @distance)
 }
 
+pub fn Ferry.has_answered(self, sight: Sight) -> Bool {
+  @tossed.any(item => item.distance == sight.distance)
+}
+
 // ## What Charon can do
 
 // How many more could be waved aboard.

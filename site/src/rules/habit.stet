@@ -9,7 +9,6 @@ const usual_lead = course.notice_range - 2 * metre
 // Tosses what was packed for the next sight off the far side, once it's within `lead`.
 pub fn answer_sight(edit ferry: Ferry, lead: Int = usual_lead) {
   sight = ferry.next_sight() else return
-  is_answered = ferry.tossed.any(item => item.distance == sight.distance)
-  if is_answered or sight.distance - ferry.distance > lead { return }
+  if ferry.has_answered(sight) or sight.distance - ferry.distance > lead { return }
   _ = ferry.toss_off(sight.remedy, sight.side.opposite())
 }

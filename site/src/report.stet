@@ -1,0 +1,70 @@
+// The few figures that the panels show, copied out of the ferry after each tick.
+import ./rules/census { headcounts }
+import ./rules/course { Sight, is_in_range }
+import ./rules/ferry { Ferry, Phase }
+import ./rules/longings { Longing }
+
+// `crowds` and `stock` have an entry for each longing.
+pub data Report {
+  phase: Phase,
+  crossing: Int,
+  queuing: Int,
+  aboard: Int,
+  wading: Int,
+  delivered: Int,
+  extras: Int,
+  room: Int,
+  spilled: Int,
+  soakings: Int,
+  lean: Int,
+  freeboard: Int,
+  percent_flooded: Int,
+  crowds: List<Size>,
+  stock: List<Size>,
+  sights: List<Sighting>,
+}
+
+pub type Progress = ahead | coming | alongside | passed
+
+// It's answered once anything has been tossed for it.
+pub data Sighting { sight: Sight, progress: Progress, is_answered: Bool }
+
+pub fn Report.of(ferry: Ferry) -> Report {
+  Report {
+    phase: ferry.phase,
+    crossing: ferry.crossing,
+    queuing: ferry.census.queuing.size,
+    aboard: ferry.census.aboard.size,
+    wading: ferry.census.wading.size,
+    delivered: ferry.census.delivered.size,
+    extras: ferry.invited - ferry.booked,
+    room: ferry.room(),
+    spilled: ferry.spilled,
+    soakings: ferry.soakings,
+    lean: ferry.lean(),
+    freeboard: ferry.freeboard(),
+    percent_flooded: ferry.percent_flooded(),
+    crowds: headcounts(ferry.census.aboard),
+    stock: Longing.all.map(longing => ferry.box.count(longing)),
+    sights: ferry.sights.map(sight => Sighting { sight, progress: progress_of(ferry, sight), is_answered: ferry.has_answered(sight) }),
+  }
+}
+
+fn progress_of(ferry: Ferry, sight: Sight) -> Progress {
+  if ferry.phase == :ready { return :ahead }
+  next = ferry.next_sight() else return :passed
+  if ferry.phase != :sailing or sight.distance < next.distance { return :passed }
+  if sight != next { return :ahead }
+  if is_in_range(sight.distance, ferry.distance) { :alongside } else { :coming }
+}
+
+pub fn Report.crowd(self, longing: Longing) -> Size { @crowds[Int(longing)] }
+
+pub fn Report.in_box(self, longing: Longing) -> Size { @stock[Int(longing)] }
+
+// How many millimetres the low rail is above the river. It's negative when the rail is under.
+pub fn Report.clearance(self) -> Int { @freeboard - @lean.abs() }
+
+pub fn Report.current(self) -> Sighting? {
+  @sights.first_where(sighting => sighting.progress is :coming | :alongside)
+}

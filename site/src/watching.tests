@@ -1,0 +1,87 @@
+// Helpers for tests that open the page and look in its picture.
+import test_tabs { BrowserTab, TestColor, css, open_blank_tab, wait }
+import ./rules/longings { Longing }
+
+const width = 800.0
+const height = 500.0
+
+// The picture is centred `astern` metres behind the middle of the ferry, and is `span` metres high.
+pub data Framing { astern: F64, span: F64 }
+
+pub const moored = Framing { astern: 10, span: 162 }
+
+// Drawing is slow in a test, so it's off except while the test looks.
+pub fn open_river() -> BrowserTab {
+  tab = open_blank_tab()
+  tab.add_gpu()
+  tab.resize(800, 500)
+  tab.visit("/")
+  tab.set_gpu_drawing(false)
+  wait(100ms)
+  tab.set_frame_rate(5)
+  tab
+}
+
+pub fn ledger(tab: BrowserTab) -> List<Text> { tab.texts(css(".ledger dd")) }
+
+// Places in the picture are given in metres from the middle of the ferry.
+pub type Picture { tab: BrowserTab, framing: Framing }
+
+pub fn look(tab: BrowserTab, framing: Framing) -> Picture {
+  tab.set_gpu_drawing(true)
+  wait(400ms)
+  tab.set_gpu_drawing(false)
+  Picture { tab, framing }
+}
+
+fn Framing.on_screen(self, x: F64, y: F64) -> (F64, F64) {
+  (width / 2 + x * height / @span, height / 2 + (y - @astern) * height / @span)
+}
+
+pub fn Picture.color(self, x: F64, y: F64) -> TestColor {
+  (across, down) = @framing.on_screen(x, y)
+  @tab.color_at(css("canvas"), across, down)
+}
+
+pub fn Picture.brightness(self, x: F64, y: F64) -> Int {
+  color = @color(x, y)
+  (color.r + color.g + color.b) / 3
+}
+
+pub fn Picture.is_timber(self, x: F64, y: F64) -> Bool {
+  color = @color(x, y)
+  color.r > color.g >= color.b and color.r > 25
+}
+
+// The longings that glow at 25 points in a square.
+pub fn Picture.glows_around(self, x: F64, y: F64, reach: F64) -> List<Longing> {
+  var found = List<Longing>()
+  for point in 0..25 {
+    color = @color(x + F64(point % 5 - 2) * reach / 2, y + F64(point / 5 - 2) * reach / 2)
+    if glow_in(color) is some(longing) { found.push(longing) }
+  }
+
+  found
+}
+
+// The longing that most of the glow in a square belongs to, if there's much glow there at all.
+pub fn Picture.main_glow(self, x: F64, y: F64, reach: F64) -> Longing? {
+  found = @glows_around(x, y, reach)
+  Longing.all.first_where(longing => found.count(glow => glow == longing) > max(found.size / 2, 2))
+}
+
+table hue_of(longing: Longing) -> F64 {
+  :dogs => 174
+  :bread => 40
+  :rain => 220
+  :gossip => 290
+  :gardens => 88
+  :music => 356
+}
+
+fn glow_in(color: TestColor) -> Longing? {
+  (r, g, b) = (F64(color.r), F64(color.g), F64(color.b))
+  if max(r, max(g, b)) - min(r, min(g, b)) < 55 { return none }
+  hue = ((g - b) * 1.732).atan2(2 * r - g - b).to_degrees()
+  Longing.all.first_where(longing => (hue - hue_of(longing)).to_radians().cos() > 0.96)
+}
