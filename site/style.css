@@ -76,6 +76,23 @@ canvas { position: fixed; inset: 0; width: 100%; height: 100%; touch-action: non
 .trim .water { fill: #0d4358c0; }
 .trim.slopping { border-color: #ff7078; color: #ff9aa0; }
 
+.helm { grid-area: helm; display: grid; align-self: end; gap: 0.6rem; border-color: #e8b25c66; }
+.helm p { font-size: 1.05rem; }
+.orders { display: grid; gap: 0.4rem; }
+.orders button { height: auto; min-height: 2.3rem; font-size: 1rem; }
+
+.box { grid-area: box; }
+.box ul { display: grid; gap: 0.2rem; }
+.box li { display: flex; gap: 0.2rem; }
+.box button { display: flex; align-items: center; min-width: 0; border-radius: 0.5rem; cursor: pointer; }
+.box .item { flex: 1; justify-content: start; gap: 0.5rem; padding: 0.3rem 0.4rem; font-size: 0.95rem; white-space: nowrap; }
+.box .item[aria-pressed="true"] { background: color-mix(in srgb, var(--glow) 14%, transparent); box-shadow: inset 0 0 0 1px var(--glow); }
+.box .toss { flex: 0 0 1.8rem; justify-content: center; background: color-mix(in srgb, var(--glow) 16%, transparent); }
+.box .toss:hover { background: color-mix(in srgb, var(--glow) 35%, transparent); }
+.box .toss:disabled { background: none; opacity: 0.2; cursor: default; }
+.box .gone .item { opacity: 0.45; }
+.box .hint { margin-top: 0.5rem; }
+
 .no-gpu { position: fixed; inset: 40% 1rem auto; text-align: center; }
 
 /* In a tall window, the panels become strips above and below the ferry. */
@@ -94,11 +111,12 @@ canvas { position: fixed; inset: 0; width: 100%; height: 100%; touch-action: non
   }
 
   .panel { padding: 0.35rem 0.5rem; }
-  .panel h2, .lookout b, .lookout span, .trim svg { display: none; }
+  .panel h2, .lookout b, .lookout span, .trim svg, .box .hint { display: none; }
   .ledger h1 { margin: 0; font-size: 1.1rem; }
   .ledger dl { grid-template-columns: repeat(4, 1fr); }
   .ledger dd { font-size: 1rem; }
   .lookout, .trim { align-self: stretch; }
+  .orders, .box ul { grid-template-columns: 1fr 1fr; }
   .lookout ol { display: flex; }
   .lookout li { flex: 1; flex-direction: column; gap: 0; padding: 0.1rem; text-align: center; word-spacing: 100vw; }
 }

@@ -1,6 +1,9 @@
 // The page: the river fills the window, and the panels lie over it.
 import browser
+import shading { Vec2, vec2 }
 import ./game
+import ./panels/box { LostPropertyBox }
+import ./panels/helm { Helm }
 import ./panels/ledger { Ledger }
 import ./panels/lookout { Lookout }
 import ./panels/trim { Trim }
@@ -10,6 +13,7 @@ view Page() {
     <canvas
       role="img"
       aria-label="Charon's ferry from above, packed with shades that glow in six colours."
+      on.pointerdown={if event.button == 0 { game.order(:touch(spot_of(event))) }}
       on.mount={await game.play(element)}
     ></canvas>
     if game.has_gpu == false { <p class="no-gpu" role="alert">"This page needs WebGPU."</p> }
@@ -17,8 +21,14 @@ view Page() {
       <div class="panels">
         <Ledger report={report}/>
         <Lookout report={report}/>
+        <Helm report={report}/>
         <Trim report={report}/>
+        <LostPropertyBox report={report}/>
       </div>
     }
   </main>
+}
+
+fn spot_of(event: PointerEvent) -> Vec2 {
+  vec2(F32(event.x / max(event.width, 1.0)), F32(event.y / max(event.height, 1.0)))
 }

@@ -1,5 +1,5 @@
 import test_tabs { css, open_tab, wait }
-import ./watching { ledger, look, moored, open_river }
+import ./watching { advice, count, ledger, look, moored, open_river, press, under_way }
 
 with test_tabs
 
@@ -34,4 +34,67 @@ test "the first screen has the booked load aboard, the queue behind it, and the 
   (river, shingle) = (seen.color(-60, 10), seen.color(-40, 56))
   expect river.r < river.g < river.b < 70
   expect shingle.g < shingle.r < shingle.b < 70
+}
+
+test "extras come aboard from the queue, and bring the rails down" {
+  set_time_limit(5m)
+  tab = open_river()
+  expect tab.is_disabled("Toss the warm loaf right")
+  tab.click("Wave 5,000 more aboard")
+  tab.click("Wave 5,000 more aboard")
+  wait(4s)
+  expect ledger(tab) == ["140,000", "40,000", "0", "0"]
+  expect advice(tab).starts_with("10,000 extras.")
+
+  // The freeboard is 445 mm, less a slight lean while the extras find their places.
+  expect tab.texts(css(".trim p")) == ["43 cm to spare"]
+}
+
+test "a loaf tossed on the right balances the dog on the left" {
+  set_time_limit(5m)
+  tab = open_river()
+  tab.click("Cast off")
+  wait(5s)
+  expect advice(tab) == "A paddling dog on the left! Toss the warm loaf off the right."
+  expect tab.texts(css("[aria-pressed=true] :is(b, small)")) == ["warm loaf ×3", "5,000 miss bread"]
+  press(tab, under_way, 45, -20)
+  tab.pointer_up()
+  wait(6400ms)
+  expect tab.texts(css(".is-alongside b, [aria-pressed=true] b"))
+    == ["A paddling dog", "warm loaf ×2"]
+
+  seen = look(tab, under_way)
+  expect seen.main_glow(-43, 0, 4) == :dogs and seen.main_glow(-26, 0, 2) == :dogs
+  expect seen.main_glow(45, 1, 3) == :bread and seen.main_glow(26, 0, 2) == :bread
+  expect seen.main_glow(-39, 35, 3) is none
+  expect ledger(tab) == ["150,000", "30,000", "0", "0"]
+
+  wait(6s)
+  expect advice(tab) == "A pair of gossips on the right! Toss the chewed bone off the left."
+  expect tab.texts(css("[aria-pressed=true] small")) == ["4,500 miss dogs"]
+  tab.click("Toss the chewed bone left")
+  wait(7800ms)
+  next = look(tab, under_way)
+  expect next.main_glow(-41, 0, 2) == :dogs and next.main_glow(25, 0, 2) == :gossip
+}
+
+test "a dog that goes unanswered tips the ferry, and its admirers wade back to the queue" {
+  set_time_limit(5m)
+  tab = open_river()
+  tab.click("Cast off")
+  wait(15s)
+  expect tab.has_text(css(".trim p"), "cm under on the left!")
+  expect not tab.is_visible("Bilge 0% full")
+  expect count(tab, 2) > 500 and count(tab, 1) + count(tab, 2) == 30_000
+  expect tab.is_visible("{ledger(tab)[2]} overboard on this crossing")
+
+  seen = look(tab, under_way)
+  expect seen.main_glow(-39, 8, 2) == :dogs  // The waders.
+
+  // The right rail has swung inboard as it rose, and the left is under water.
+  expect seen.is_timber(29.3, 0) and not seen.is_timber(-33, -8)
+
+  wait(30s)
+  expect count(tab, 0) > 150_000
+  expect count(tab, 0) + count(tab, 1) + count(tab, 2) == 180_000
 }

@@ -3,15 +3,31 @@
 import browser
 import gpu
 import graphics
+import shading { Vec2 }
 import ./report { Report }
 import ./rules/crowd { ticks_per_second }
+import ./rules/deck { Side }
+import ./rules/longings { Longing }
 import ./world { World }
 
 // This seed opens with a dog on the left, and a loaf in the box.
 const first_night = 265
 
+// How many extras come aboard for each wave of Charon's hand.
+pub const wave = 5000
+
+// A touch runs from (0, 0) to (1, 1) across the window.
+pub type Order = wave_aboard | cast_off | toss_off(Longing, Side) | touch(Vec2)
+
 pub var has_gpu: Bool? = none
 pub var report: Report? = none
+pub var in_hand = Longing.bread
+var orders: List<Order> = []
+
+// It's carried out at the next tick.
+pub fn order(take given: Order) { @orders.push(given) }
+
+pub fn take_in_hand(longing: Longing) { @in_hand = longing }
 
 // A browser may take its GPU away, as after a long sleep, and then have none for a while.
 task find_gpu {
@@ -41,7 +57,7 @@ pub fn play(canvas: HTMLCanvasElement) {
     // A hidden tab gets no frames, so the gap is limited.
     ticks_due += min(seconds, 0.25) * ticks_per_second
     while ticks_due >= 1 {
-      tick(edit world)
+      tick(edit world, canvas)
       ticks_due -= 1
     }
 
@@ -50,7 +66,21 @@ pub fn play(canvas: HTMLCanvasElement) {
   }
 }
 
-fn tick(edit world: World) {
+fn tick(edit world: World, canvas: HTMLCanvasElement) {
+  for given in replace(edit @orders, []) { obey(edit world, given, canvas) }
+
+  // As each sight comes up, Charon's hand goes to what was packed for it.
+  before = world.ferry.next_sight()
   world.step()
+  if world.ferry.next_sight() is some(sight) and before != sight { @in_hand = sight.remedy }
   @report = Report.of(world.ferry)
+}
+
+fn obey(edit world: World, given: Order, canvas: HTMLCanvasElement) {
+  match given {
+    :wave_aboard => world.ferry.wave_aboard(wave)
+    :cast_off => world.ferry.cast_off()
+    :toss_off(longing, side) => _ = world.ferry.toss_off(longing, side)
+    :touch(spot) => _ = world.toss_at(@in_hand, world.stage(canvas, 1).from_window(spot))
+  }
 }

@@ -9,6 +9,8 @@ const height = 500.0
 pub data Framing { astern: F64, span: F64 }
 
 pub const moored = Framing { astern: 10, span: 162 }
+pub const under_way = Framing { astern: -3, span: 118 }
+pub const landing = Framing { astern: -36, span: 170 }
 
 // Drawing is slow in a test, so it's off except while the test looks.
 pub fn open_river() -> BrowserTab {
@@ -24,6 +26,12 @@ pub fn open_river() -> BrowserTab {
 
 pub fn ledger(tab: BrowserTab) -> List<Text> { tab.texts(css(".ledger dd")) }
 
+pub fn count(tab: BrowserTab, place: Size) -> Int {
+  ledger(tab)[place].replace(",", "").to_int() else panic("the ledger has only numbers")
+}
+
+pub fn advice(tab: BrowserTab) -> Text { tab.texts(css(".helm p")).join("") }
+
 // Places in the picture are given in metres from the middle of the ferry.
 pub type Picture { tab: BrowserTab, framing: Framing }
 
@@ -36,6 +44,12 @@ pub fn look(tab: BrowserTab, framing: Framing) -> Picture {
 
 fn Framing.on_screen(self, x: F64, y: F64) -> (F64, F64) {
   (width / 2 + x * height / @span, height / 2 + (y - @astern) * height / @span)
+}
+
+pub fn press(tab: BrowserTab, framing: Framing, x: F64, y: F64) {
+  (across, down) = framing.on_screen(x, y)
+  tab.point_at(css("canvas"), across, down)
+  tab.pointer_down()
 }
 
 pub fn Picture.color(self, x: F64, y: F64) -> TestColor {

@@ -1,12 +1,14 @@
 // One night on the river: the ferry, and what it takes to show it smoothly.
 import browser
-import shading { vec2 }
+import shading { Vec2, vec2 }
+import ./rules/deck { metre }
 import ./rules/ferry { Ferry }
 import ./scene/flotsam
 import ./scene/picture
 import ./scene/shades { Shades }
 import ./scene/stage { Stage }
 import ./scene/viewpoint { Viewpoint }
+import ./rules/longings { Longing }
 
 // `shades` is only a copy for the GPU, and is made again after each tick.
 pub type World { pub ferry: Ferry, viewpoint: Viewpoint, shades: Shades? = none }
@@ -20,6 +22,12 @@ pub fn World.step(edit self) {
   @ferry.step()
   @viewpoint.follow(@ferry)
   @forget_gpu()
+}
+
+// Returns false if nothing was tossed, as when the place is on the deck.
+pub fn World.toss_at(edit self, longing: Longing, at: Vec2) -> Bool {
+  (x, ahead) = ((at.x * metre).to_int_clamped(), (-at.y * metre).to_int_clamped())
+  at.x.abs() > deck.rail_at(at.y) and @ferry.toss(longing, x, ahead)
 }
 
 pub fn World.forget_gpu(edit self) { @shades = none }

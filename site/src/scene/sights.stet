@@ -18,12 +18,12 @@ pub fn draw(edit pen: Sketch, longing: Longing, at: Vec2, time: F32) {
 fn paddling_dog(edit pen: Sketch, at: Vec2, time: F32) {
   (both, kick) = (mirrored(at), sin(time * 7) * shading.sign(at.x) * 0.1)
   pen.shape(stroke(at, vec2(0, -0.55), vec2(sin(time * 11) * 0.2, -0.9), 0.045), 0.3)
-  pen.shape(stroke(both, vec2(0.16, -0.42), vec2(0.4, -0.56 - kick), 0.075), 0.1)
-  pen.shape(stroke(both, vec2(0.18, -0.05), vec2(0.5, 0.02 + kick), 0.075), 0.1)
-  pen.shape(oval(at, vec2(0, -0.17), vec2(0.26, 0.47)), 0.12)
+  paw(edit pen, turned(both - vec2(0.33, -0.56 - kick * 0.6), -2.5))
+  paw(edit pen, turned(both - vec2(0.3, 0.66 + kick), -0.25))
+  pen.shape(merged(oval(at, vec2(0, -0.05), vec2(0.28, 0.45)), disc(at, 0, -0.34, 0.29)), 0.12)
   pen.shape(oval(at, vec2(0.06, -0.3), vec2(0.1, 0.14)), 0.4)
 
-  head = turned(at - vec2(0, 0.36), sin(time * 1.6) * 0.25)
+  head = turned(at - vec2(0, 0.26), sin(time * 1.6) * 0.25)
   face = mirrored(head)
   pen.shape(oval(head, vec2(0, 0.36 + sin(time * 9) * 0.015), vec2(0.065, 0.12)), 0.8)
   pen.shape(disc(head, 0, 0, 0.29), 0.25)
@@ -31,6 +31,11 @@ fn paddling_dog(edit pen: Sketch, at: Vec2, time: F32) {
   pen.shape(disc(face, 0.07, 0.19, 0.12), 0.7)
   pen.dark(min(disc(face, 0.115, -0.04, 0.05), oval(head, vec2(0, 0.12), vec2(0.075, 0.055))))
   pen.light(disc(face, 0.105, -0.055, 0.014))
+}
+
+fn paw(edit pen: Sketch, at: Vec2) {
+  pen.shape(merged(stroke(at, vec2(0, -0.35), Vec2.zero(), 0.07), at.length() - 0.1), 0.14)
+  pen.line(stroke(mirrored(at), vec2(0.033, 0.04), vec2(0.04, 0.09), 0))
 }
 
 fn bread_basket(edit pen: Sketch, at: Vec2, time: F32) {

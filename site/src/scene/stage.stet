@@ -42,6 +42,9 @@ pub fn Stage.camera(self) -> Camera2d {
   Camera2d { top_left: vec2(@aside, @astern) - size / 2, size }
 }
 
+// A spot in the window runs from (0, 0) to (1, 1).
+pub fn Stage.from_window(self, spot: Vec2) -> Vec2 { @camera().top_left + spot * @camera().size }
+
 pub fn Stage.near_bank(self) -> F32 { @travelled + in_metres(mooring) }
 
 pub fn Stage.far_bank(self) -> F32 { @travelled - @river_width - in_metres(mooring) }

@@ -1,5 +1,5 @@
 // Where Charon is looking. It follows the ferry smoothly from one tick to the next.
-import shading { Vec2 }
+import shading { Vec2, mix }
 import ../rules/course { river_width }
 import ../rules/crowd { ticks_per_second }
 import ../rules/deck { in_metres }
@@ -14,9 +14,6 @@ table framing_for(phase: Phase) -> (F32, F32) {
   :returning           => (0, 190)
   :dawn                => (-70, 230)
 }
-
-// A narrow window shows more of the river's length, so that the sights still fit beside the ferry.
-const least_width: F32 = 108
 
 pub type Viewpoint { before: Stage, latest: Stage }
 
@@ -55,6 +52,9 @@ pub fn Viewpoint.follow(edit self, ferry: Ferry) {
 pub fn Viewpoint.stage(self, pixels: Vec2, progress: F32) -> Stage {
   change = @latest - @before
   between = @before + change * progress
+
+  // A narrow window shows more of the river's length, so that the sights still fit in it.
+  least_width = mix(108, 136, between.peering)
   pixel = max(between.span / pixels.y, least_width / pixels.x)
   Stage {
     ..between,

@@ -1,0 +1,49 @@
+// The lost property box: what's in it, who would rush after each thing, and buttons to toss it.
+import icons { Icon }
+import ../game
+import ../report { Report }
+import ../rules/deck { Side }
+import ../rules/longings { Longing }
+import ./words
+
+pub view LostPropertyBox(report: Report) {
+  <section class="panel box">
+    <h2>"Lost property"</h2>
+    <ul>
+      for longing in Longing.all { <Compartment report={report} longing={longing}/> }
+    </ul>
+    <small class="hint">"Under way, click the river to toss what's in your hand."</small>
+  </section>
+}
+
+view Compartment(report: Report, longing: Longing) {
+  held = report.in_box(longing)
+  can_toss = held > 0 and report.phase == :sailing
+
+  <li class="misses-{longing.name}" class.gone={held == 0}>
+    <Toss longing={longing} side={:left} can_toss={can_toss}/>
+    <button
+      class="plain item"
+      aria-pressed={game.in_hand == longing}
+      on.click={game.take_in_hand(longing)}
+    >
+      <Icon name={words.item_icon(longing)}/>
+      <span>
+        <b>"{words.item_name(longing)} ×{held}"</b>
+        <small>"{report.crowd(longing).with_commas()} miss {longing.name}"</small>
+      </span>
+    </button>
+    <Toss longing={longing} side={:right} can_toss={can_toss}/>
+  </li>
+}
+
+view Toss(longing: Longing, side: Side, can_toss: Bool) {
+  <button
+    class="plain toss"
+    aria-label="Toss the {words.item_name(longing)} {side.name}"
+    disabled={not can_toss}
+    on.click={game.order(:toss_off(longing, side))}
+  >
+    <Icon name={if side == :left { icons.chevron_left } else { icons.chevron_right }}/>
+  </button>
+}

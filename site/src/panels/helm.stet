@@ -1,0 +1,50 @@
+// Says what's going on and what to do about it, and has the buttons for loading and casting off.
+import ../game
+import ../report { Report }
+import ./words
+
+pub view Helm(report: Report) {
+  <section class="panel helm">
+    <p role="status">{advice(report)}</p>
+    if report.spilled > 0 { <small>"{report.spilled.with_commas()} overboard on this crossing"</small> }
+    if report.phase == :ready {
+      <div class="orders">
+        <button disabled={report.room == 0} on.click={game.order(:wave_aboard)}>
+          if report.room == 0 { "That's everyone" } else { "Wave {min(report.room, game.wave).with_commas()} more aboard" }
+        </button>
+        <button class="primary" on.click={game.order(:cast_off)}>"Cast off"</button>
+      </div>
+    }
+  </section>
+}
+
+fn advice(report: Report) -> Text {
+  match report.phase {
+    :boarding => "The booked load is coming aboard. Mind the gap."
+    :ready => advice_on_loading(report)
+    :sailing => advice_under_way(report)
+    :landing => "The far bank. Everybody off, and take your regrets with you."
+    :swamped => "Swamped! Everyone is walking home."
+    :returning => "Back for the next lot."
+    :dawn => "Everyone is across."
+  }
+}
+
+fn advice_on_loading(report: Report) -> Text {
+  if report.extras > 0 {
+    "{report.extras.with_commas()} extras. She sits lower, and the box wasn't packed for them."
+  } else if report.room > 0 {
+    "The box holds enough for the booked load. There's room for {report.room.with_commas()} more, if you like a gamble."
+  } else {
+    "That's the last of the queue, and the box holds enough for them."
+  }
+}
+
+fn advice_under_way(report: Report) -> Text {
+  sighting = report.current() else return "Nothing ahead now but the far bank."
+  sight = sighting.sight
+  warning = "{words.sight_name(sight.longing)} on the {sight.side.name}"
+  if sighting.is_answered { return "{warning}. Keep an eye on the rail." }
+  if report.in_box(sight.remedy) == 0 { return "{warning}, and what was packed for it is gone!" }
+  "{warning}! Toss the {words.item_name(sight.remedy)} off the {sight.side.opposite().name}."
+}
