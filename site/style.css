@@ -93,6 +93,8 @@ canvas { position: fixed; inset: 0; width: 100%; height: 100%; touch-action: non
 .box .gone .item { opacity: 0.45; }
 .box .hint { margin-top: 0.5rem; }
 
+.menu { grid-area: menu; display: flex; align-items: center; gap: 0.7rem; justify-self: end; align-self: end; padding: 0.3rem 0.7rem; white-space: nowrap; }
+
 .no-gpu { position: fixed; inset: 40% 1rem auto; text-align: center; }
 
 /* In a tall window, the panels become strips above and below the ferry. */
@@ -115,6 +117,7 @@ canvas { position: fixed; inset: 0; width: 100%; height: 100%; touch-action: non
   .ledger h1 { margin: 0; font-size: 1.1rem; }
   .ledger dl { grid-template-columns: repeat(4, 1fr); }
   .ledger dd { font-size: 1rem; }
+  .menu { align-self: start; }
   .lookout, .trim { align-self: stretch; }
   .orders, .box ul { grid-template-columns: 1fr 1fr; }
   .lookout ol { display: flex; }

@@ -6,6 +6,7 @@ import ./panels/box { LostPropertyBox }
 import ./panels/helm { Helm }
 import ./panels/ledger { Ledger }
 import ./panels/lookout { Lookout }
+import ./panels/menu { Menu }
 import ./panels/trim { Trim }
 
 view Page() {
@@ -24,6 +25,7 @@ view Page() {
         <Helm report={report}/>
         <Trim report={report}/>
         <LostPropertyBox report={report}/>
+        <Menu/>
       </div>
     }
   </main>

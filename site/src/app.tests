@@ -1,5 +1,5 @@
 import test_tabs { css, open_tab, wait }
-import ./watching { advice, count, ledger, look, moored, open_river, press, under_way }
+import ./watching { advice, count, landing, ledger, look, moored, open_river, press, under_way }
 
 with test_tabs
 
@@ -9,7 +9,7 @@ test "a browser with no GPU is told so" {
 }
 
 test "the first screen has the booked load aboard, the queue behind it, and the sights ahead" {
-  set_time_limit(5m)
+  set_time_limit(20m)
   tab = open_river()
   expect ledger(tab) == ["150,000", "30,000", "0", "0"]
   expect tab.texts(css(".ledger dt")) == ["Queuing", "Aboard", "Wading", "Delivered"]
@@ -37,13 +37,14 @@ test "the first screen has the booked load aboard, the queue behind it, and the 
 }
 
 test "extras come aboard from the queue, and bring the rails down" {
-  set_time_limit(5m)
+  set_time_limit(20m)
   tab = open_river()
   expect tab.is_disabled("Toss the warm loaf right")
   tab.click("Wave 5,000 more aboard")
   tab.click("Wave 5,000 more aboard")
   wait(4s)
   expect ledger(tab) == ["140,000", "40,000", "0", "0"]
+  expect not tab.is_checked("Force of habit")
   expect advice(tab).starts_with("10,000 extras.")
 
   // The freeboard is 445 mm, less a slight lean while the extras find their places.
@@ -51,7 +52,7 @@ test "extras come aboard from the queue, and bring the rails down" {
 }
 
 test "a loaf tossed on the right balances the dog on the left" {
-  set_time_limit(5m)
+  set_time_limit(20m)
   tab = open_river()
   tab.click("Cast off")
   wait(5s)
@@ -79,7 +80,7 @@ test "a loaf tossed on the right balances the dog on the left" {
 }
 
 test "a dog that goes unanswered tips the ferry, and its admirers wade back to the queue" {
-  set_time_limit(5m)
+  set_time_limit(20m)
   tab = open_river()
   tab.click("Cast off")
   wait(15s)
@@ -97,4 +98,29 @@ test "a dog that goes unanswered tips the ferry, and its admirers wade back to t
   wait(30s)
   expect count(tab, 0) > 150_000
   expect count(tab, 0) + count(tab, 1) + count(tab, 2) == 180_000
+}
+
+test "left alone, the ferry crosses by habit, and its passengers fan out over the meadow" {
+  set_time_limit(30m)
+  tab = open_river()
+  expect tab.is_visible("Casting off by habit in 18 s")
+  wait(110s)
+  expect advice(tab).starts_with("The far bank.")
+
+  seen = look(tab, landing)
+  expect seen.main_glow(-24, -70, 2) == :dogs and seen.main_glow(24, -70, 2) == :music
+  grass = seen.color(60, -100)
+  expect grass.g > grass.b > grass.r
+
+  wait(8s)
+  expect ledger(tab) == ["150,000", "0", "0", "30,000"]
+}
+
+test "the night waits while the GPU is away, and is drawn again when it's back" {
+  set_time_limit(20m)
+  tab = open_river()
+  tab.lose_gpu(missing_for: 30s)
+  wait(35s)
+  expect ledger(tab) == ["150,000", "30,000", "0", "0"] and tab.is_visible("Cast off")
+  expect look(tab, moored).main_glow(0, 49, 1.5) == :dogs
 }

@@ -7,6 +7,7 @@ import shading { Vec2 }
 import ./report { Report }
 import ./rules/crowd { ticks_per_second }
 import ./rules/deck { Side }
+import ./rules/habit
 import ./rules/longings { Longing }
 import ./world { World }
 
@@ -17,17 +18,22 @@ const first_night = 265
 pub const wave = 5000
 
 // A touch runs from (0, 0) to (1, 1) across the window.
-pub type Order = wave_aboard | cast_off | toss_off(Longing, Side) | touch(Vec2)
+pub type Order = wave_aboard | cast_off | toss_off(Longing, Side) | touch(Vec2) | new_night
 
 pub var has_gpu: Bool? = none
 pub var report: Report? = none
 pub var in_hand = Longing.bread
+
+// The ferry runs itself until someone gives an order.
+pub var is_habit = true
 var orders: List<Order> = []
 
 // It's carried out at the next tick.
 pub fn order(take given: Order) { @orders.push(given) }
 
 pub fn take_in_hand(longing: Longing) { @in_hand = longing }
+
+pub fn set_habit(is_on: Bool) { @is_habit = is_on }
 
 // A browser may take its GPU away, as after a long sleep, and then have none for a while.
 task find_gpu {
@@ -67,20 +73,35 @@ pub fn play(canvas: HTMLCanvasElement) {
 }
 
 fn tick(edit world: World, canvas: HTMLCanvasElement) {
-  for given in replace(edit @orders, []) { obey(edit world, given, canvas) }
+  before = world.ferry.next_sight()
+  for given in replace(edit @orders, []) {
+    if obey(edit world, given, canvas) { @is_habit = false }
+  }
+
+  if @is_habit { follow_habit(edit world) }
+  world.step()
 
   // As each sight comes up, Charon's hand goes to what was packed for it.
-  before = world.ferry.next_sight()
-  world.step()
   if world.ferry.next_sight() is some(sight) and before != sight { @in_hand = sight.remedy }
   @report = Report.of(world.ferry)
 }
 
-fn obey(edit world: World, given: Order, canvas: HTMLCanvasElement) {
+// Returns false if nothing came of the order.
+fn obey(edit world: World, given: Order, canvas: HTMLCanvasElement) -> Bool {
   match given {
     :wave_aboard => world.ferry.wave_aboard(wave)
     :cast_off => world.ferry.cast_off()
-    :toss_off(longing, side) => _ = world.ferry.toss_off(longing, side)
-    :touch(spot) => _ = world.toss_at(@in_hand, world.stage(canvas, 1).from_window(spot))
+    :new_night => world = another_night()
+    :toss_off(longing, side) => return world.ferry.toss_off(longing, side)
+    :touch(spot) => return world.toss_at(@in_hand, world.stage(canvas, 1).from_window(spot))
   }
+
+  true
 }
+
+fn follow_habit(edit world: World) {
+  habit.act(edit world.ferry)
+  if world.ferry.phase == :dawn and habit.seconds_left(world.ferry) == 0 { world = another_night() }
+}
+
+fn another_night() -> World { World(u32(Random.below(1_000_000))) }

@@ -2,6 +2,7 @@
 import ./rules/census { headcounts }
 import ./rules/course { Sight, is_in_range }
 import ./rules/ferry { Ferry, Phase }
+import ./rules/habit
 import ./rules/longings { Longing }
 
 // `crowds` and `stock` have an entry for each longing.
@@ -16,6 +17,7 @@ pub data Report {
   room: Int,
   spilled: Int,
   soakings: Int,
+  seconds_left: Int,
   lean: Int,
   freeboard: Int,
   percent_flooded: Int,
@@ -41,12 +43,17 @@ pub fn Report.of(ferry: Ferry) -> Report {
     room: ferry.room(),
     spilled: ferry.spilled,
     soakings: ferry.soakings,
+    seconds_left: habit.seconds_left(ferry),
     lean: ferry.lean(),
     freeboard: ferry.freeboard(),
     percent_flooded: ferry.percent_flooded(),
     crowds: headcounts(ferry.census.aboard),
     stock: Longing.all.map(longing => ferry.box.count(longing)),
-    sights: ferry.sights.map(sight => Sighting { sight, progress: progress_of(ferry, sight), is_answered: ferry.has_answered(sight) }),
+    sights: ferry.sights.map(sight => Sighting {
+      sight,
+      progress: progress_of(ferry, sight),
+      is_answered: ferry.has_answered(sight),
+    }),
   }
 }
 

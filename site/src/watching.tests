@@ -85,12 +85,12 @@ pub fn Picture.main_glow(self, x: F64, y: F64, reach: F64) -> Longing? {
 }
 
 table hue_of(longing: Longing) -> F64 {
-  :dogs => 174
-  :bread => 40
-  :rain => 220
-  :gossip => 290
+  :dogs    => 174
+  :bread   => 40
+  :rain    => 220
+  :gossip  => 290
   :gardens => 88
-  :music => 356
+  :music   => 356
 }
 
 fn glow_in(color: TestColor) -> Longing? {

@@ -6,15 +6,25 @@ import ./words
 pub view Helm(report: Report) {
   <section class="panel helm">
     <p role="status">{advice(report)}</p>
-    if report.spilled > 0 { <small>"{report.spilled.with_commas()} overboard on this crossing"</small> }
+    if report.spilled > 0 {
+      <small>"{report.spilled.with_commas()} overboard on this crossing"</small>
+    }
     if report.phase == :ready {
       <div class="orders">
         <button disabled={report.room == 0} on.click={game.order(:wave_aboard)}>
-          if report.room == 0 { "That's everyone" } else { "Wave {min(report.room, game.wave).with_commas()} more aboard" }
+          if report.room == 0 {
+            "That's everyone"
+          } else {
+            "Wave {min(report.room, game.wave).with_commas()} more aboard"
+          }
         </button>
         <button class="primary" on.click={game.order(:cast_off)}>"Cast off"</button>
       </div>
     }
+    if report.phase == :dawn {
+      <button class="primary" on.click={game.order(:new_night)}>"Begin another night"</button>
+    }
+    if game.is_habit { <small class="habit">{describe_habit(report)}</small> }
   </section>
 }
 
@@ -26,7 +36,7 @@ fn advice(report: Report) -> Text {
     :landing => "The far bank. Everybody off, and take your regrets with you."
     :swamped => "Swamped! Everyone is walking home."
     :returning => "Back for the next lot."
-    :dawn => "Everyone is across."
+    :dawn => verdict(report.crossing, report.soakings)
   }
 }
 
@@ -48,3 +58,26 @@ fn advice_under_way(report: Report) -> Text {
   if report.in_box(sight.remedy) == 0 { return "{warning}, and what was packed for it is gone!" }
   "{warning}! Toss the {words.item_name(sight.remedy)} off the {sight.side.opposite().name}."
 }
+
+fn describe_habit(report: Report) -> Text {
+  match report.phase {
+    :ready => "Casting off by habit in {report.seconds_left} s"
+    :dawn => "Another night falls in {report.seconds_left} s"
+    else => "Habit has the oar. Give any order to take over."
+  }
+}
+
+fn verdict(crossings: Int, soakings: Int) -> Text {
+  "Everyone is across, in {crossings} crossings and with {soakings.with_noun("soaking", "soakings")}. {remark(crossings)}"
+}
+
+table remark(crossings: Int) -> Str {
+  0..=3 => "Hades very nearly smiles."
+  4     => "Home in time to walk Cerberus."
+  5     => "One better than the timetable."
+  6     => "Just as the timetable says. Extras would be quicker."
+  else  => "There will be letters."
+}
+
+expect verdict(4, 1200)
+  == "Everyone is across, in 4 crossings and with 1,200 soakings. Home in time to walk Cerberus."

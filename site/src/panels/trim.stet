@@ -7,7 +7,8 @@ const millimetres_per_unit = 48.0
 
 pub view Trim(report: Report) {
   height = F64(report.freeboard) / millimetres_per_unit
-  degrees = (F64(report.lean) / millimetres_per_unit / half_beam).clamp(-0.6, 0.6).asin().to_degrees()
+  degrees =
+    (F64(report.lean) / millimetres_per_unit / half_beam).clamp(-0.6, 0.6).asin().to_degrees()
 
   <section class="panel trim" class.slopping={report.clearance() < 0}>
     <svg viewBox="-80 -34 160 56" aria-hidden="true">

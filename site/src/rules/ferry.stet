@@ -25,7 +25,8 @@ pub type Phase = boarding | ready | sailing | landing | swamped | returning | da
 pub data Item { longing: Longing, x: Int, splash: Int, distance: Int, tossed_at: Int }
 
 // `invited` counts the booked load and the extras, whether or not they've come aboard yet.
-// `spilled` is for this crossing, and `soakings` for the whole night.
+// `spilled` is for this crossing, and `soakings` for the whole night. `ticks_idle` is how long the
+// ferry has been waiting for Charon.
 pub type Ferry {
   pub readonly census: Census,
   pub readonly phase: Phase = :boarding,
@@ -40,6 +41,7 @@ pub type Ferry {
   pub readonly spilled: Size = 0,
   pub readonly soakings: Size = 0,
   pub readonly ticks: Int = 0,
+  pub readonly ticks_idle: Int = 0,
   rng: Rng,
 }
   claim @census.aboard.size <= @invited <= full_load
@@ -136,6 +138,7 @@ pub fn Ferry.step(edit self) {
   claim @census.delivered[..old @census.delivered.size] == old @census.delivered
 
   @ticks += 1
+  @ticks_idle = if @phase is :ready | :dawn { @ticks_idle + 1 } else { 0 }
   crowd.step(edit @census, Surroundings {
     ticks: @ticks,
     lures: @lures(),

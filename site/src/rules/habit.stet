@@ -1,10 +1,34 @@
 // What Charon does when nobody tells him otherwise. He has been at this for a very long time.
 import ./course
+import ./crowd { ticks_per_second }
 import ./deck { metre }
 import ./ferry { Ferry }
 
 // He lets the rush get going before he reaches for the box.
 const usual_lead = course.notice_range - 2 * metre
+
+const seconds_at_jetty = 18
+const seconds_at_dawn = 25
+
+// Call this before each tick.
+pub fn act(edit ferry: Ferry) {
+  if ferry.phase == :sailing { answer_sight(edit ferry) }
+  if ferry.phase != :ready { return }
+
+  // He starts the night with only the booked load, and grows bolder with each crossing.
+  wanted = ferry.booked + (ferry.crossing - 1) * 10_000
+  if seconds_left(ferry) < 16 and wanted > ferry.invited {
+    ferry.wave_aboard(wanted - ferry.invited)
+  }
+
+  if seconds_left(ferry) == 0 { ferry.cast_off() }
+}
+
+// How long it is until he casts off, or begins another night.
+pub fn seconds_left(ferry: Ferry) -> Int {
+  patience = if ferry.phase == :dawn { seconds_at_dawn } else { seconds_at_jetty }
+  max(patience - ferry.ticks_idle / ticks_per_second, 0)
+}
 
 // Tosses what was packed for the next sight off the far side, once it's within `lead`.
 pub fn answer_sight(edit ferry: Ferry, lead: Int = usual_lead) {

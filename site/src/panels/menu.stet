@@ -1,0 +1,16 @@
+// The switch that hands the ferry over to habit.
+import ../game
+
+pub view Menu() {
+  <div class="panel menu">
+    <label>
+      <input
+        type="checkbox"
+        role="switch"
+        checked={game.is_habit}
+        on.change={game.set_habit(checked)}
+      />
+      "Force of habit"
+    </label>
+  </div>
+}
