@@ -95,6 +95,29 @@ canvas { position: fixed; inset: 0; width: 100%; height: 100%; touch-action: non
 
 .menu { grid-area: menu; display: flex; align-items: center; gap: 0.7rem; justify-self: end; align-self: end; padding: 0.3rem 0.7rem; white-space: nowrap; }
 
+.bubble {
+  position: fixed;
+  width: max-content;
+  max-width: 13rem;
+  padding: 0.25rem 0.7rem;
+  border: 1px solid var(--glow);
+  border-radius: 0.8rem;
+  background: #050a12ee;
+  color: var(--glow);
+  font-style: italic;
+  line-height: 1.25;
+  text-align: center;
+  text-wrap: balance;
+  quotes: none;
+  translate: calc(-1 * var(--tail)) calc(-100% - 0.9rem);
+  transition: opacity 0.2s;
+  pointer-events: none;
+}
+
+.bubble::after { content: ""; position: absolute; top: 100%; left: var(--tail); height: 0.9rem; border-left: 2px solid; }
+
+@starting-style { .bubble { opacity: 0; } }
+
 .no-gpu { position: fixed; inset: 40% 1rem auto; text-align: center; }
 
 /* In a tall window, the panels become strips above and below the ferry. */

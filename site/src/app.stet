@@ -3,6 +3,7 @@ import browser
 import shading { Vec2, vec2 }
 import ./game
 import ./panels/box { LostPropertyBox }
+import ./panels/bubbles { Bubbles }
 import ./panels/helm { Helm }
 import ./panels/ledger { Ledger }
 import ./panels/lookout { Lookout }
@@ -17,6 +18,7 @@ view Page() {
       on.pointerdown={if event.button == 0 { game.order(:touch(spot_of(event))) }}
       on.mount={await game.play(element)}
     ></canvas>
+    <Bubbles remarks={game.remarks}/>
     if game.has_gpu == false { <p class="no-gpu" role="alert">"This page needs WebGPU."</p> }
     if game.report is some(report) {
       <div class="panels">

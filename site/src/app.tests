@@ -1,4 +1,5 @@
 import test_tabs { css, open_tab, wait }
+import ./complaints
 import ./watching { advice, count, landing, ledger, look, moored, open_river, press, under_way }
 
 with test_tabs
@@ -85,6 +86,7 @@ test "a dog that goes unanswered tips the ferry, and its admirers wade back to t
   tab.click("Cast off")
   wait(15s)
   expect tab.has_text(css(".trim p"), "cm under on the left!")
+  expect tab.texts(css(".bubble")).any(text => complaints.lines_for(:soaked).has(text))
   expect not tab.is_visible("Bilge 0% full")
   expect count(tab, 2) > 500 and count(tab, 1) + count(tab, 2) == 30_000
   expect tab.is_visible("{ledger(tab)[2]} overboard on this crossing")

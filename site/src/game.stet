@@ -2,8 +2,8 @@
 // every frame.
 import browser
 import gpu
-import graphics
 import shading { Vec2 }
+import ./chatter { Remark }
 import ./report { Report }
 import ./rules/crowd { ticks_per_second }
 import ./rules/deck { Side }
@@ -22,6 +22,7 @@ pub type Order = wave_aboard | cast_off | toss_off(Longing, Side) | touch(Vec2) 
 
 pub var has_gpu: Bool? = none
 pub var report: Report? = none
+pub var remarks: List<Remark> = []
 pub var in_hand = Longing.bread
 
 // The ferry runs itself until someone gives an order.
@@ -63,19 +64,18 @@ pub fn play(canvas: HTMLCanvasElement) {
     // A hidden tab gets no frames, so the gap is limited.
     ticks_due += min(seconds, 0.25) * ticks_per_second
     while ticks_due >= 1 {
-      tick(edit world, canvas)
+      tick(edit world)
       ticks_due -= 1
     }
 
-    graphics.resize_to_display(canvas)
-    world.draw(canvas, world.stage(canvas, F32(ticks_due)))
+    world.draw(canvas, F32(ticks_due))
   }
 }
 
-fn tick(edit world: World, canvas: HTMLCanvasElement) {
+fn tick(edit world: World) {
   before = world.ferry.next_sight()
   for given in replace(edit @orders, []) {
-    if obey(edit world, given, canvas) { @is_habit = false }
+    if obey(edit world, given) { @is_habit = false }
   }
 
   if @is_habit { follow_habit(edit world) }
@@ -84,16 +84,17 @@ fn tick(edit world: World, canvas: HTMLCanvasElement) {
   // As each sight comes up, Charon's hand goes to what was packed for it.
   if world.ferry.next_sight() is some(sight) and before != sight { @in_hand = sight.remedy }
   @report = Report.of(world.ferry)
+  @remarks = world.chatter.remarks
 }
 
 // Returns false if nothing came of the order.
-fn obey(edit world: World, given: Order, canvas: HTMLCanvasElement) -> Bool {
+fn obey(edit world: World, given: Order) -> Bool {
   match given {
     :wave_aboard => world.ferry.wave_aboard(wave)
     :cast_off => world.ferry.cast_off()
     :new_night => world = another_night()
     :toss_off(longing, side) => return world.ferry.toss_off(longing, side)
-    :touch(spot) => return world.toss_at(@in_hand, world.stage(canvas, 1).from_window(spot))
+    :touch(spot) => return world.toss_at(@in_hand, spot)
   }
 
   true

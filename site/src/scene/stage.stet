@@ -45,6 +45,8 @@ pub fn Stage.camera(self) -> Camera2d {
 // A spot in the window runs from (0, 0) to (1, 1).
 pub fn Stage.from_window(self, spot: Vec2) -> Vec2 { @camera().top_left + spot * @camera().size }
 
+pub fn Stage.to_window(self, at: Vec2) -> Vec2 { (at - @camera().top_left) / @camera().size }
+
 pub fn Stage.near_bank(self) -> F32 { @travelled + in_metres(mooring) }
 
 pub fn Stage.far_bank(self) -> F32 { @travelled - @river_width - in_metres(mooring) }
