@@ -15,7 +15,10 @@ view Page() {
     <canvas
       role="img"
       aria-label="Charon's ferry from above, packed with shades that glow in six colours."
-      on.pointerdown={if event.button == 0 { game.order(:touch(spot_of(event))) }}
+      on.pointerdown={if event.button == 0 { game.press(spot_of(event)) }}
+      on.pointermove={game.drag(spot_of(event))}
+      on.pointerup={game.let_go()}
+      on.pointercancel={game.let_go()}
       on.mount={await game.play(element)}
     ></canvas>
     <Bubbles remarks={game.remarks}/>

@@ -126,3 +126,16 @@ test "the night waits while the GPU is away, and is drawn again when it's back" 
   expect ledger(tab) == ["150,000", "30,000", "0", "0"] and tab.is_visible("Cast off")
   expect look(tab, moored).main_glow(0, 49, 1.5) == :dogs
 }
+
+test "the spyglass magnifies whoever is under it, for as long as it's held" {
+  set_time_limit(20m)
+  tab = open_river()
+  press(tab, moored, 0, 49)
+  wait(3s)
+  expect look(tab, moored).main_glow(-15, 49, 5) == :dogs
+
+  tab.pointer_up()
+  wait(2s)
+  expect look(tab, moored).main_glow(-15, 49, 5) is none
+  expect tab.is_checked("Force of habit")
+}

@@ -28,7 +28,11 @@ pub fn lines_for(mood: Mood) -> List<Text> {
       "Is the water meant to be that close?",
       "I can't breathe. Well, still.",
     ]
-    :damp => ["My shroud is getting wet.", "Not again. This is how I got here.", "Should the floor be a wall?"]
+    :damp => [
+      "My shroud is getting wet.",
+      "Not again. This is how I got here.",
+      "Should the floor be a wall?",
+    ]
     :soaked => [
       "I want my obol back!",
       "I shall be writing to Hades.",
@@ -44,10 +48,10 @@ pub fn lines_for(mood: Mood) -> List<Text> {
 }
 
 table cries_for(longing: Longing) -> List<Text> {
-  :dogs => ["DOG!", "Who's a good boy? Who WAS a good boy?", "Biscuit? Is that you?"]
-  :bread => ["It's still warm!", "Oh, the crust on it.", "Was anybody buried with butter?"]
-  :rain => ["I can smell the pavement!", "And to think I used to go indoors.", "The garden needed that."]
-  :gossip => ["She did WHAT?", "With the vicar?", "Hush, I can't make out the names."]
+  :dogs    => ["DOG!", "Who's a good boy? Who WAS a good boy?", "Biscuit? Is that you?"]
+  :bread   => ["It's still warm!", "Oh, the crust on it.", "Was anybody buried with butter?"]
+  :rain    => ["I can smell the pavement!", "And to think I used to go indoors.", "The garden needed that."]
+  :gossip  => ["She did WHAT?", "With the vicar?", "Hush, I can't make out the names."]
   :gardens => ["That wants deadheading.", "Who's watering my tomatoes?", "I only want a cutting."]
-  :music => ["That's our song!", "I've still got the knees for it.", "Flat. Oh, beautifully flat."]
+  :music   => ["That's our song!", "I've still got the knees for it.", "Flat. Oh, beautifully flat."]
 }

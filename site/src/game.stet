@@ -27,10 +27,22 @@ pub var in_hand = Longing.bread
 
 // The ferry runs itself until someone gives an order.
 pub var is_habit = true
+var held: Vec2? = none
 var orders: List<Order> = []
 
 // It's carried out at the next tick.
 pub fn order(take given: Order) { @orders.push(given) }
+
+pub fn press(spot: Vec2) {
+  @held = spot
+  order(:touch(spot))
+}
+
+pub fn drag(spot: Vec2) {
+  if @held is not none { @held = spot }
+}
+
+pub fn let_go() { @held = none }
 
 pub fn take_in_hand(longing: Longing) { @in_hand = longing }
 
@@ -79,7 +91,7 @@ fn tick(edit world: World) {
   }
 
   if @is_habit { follow_habit(edit world) }
-  world.step()
+  world.step(@held)
 
   // As each sight comes up, Charon's hand goes to what was packed for it.
   if world.ferry.next_sight() is some(sight) and before != sight { @in_hand = sight.remedy }
@@ -94,7 +106,7 @@ fn obey(edit world: World, given: Order) -> Bool {
     :cast_off => world.ferry.cast_off()
     :new_night => world = another_night()
     :toss_off(longing, side) => return world.ferry.toss_off(longing, side)
-    :touch(spot) => return world.toss_at(@in_hand, spot)
+    :touch(spot) => return world.touch(@in_hand, spot)
   }
 
   true

@@ -8,30 +8,43 @@ import ./rules/ferry { Ferry }
 import ./scene/flotsam
 import ./scene/picture
 import ./scene/shades { Shades }
+import ./scene/spyglass { Spyglass }
 import ./scene/stage { Stage }
 import ./scene/viewpoint { Viewpoint }
 import ./rules/longings { Longing }
 
 // `shades` is only a copy for the GPU, and is made again after each tick.
-pub type World { pub ferry: Ferry, pub readonly chatter: Chatter, viewpoint: Viewpoint, pixels: Vec2 = vec2(1, 1), shades: Shades? = none }
+pub type World {
+  pub ferry: Ferry,
+  pub readonly chatter: Chatter,
+  viewpoint: Viewpoint,
+  spyglass: Spyglass = Spyglass(),
+  pixels: Vec2 = vec2(1, 1),
+  shades: Shades? = none,
+}
 
 pub fn World.new(seed: u32) -> World {
   ferry = Ferry(seed)
   World { chatter: Chatter(seed), viewpoint: Viewpoint.of(ferry), ferry }
 }
 
-pub fn World.step(edit self) {
+// `held` is where the pointer is, if it's down.
+pub fn World.step(edit self, held: Vec2?) {
+  @spyglass.step(held)
   @ferry.step()
   @viewpoint.follow(@ferry)
   @chatter.step(@ferry, @stage())
   @forget_gpu()
 }
 
-// Returns false if nothing was tossed, as when that spot in the window is on the deck.
-pub fn World.toss_at(edit self, longing: Longing, spot: Vec2) -> Bool {
+// A touch on the river tosses an item there, if it can. Any other raises the spyglass, and returns
+// false.
+pub fn World.touch(edit self, longing: Longing, spot: Vec2) -> Bool {
   at = @stage().from_window(spot)
   (x, ahead) = ((at.x * metre).to_int_clamped(), (-at.y * metre).to_int_clamped())
-  at.x.abs() > deck.rail_at(at.y) and @ferry.toss(longing, x, ahead)
+  if at.x.abs() > deck.rail_at(at.y) and @ferry.toss(longing, x, ahead) { return true }
+  @spyglass.raise(spot)
+  false
 }
 
 pub fn World.forget_gpu(edit self) { @shades = none }
@@ -44,6 +57,6 @@ pub fn World.draw(edit self, canvas: HTMLCanvasElement, progress: F32) {
   @pixels = vec2(F32(max(canvas.width, 1)), F32(max(canvas.height, 1)))
   stage = @viewpoint.stage(@pixels, progress)
   shades = @shades.take() else Shades.of(@ferry.census)
-  picture.draw(canvas, shades, flotsam.around(@ferry, stage), stage)
+  picture.draw(canvas, stage, shades, flotsam.around(@ferry, stage), @spyglass)
   @shades = shades
 }

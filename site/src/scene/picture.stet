@@ -1,7 +1,7 @@
 // Puts a frame together. Whatever glows is drawn first, and a blurred copy of it then lights the
 // water and the timbers.
 import browser
-import graphics { Fragment, Frame, Texture }
+import graphics { Frame, RenderPass, Texture }
 import shading { Rgb, Vec2, black, exp, transparent, vec2 }
 import ./banks
 import ./boat
@@ -9,45 +9,68 @@ import ./fittings
 import ./flotsam { Flotsam }
 import ./river
 import ./shades { Shades }
+import ./spyglass { Spyglass }
 import ./stage { Stage }
 
 const glow_pixels = 256
+const lens_pixels = 640
 const blur_taps = 8
 
 // Neither the wake nor the lantern shows any farther to the side than this.
 const ferry_reach = 120
 
-pub fn draw(canvas: HTMLCanvasElement, shades: Shades, things: List<Flotsam>, stage: Stage) {
+pub fn draw(
+  canvas: HTMLCanvasElement,
+  stage: Stage,
+  shades: Shades,
+  things: List<Flotsam>,
+  lens: Spyglass,
+) {
   var frame = Frame.new(canvas)
-  figures = frame.render_to_texture(frame.width, frame.height, transparent, (edit pass) => {
-    pass.camera = stage.camera()
-    shades.draw(edit pass, stage)
-    flotsam.draw(edit pass, stage, things)
+  figures = frame.render_to_texture(
+    frame.width,
+    frame.height,
+    transparent,
+    (edit pass) => draw_figures(edit pass, stage, shades, things),
+  )
+  close_up = lens.close_up(stage, lens_pixels)
+  magnified = frame.render_to_texture(lens_pixels, lens_pixels, transparent, (edit pass) => {
+    if lens.is_raised() { draw_figures(edit pass, close_up, shades, things) }
   })
 
   halo = blurred(edit frame, figures, vec2(1.6, 1.6) / stage.camera().size)
   glow = blurred(edit frame, halo, vec2(13, 13) / stage.camera().size)
-  frame.render_to_screen(black, (edit pass) => {
-    pass.camera = stage.camera()
-    pass.fill(pixel => {
-      figure = figures.sample(pixel.uv)
-      color = backdrop(stage, pixel, glow) * (1 - figure.a)
-        + figure.rgb()
-        + halo.sample(pixel.uv).rgb() * 0.28
-      (color * (1.1 - (pixel.uv - 0.5).length_squared())).map(developed)
-    })
-  })
+  frame.render_to_screen(black, (edit pass) => pass.fill(pixel => {
+    on_lens = lens.on_lens(stage, stage.from_window(pixel.uv))
+    (at, figure) = if lens.is_raised() and on_lens.length() < 1 {
+      (close_up.from_window(on_lens / 2 + 0.5), magnified.sample(on_lens / 2 + 0.5))
+    } else {
+      (
+        stage.from_window(pixel.uv),
+        figures.sample(pixel.uv) + halo.sample(pixel.uv).rgb().with_alpha(0) * 0.28,
+      )
+    }
+
+    scene = backdrop(stage, at, glow) * (1 - figure.a) + figure.rgb()
+    color = if lens.is_raised() { spyglass.framed(scene, on_lens) } else { scene }
+    (color * (1.1 - (pixel.uv - 0.5).length_squared())).map(developed)
+  }))
+}
+
+fn draw_figures(edit pass: RenderPass, stage: Stage, shades: Shades, things: List<Flotsam>) {
+  pass.camera = stage.camera()
+  shades.draw(edit pass, stage)
+  flotsam.draw(edit pass, stage, things)
 }
 
 // Deepens the shadows, and lets the brightest colours fade gently to white.
 fn developed(amount: F32) -> F32 { (1 - exp(max(amount, 0) * -1.6)).pow(1.12) }
 
-fn backdrop(stage: Stage, pixel: Fragment, glow: Texture) -> Rgb {
-  at = pixel.position_2d()
+fn backdrop(stage: Stage, at: Vec2, glow: Texture) -> Rgb {
   ripple = river.ripple(stage, at)
-  reflected = glow.sample(pixel.uv + ripple * vec2(14, 4) / stage.camera().size).rgb()
+  reflected = glow.sample(stage.to_window(at + ripple * vec2(14, 4))).rgb()
   water = river.water(stage, at, ripple, reflected) + river.mist(stage, at)
-  light = glow.sample(pixel.uv).rgb()
+  light = glow.sample(stage.to_window(at)).rgb()
   land = banks.over(water, stage, at, light)
   if at.x.abs() > ferry_reach { return land }
   fittings.over(boat.over(land, stage, at, light), stage, stage.to_deck(at))
