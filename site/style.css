@@ -118,6 +118,9 @@ canvas { position: fixed; inset: 0; width: 100%; height: 100%; touch-action: non
 
 @starting-style { .bubble { opacity: 0; } }
 
+.help { width: 36rem; }
+.help :is(p, .row) { margin-block: 0.7rem; }
+
 .no-gpu { position: fixed; inset: 40% 1rem auto; text-align: center; }
 
 /* In a tall window, the panels become strips above and below the ferry. */
@@ -128,7 +131,7 @@ canvas { position: fixed; inset: 0; width: 100%; height: 100%; touch-action: non
     grid-template:
       "ledger ledger" auto
       "lookout trim" auto
-      ". menu" 1fr
+      "menu menu" 1fr
       "helm helm" auto
       "box box" auto / 1fr 8.5rem;
     gap: 0.3rem;
@@ -145,4 +148,15 @@ canvas { position: fixed; inset: 0; width: 100%; height: 100%; touch-action: non
   .orders, .box ul { grid-template-columns: 1fr 1fr; }
   .lookout ol { display: flex; }
   .lookout li { flex: 1; flex-direction: column; gap: 0; padding: 0.1rem; text-align: center; word-spacing: 100vw; }
+}
+
+/* A phone on its side has no height to spare. */
+@media (min-aspect-ratio: 5 / 4) and (max-height: 520px) {
+  .panels { gap: 0.3rem; padding: 0.3rem; }
+  .panel { padding: 0.35rem 0.6rem; }
+  .ledger h1 { margin: 0; font-size: 1.1rem; }
+  .ledger dl { grid-template-columns: repeat(4, 1fr); }
+  .ledger dd { font-size: 1rem; }
+  .lookout li { padding-block: 0.1rem; }
+  .trim svg { display: none; }
 }

@@ -2,16 +2,18 @@
 import browser
 import shading { Vec2, vec2 }
 import ./game
+import ./keyboard
 import ./panels/box { LostPropertyBox }
 import ./panels/bubbles { Bubbles }
 import ./panels/helm { Helm }
+import ./panels/help { Help }
 import ./panels/ledger { Ledger }
 import ./panels/lookout { Lookout }
 import ./panels/menu { Menu }
 import ./panels/trim { Trim }
 
 view Page() {
-  <main class="dark">
+  <main class="dark" on.keydown={keyboard.hear(event)}>
     <canvas
       role="img"
       aria-label="Charon's ferry from above, packed with shades that glow in six colours."
@@ -33,6 +35,7 @@ view Page() {
         <Menu/>
       </div>
     }
+    if game.is_paused { <Help/> }
   </main>
 }
 

@@ -1,4 +1,4 @@
-import test_tabs { css, open_tab, wait }
+import test_tabs { BoundingBox, css, open_tab, wait }
 import ./complaints
 import ./watching { advice, count, landing, ledger, look, moored, open_river, press, under_way }
 
@@ -138,4 +138,48 @@ test "the spyglass magnifies whoever is under it, for as long as it's held" {
   wait(2s)
   expect look(tab, moored).main_glow(-15, 49, 5) is none
   expect tab.is_checked("Force of habit")
+}
+
+test "the keys give orders, and nothing moves while the help is open" {
+  set_time_limit(20m)
+  tab = open_river()
+  tab.press("w")
+  tab.press("?")
+  wait(3s)
+  expect tab.is_visible("Standing orders") and count(tab, 1) == 30_000
+  tab.click("Back to work")
+  wait(2s)
+  expect count(tab, 1) == 35_000
+
+  // A key that's held down tosses only one item.
+  for key in ["c", "up"] { tab.press(key) }
+  tab.key_down("right")
+  tab.key_repeat("right")
+  tab.key_up("right")
+  wait(1s)
+  expect tab.texts(css("[aria-pressed=true] b")) == ["chewed bone ×1"]
+
+  tab.click("Help")
+  tab.click("Start a new night")
+  wait(1s)
+  expect ledger(tab) == ["150,000", "30,000", "0", "0"] and tab.is_visible("Cast off")
+}
+
+test "the panels fit a phone, either way up, and leave the ferry clear" {
+  set_time_limit(20m)
+  tab = open_river()
+  for (width, height) in [(390, 800), (800, 390)] {
+    tab.resize(width, height)
+    middle = BoundingBox {
+      x: F64(width) / 2 - 90,
+      y: F64(height) / 2 - 90,
+      width: 180,
+      height: 180,
+    }
+
+    for panel in tab.bounding_boxes(css(".panel")) {
+      expect panel.x + panel.width <= F64(width) and panel.y + panel.height <= F64(height)
+      expect not panel.overlaps(middle)
+    }
+  }
 }

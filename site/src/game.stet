@@ -23,6 +23,7 @@ pub type Order = wave_aboard | cast_off | toss_off(Longing, Side) | touch(Vec2) 
 pub var has_gpu: Bool? = none
 pub var report: Report? = none
 pub var remarks: List<Remark> = []
+pub var is_paused = false
 pub var in_hand = Longing.bread
 
 // The ferry runs itself until someone gives an order.
@@ -46,6 +47,8 @@ pub fn let_go() { @held = none }
 
 pub fn take_in_hand(longing: Longing) { @in_hand = longing }
 
+pub fn set_paused(is_on: Bool) { @is_paused = is_on }
+
 pub fn set_habit(is_on: Bool) { @is_habit = is_on }
 
 // A browser may take its GPU away, as after a long sleep, and then have none for a while.
@@ -68,7 +71,7 @@ pub fn play(canvas: HTMLCanvasElement) {
   loop {
     now = await Window.next_frame()
     seconds = (now - replace(edit last_frame, now)) / 1000.0
-    if @has_gpu != true {
+    if @has_gpu != true or @is_paused {
       world.forget_gpu()
       continue
     }

@@ -1,4 +1,4 @@
-// The switch that hands the ferry over to habit.
+// The switch that hands the ferry over to habit, and the way to the help.
 import ../game
 
 pub view Menu() {
@@ -12,5 +12,6 @@ pub view Menu() {
       />
       "Force of habit"
     </label>
+    <button class="link" on.click={game.set_paused(true)}>"Help"</button>
   </div>
 }

@@ -1,0 +1,32 @@
+// How to play. The river stands still while this is open.
+import widgets/dialog { Dialog }
+import widgets/shortcuts
+import ../game
+import ../keyboard
+
+pub view Help() {
+  <Dialog class="help" aria-label="Standing orders" on.close={game.set_paused(false)}>
+    <h2>"Standing orders"</h2>
+    <p>"You are Charon. Get the whole queue over the Styx in as few crossings as you dare."</p>
+    <p>
+      "Each shade glows with the colour of what it misses, and rushes to the rail for a glimpse. "
+      "Toss lost property off the other side, to draw a crowd of about the same size. "
+      "Or toss something for the same crowd, and it splits in two."
+    </p>
+    <p>
+      "The box always holds enough for the booked load. Extras bring the rails down and upset the sums. "
+      "Anyone who spills wades back to the queue, and if the bilge fills, they all do."
+    </p>
+    <p>"Press and hold on the crowd to see their faces."</p>
+    <div class="wide-only"><shortcuts.Sheet commands={keyboard.commands}/></div>
+    <div class="row">
+      <button class="primary" on.click={game.set_paused(false)}>"Back to work"</button>
+      <button
+        on.click={
+          game.order(:new_night)
+          game.set_paused(false)
+        }
+      >"Start a new night"</button>
+    </div>
+  </Dialog>
+}
