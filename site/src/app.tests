@@ -18,8 +18,11 @@ test "the first screen has the booked load aboard, the queue behind it, and the 
   expect tab.texts(css(".lookout b")) == [
     "A paddling dog", "A pair of gossips", "A small shower", "A grand piano", "A baker's basket",
   ]
-  expect tab.texts(css(".lookout small"))[..3]
-    == ["4,500 rush to the left", "4,000 rush to the right", "4,500 rush to the right"]
+  expect tab.texts(css(".lookout small"))[..3] == [
+    "4,500 will rush to the left",
+    "4,000 will rush to the right",
+    "4,500 will rush to the right",
+  ]
 
   seen = look(tab, moored)
   expect Set.of(seen.glows_around(0, 0, 20)).size >= 5
@@ -74,6 +77,7 @@ test "a loaf tossed on the right balances the dog on the left" {
   wait(6s)
   expect advice(tab) == "A pair of gossips on the right! Toss the chewed bone off the left."
   expect tab.texts(css("[aria-pressed=true] small")) == ["4,500 miss dogs"]
+  expect tab.texts(css(".is-passed :is(b, small)")) == ["A paddling dog", "Gone"]
   tab.click("Toss the chewed bone left")
   wait(7800ms)
   next = look(tab, under_way)

@@ -25,7 +25,8 @@ pub fn hear(key: KeyEvent) {
     :wave_aboard => game.order(:wave_aboard)
     :cast_off => game.order(:cast_off)
     :toss(side) => game.order(:toss_off(game.in_hand, side))
-    :rummage(by) => game.take_in_hand(Longing.all[(Int(game.in_hand) + by).floor_mod(Longing.all.size)])
+    :rummage(by) =>
+      game.take_in_hand(Longing.all[(Int(game.in_hand) + by).floor_mod(Longing.all.size)])
     :help => game.set_paused(true)
   }
 }

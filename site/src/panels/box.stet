@@ -12,7 +12,9 @@ pub view LostPropertyBox(report: Report) {
     <ul>
       for longing in Longing.all { <Compartment report={report} longing={longing}/> }
     </ul>
-    <small class="hint">"Under way, click the river to toss what's in your hand."</small>
+    <small class="hint">
+      "Under way, click the river to toss what you've picked. Press the crowd for a closer look."
+    </small>
   </section>
 }
 
@@ -30,7 +32,7 @@ view Compartment(report: Report, longing: Longing) {
       <Icon name={words.item_icon(longing)}/>
       <span>
         <b>"{words.item_name(longing)} ×{held}"</b>
-        <small>"{report.crowd(longing).with_commas()} miss {longing.name}"</small>
+        <small>"{report.crowd(longing).with_noun("misses", "miss")} {longing.name}"</small>
       </span>
     </button>
     <Toss longing={longing} side={:right} can_toss={can_toss}/>

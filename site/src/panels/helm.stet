@@ -9,11 +9,12 @@ pub view Helm(report: Report) {
     if report.spilled > 0 {
       <small>"{report.spilled.with_commas()} overboard on this crossing"</small>
     }
+    if game.is_habit { <small>{describe_habit(report)}</small> }
     if report.phase == :ready {
       <div class="orders">
         <button disabled={report.room == 0} on.click={game.order(:wave_aboard)}>
           if report.room == 0 {
-            "That's everyone"
+            "That's the lot"
           } else {
             "Wave {min(report.room, game.wave).with_commas()} more aboard"
           }
@@ -24,7 +25,6 @@ pub view Helm(report: Report) {
     if report.phase == :dawn {
       <button class="primary" on.click={game.order(:new_night)}>"Begin another night"</button>
     }
-    if game.is_habit { <small class="habit">{describe_habit(report)}</small> }
   </section>
 }
 

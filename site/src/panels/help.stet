@@ -26,7 +26,9 @@ pub view Help() {
           game.order(:new_night)
           game.set_paused(false)
         }
-      >"Start a new night"</button>
+      >
+        "Start a new night"
+      </button>
     </div>
   </Dialog>
 }

@@ -14,11 +14,15 @@ pub view Lookout(report: Report) {
           <Icon name={words.sight_icon(longing)}/>
           <div>
             <b>{words.sight_name(longing)}</b>
-            <small>
-              "{report.crowd(longing).with_commas()} "
-              <span>"rush to the "</span>
-              {sighting.sight.side.name}
-            </small>
+            if sighting.progress == :passed {
+              <small>"Gone"</small>
+            } else {
+              <small>
+                "{report.crowd(longing).with_commas()} "
+                <span>"will rush to the "</span>
+                {sighting.sight.side.name}
+              </small>
+            }
           </div>
         </li>
       }

@@ -24,6 +24,7 @@ pub view Trim(report: Report) {
 }
 
 fn describe_rail(report: Report) -> Text {
+  if report.freeboard <= 0 { return "Awash from end to end" }
   centimetres = report.clearance().abs().ceil_div(10)
   if report.clearance() >= 0 { return "{centimetres} cm to spare" }
   "{centimetres} cm under on the {Side.of(report.lean).name}!"

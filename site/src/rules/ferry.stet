@@ -202,7 +202,7 @@ fn Ferry.sail(edit self) {
   @distance += eased(sailing_speed, @distance, river_width(@sights) - @distance)
   @ship_water()
   if @freeboard() <= 0 {
-    @phase = :swamped
+    (@phase, @bilge) = (:swamped, hull.brimful)
   } else if @distance >= river_width(@sights) {
     @phase = :landing
   }

@@ -69,6 +69,7 @@ test "a full ferry that's left to itself is swamped, and everyone wades back to 
   expect ferry.phase == :swamped
 
   ferry.run_while(:swamped)
+  expect ferry.percent_flooded() == 100
   ferry.run_while(:returning)
   while not ferry.census.wading.is_empty() or ferry.phase == :boarding { ferry.step() }
   expect (ferry.phase, ferry.crossing, ferry.soakings, ferry.bilge) == (:ready, 2, 60_000, 0)

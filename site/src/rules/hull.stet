@@ -13,6 +13,9 @@ const shades_per_millimetre = 72
 const buckets_per_millimetre = 100
 const buckets_bailed = 6
 
+// This much water keeps even an empty ferry under.
+pub const brimful = empty_freeboard * buckets_per_millimetre
+
 // How many millimetres the right rail is lower than it would be on a level deck. The lean is never
 // stored, so it can't disagree with where the passengers stand.
 pub fn lean(aboard: [Passenger]) -> Int {

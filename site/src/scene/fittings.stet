@@ -9,11 +9,13 @@ const bone = rgb(0.62, 0.52, 0.36)
 
 // `place` is measured on the deck, so that these lean with it.
 pub fn over(below: Rgb, stage: Stage, place: Vec2) -> Rgb {
-  if place.y > 0 {
+  fitted = if place.y > 0 {
     sweep(below, stage, place - vec2(7, 41.5))
   } else {
     prow(below, stage, place + vec2(0, 48))
   }
+
+  fitted.mix(below, stage.sunk * 0.85)
 }
 
 fn sweep(below: Rgb, stage: Stage, place: Vec2) -> Rgb {

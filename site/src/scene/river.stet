@@ -17,10 +17,15 @@ pub fn water(stage: Stage, at: Vec2, ripple: Vec2, light: Rgb) -> Rgb {
 
   // The contours of the eddies show as fine threads of current.
   thread = smoothstep(0.86, 1, sin(eddy * 46 + ripple.x * 2.5)) * smoothstep(0.2, 0.8, swirl)
+
+  // The six colours blur to a brownish grey, which the water turns cool.
+  vivid = light * 1.3
+    - min(light.r, min(light.g, light.b)) * 0.6
+    + rgb(-0.5, 0, 0.5) * min(light.r, light.b)
   glint = smoothstep(0.05, 0.5, ripple.x + ripple.y)
   rgb(0.001, 0.003, 0.008).mix(rgb(0.002, 0.013, 0.022), eddy)
     + rgb(0.004, 0.017, 0.024) * thread
-    + light * (0.1 + glint * 0.7 + thread * 0.5)
+    + vivid * (0.1 + glint * 0.7 + thread * 0.5)
 }
 
 // `outside` is how far the water is from the hull.

@@ -63,12 +63,14 @@ pub fn passenger(stage: Stage, standing: Passenger) -> Wisp {
   }
 }
 
-// Waders flail as they hit the water, and then give the hull a wide berth.
+// Waders flail as they hit the water, and then give the hull a wide berth, in a file for each
+// longing.
 pub fn wader(stage: Stage, soaked: Wader) -> Wisp {
   (own, fell_at) = (quirk(soaked.shade, 10), F32(soaked.x) / 1000)
   (shock, distance) = (exp(F32(soaked.ticks_wet) * -0.07), F32(soaked.distance) / 1000)
-  lane = sign(fell_at) * (35 + own * 7 + quirk(soaked.shade, 11).powi(3) * 11)
-    + sin(distance * 0.11 + own * 3) * 1.8
+  file = F32(Int(longing_of(soaked.shade)))
+  lane = sign(fell_at) * (35 + file * 3.2 + own * 3 + quirk(soaked.shade, 11).powi(3) * 7)
+    + sin(distance * 0.11 + own) * 1.8
   Wisp {
     shade: soaked.shade,
     at: vec2(
@@ -76,7 +78,7 @@ pub fn wader(stage: Stage, soaked: Wader) -> Wisp {
       stage.travelled - distance - stage.lag * 4,
     ),
     velocity: vec2((lane - fell_at) * shock + sin(stage.time * 9 + own * 70) * 2, 5),
-    brightness: 0.9 + shock * 1.5,
+    brightness: 0.6 + shock * 0.8,
   }
 }
 

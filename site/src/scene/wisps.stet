@@ -55,7 +55,10 @@ fn place(stage: Stage, wisp: Wisp, within: Vec2) -> Vec2 {
 fn corner(stage: Stage, wisp: Wisp, within: Vec2) -> Corner {
   own = quirk(wisp.shade, 3)
   twinkle = 0.55 + own.powi(4) * 1.8 + sin(stage.time * 2 + own * 90) * 0.2
-  color = (glow_of(longing_of(wisp.shade)) + 0.02) * (wisp.brightness * twinkle)
+
+  // One that's drawn too large is dimmed, or the crowd would wash out in a small window.
+  dimming = (head_radius / drawn_radius(stage)).pow(0.7)
+  color = (glow_of(longing_of(wisp.shade)) + 0.02) * (wisp.brightness * twinkle * dimming)
   Corner { within, color, flutter: own * 40 - stage.time * 7 }
 }
 
