@@ -71,13 +71,11 @@ pub fn play(canvas: HTMLCanvasElement) {
   loop {
     now = await Window.next_frame()
     seconds = (now - replace(edit last_frame, now)) / 1000.0
-    if @has_gpu != true or @is_paused {
-      world.forget_gpu()
-      continue
-    }
+    if @has_gpu != true or @is_paused { world.forget_gpu() }
+    if @has_gpu != true { continue }
 
     // A hidden tab gets no frames, so the gap is limited.
-    ticks_due += min(seconds, 0.25) * ticks_per_second
+    if not @is_paused { ticks_due += min(seconds, 0.25) * ticks_per_second }
     while ticks_due >= 1 {
       tick(edit world)
       ticks_due -= 1

@@ -98,16 +98,14 @@ pub fn queuer(stage: Stage, shade: Shade, ahead: F32) -> Wisp {
 
 // On the far bank each longing takes a path of its own, and newcomers push the others along it.
 fn arrival(stage: Stage, shade: Shade, behind: F32) -> Wisp {
-  since = max(behind + min(stage.boarding_rate, 0) * stage.lag, 0)
+  clearing_jetty = (1 - stage.unloading) * 1600
+  since = max(behind + min(stage.boarding_rate, 0) * stage.lag, 0) + clearing_jetty
+  on_jetty = vec2(quirk(shade, 10) * 7 - 3.5, stage.far_bank() + 7 - min(since / 110, 13))
+
   radius = sqrt(since) * (0.25 + quirk(shade, 11).powi(4) * 0.09)
-  across =
-    (quirk(shade, 8) + quirk(shade, 9) - 1) * 0.6 + sin(radius * 0.09 - stage.time * 0.5) * 0.22
+  sway = sin(radius * 0.09 - stage.time * 0.5) * 0.22
+  across = (quirk(shade, 8) + quirk(shade, 9) - 1) * 0.6 + sway
   outward = direction((F32(Int(longing_of(shade))) - 2.5 + across) * 0.42 - pi / 2)
-  Wisp {
-    shade,
-    at: vec2(quirk(shade, 10) * 7 - 3.5, stage.far_bank() + 7 - min(since / 110, 13))
-      + outward * radius * smoothstep(4, 16, radius),
-    velocity: outward * 3,
-    brightness: 0.45,
-  }
+  at = on_jetty + outward * radius * smoothstep(4, 16, radius)
+  Wisp { shade, at, velocity: outward * 3, brightness: 0.6 + sin(radius * 0.2 - stage.time * 1.5) * 0.2 }
 }

@@ -31,8 +31,9 @@ pub data Stage {
   // This does so when a rush begins, and dims the bystanders so that the rush stands out.
   hush: F32,
 
-  // And this does when Charon peers ahead before a crossing.
+  // And these do when Charon peers ahead before a crossing, and while he's unloading after one.
   peering: F32,
+  unloading: F32,
 }
 
 pub Stage is vector

@@ -12,7 +12,7 @@ table framing_for(phase: Phase) -> (F32, F32) {
   :sailing or :swamped => (-3, 118)
   :landing             => (-36, 170)
   :returning           => (0, 190)
-  :dawn                => (-70, 230)
+  :dawn                => (-72, 250)
 }
 
 pub type Viewpoint { before: Stage, latest: Stage }
@@ -37,6 +37,7 @@ fn stage_of(ferry: Ferry) -> Stage {
     sunk: if ferry.phase == :swamped { 1 } else { 0 },
     hush: if ferry.lures().is_empty() { 0 } else { 1 },
     peering: if ferry.phase == :ready { 1 } else { 0 },
+    unloading: if ferry.phase == :landing { 1 } else { 0 },
   }
 }
 
@@ -44,8 +45,8 @@ fn stage_of(ferry: Ferry) -> Stage {
 pub fn Viewpoint.follow(edit self, ferry: Ferry) {
   @before = @latest
   now = stage_of(ferry)
-  Stage { astern, span, way, sunk, hush, peering, .. } = @before + (now - @before) * 0.05
-  @latest = Stage { ..now, astern, span, way, sunk, hush, peering }
+  Stage { astern, span, way, sunk, hush, peering, unloading, .. } = @before + (now - @before) * 0.05
+  @latest = Stage { ..now, astern, span, way, sunk, hush, peering, unloading }
 }
 
 // `progress` is how far the picture has come from the tick before to the latest, from 0 to 1.
