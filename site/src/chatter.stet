@@ -2,7 +2,7 @@
 import random { Rng }
 import shading { Vec2, vec2 }
 import ./complaints { Mood }
-import ./rules/census { Wader }
+import ./rules/census { Passenger, Wader }
 import ./rules/crowd { ticks_per_second }
 import ./rules/ferry { Ferry }
 import ./rules/longings { Longing, Shade, longing_of }
@@ -60,7 +60,7 @@ fn pick_speaker(ferry: Ferry, stage: Stage, edit rng: Rng) -> Speaker? {
 }
 
 // During a rush, the bystanders can't get a word in.
-fn mood_aboard(ferry: Ferry, passenger: census.Passenger) -> Mood? {
+fn mood_aboard(ferry: Ferry, passenger: Passenger) -> Mood? {
   (longing, lures) = (longing_of(passenger.shade), ferry.lures())
   if ferry.phase == :landing { return :arriving }
   if passenger.stance.thrill > 0.5 and lures.any(lure => lure.longing == longing) {

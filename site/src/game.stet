@@ -95,7 +95,12 @@ fn tick(edit world: World) {
   world.step(@held)
 
   // As each sight comes up, Charon's hand goes to what was packed for it.
-  if world.ferry.next_sight() is some(sight) and before != sight and world.ferry.phase != :returning { @in_hand = sight.remedy }
+  if world.ferry.next_sight() is some(sight)
+      and before != sight
+      and world.ferry.phase != :returning {
+    @in_hand = sight.remedy
+  }
+
   @report = Report.of(world.ferry)
   @remarks = world.chatter.remarks
 }

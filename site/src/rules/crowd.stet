@@ -60,11 +60,11 @@ pub fn settle(edit census: Census) {
 // A passenger who has just run up the gangway at the stern.
 pub fn embarking(shade: Shade) -> Stance {
   var stance = Stance { x: 0, y: 0, speed_y: -rush, thrill: 0.6 }
-  stance.move_to(vec2(quirk(shade, 8) * 8 - 4, 41 + quirk(shade, 9) * 1.5))
+  stance.move_to(vec2(quirk(shade, :lane) * 8 - 4, 41 + quirk(shade, :dawdling) * 1.5))
   stance
 }
 
-fn gangway_at_bow(shade: Shade) -> Vec2 { vec2(quirk(shade, 8) * 8 - 4, -60) }
+fn gangway_at_bow(shade: Shade) -> Vec2 { vec2(quirk(shade, :lane) * 8 - 4, -60) }
 
 fn crowds_of(aboard: [Passenger]) -> List<Crowd> {
   (sizes, total) = (census.headcounts(aboard), F32(max(aboard.size, 1)))
@@ -83,7 +83,7 @@ fn chosen_spot(shade: Shade, rank: u32, crowd: Crowd, lures: [Lure], time: F32) 
 }
 
 fn hurry(edit stance: Stance, shade: Shade, time: F32) {
-  keenness = quirk(shade, 0)
+  keenness = quirk(shade, :keenness)
   stance.thrill = min(stance.thrill + (0.2 + keenness * 0.55) * tick, 1)
   toward = stance.goal() - stance.place()
   wanted = toward * (rush * stance.thrill * (0.9 + keenness * 0.5) / (toward.length() + 2.5))
@@ -100,7 +100,7 @@ fn pull_of_lane(place: Vec2, keenness: F32, time: F32) -> F32 {
 }
 
 fn stroll(edit stance: Stance, shade: Shade, crush: Crush) {
-  keenness = quirk(shade, 0)
+  keenness = quirk(shade, :keenness)
   stance.thrill = max(stance.thrill - 0.4 * tick, 0)
   toward = stance.goal() - stance.place()
   shove = crush.shove(stance.place() + (keenness - 0.5))

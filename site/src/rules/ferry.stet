@@ -9,7 +9,7 @@ import ./longings { Longing, population }
 import ./lost_property { LostProperty }
 
 // These are all for one tick.
-pub const sailing_speed = 400
+const sailing_speed = 2 * metre / 5
 const returning_speed = 5 * metre
 const gangway_flow = 200
 
@@ -77,7 +77,7 @@ pub fn Ferry.lean(self) -> Int {
 pub fn Ferry.freeboard(self) -> Int { hull.freeboard(@census.aboard.size, @bilge) }
 
 // How far the low rail is under water.
-pub fn Ferry.dip(self) -> Size { max(@lean().abs() - @freeboard(), 0) }
+fn Ferry.dip(self) -> Size { max(@lean().abs() - @freeboard(), 0) }
 
 // At 100, the bilge water has used up all of the freeboard.
 pub fn Ferry.percent_flooded(self) -> Int {

@@ -2,7 +2,7 @@
 import math { tau }
 import shading { Vec2, abs, direction, fract, sin, smoothstep, sqrt, vec2 }
 import ./deck { Side }
-import ./longings { Shade, quirk }
+import ./longings { Shade, offset_in_crowd, quirk }
 
 const ribbons = 4
 
@@ -14,9 +14,9 @@ pub data Crowd { size: F32, share: F32, after: F32 }
 // into ribbons. Each crowd is dealt evenly among its slices, and each slice has a twin on the far
 // side, so an idle deck is level whoever is on it.
 pub fn at_ease(shade: Shade, rank: u32, crowd: Crowd, time: F32) -> Vec2 {
-  straying = (quirk(shade, 4) * 2 - 1).powi(9) * 0.3
-  slice = F32(rank % ribbons) + crowd.after + crowd.share * quirk(shade, 1) + straying
-  in_pie = direction((slice / ribbons + fract(time * 0.003)) * tau) * sqrt(quirk(shade, 2))
+  straying = (quirk(shade, :straying) * 2 - 1).powi(9) * 0.3
+  slice = F32(rank % ribbons) + crowd.after + crowd.share * quirk(shade, :slice) + straying
+  in_pie = direction((slice / ribbons + fract(time * 0.003)) * tau) * sqrt(quirk(shade, :ring))
   wound = stirred(in_pie, Vec2.zero(), 1.3, 2.4 + sin(time * 0.07))
   at_ends = stirred(wound, vec2(0, 0.5) * shading.sign(wound.y), 0.5, sin(time * 0.05 - 1.2) * 2.8)
   at_sides =
@@ -41,8 +41,8 @@ fn inside_rail(y: F32) -> F32 { deck.rail_at(y) - 0.3 }
 // A crowd heaps up against the rail, and follows a thing astern as it passes `abreast`. Everyone
 // keeps elbowing to the front, and being elbowed back.
 pub fn at_rail(shade: Shade, crowd: Crowd, side: Side, abreast: F32, time: F32) -> Vec2 {
-  along = quirk(shade, 5) + quirk(shade, 6) - 1
-  row = abs(fract(quirk(shade, 7) + time * 0.06) * 2 - 1)
+  along = offset_in_crowd(shade)
+  row = abs(fract(quirk(shade, :elbows) + time * 0.06) * 2 - 1)
   bulk = min(sqrt(crowd.size / 5000), 1.6)
   y = abreast * 0.25 + along * (12 + 13 * bulk)
   depth = (row * 5 + row.powi(3) * 10) * (1 - along * along) * bulk

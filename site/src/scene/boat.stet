@@ -1,5 +1,5 @@
 // The ferry's timbers, and the river where it comes over them.
-import shading { Rgb, Vec2, abs, floor, fract, noise, rgb, sin, smoothstep, sqrt, vec2 }
+import shading { Rgb, Vec2, abs, floor, fract, noise, rgb, smoothstep, sqrt, vec2 }
 import ../rules/deck { half_beam, half_length, in_metres }
 import ./colors { foam, lamplight }
 import ./river

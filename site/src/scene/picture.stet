@@ -19,6 +19,9 @@ const blur_taps = 8
 // Neither the wake nor the lantern shows any farther to the side than this.
 const ferry_reach = 120
 
+// `halo` is a slight blur of `figures`, and `glow` is a wide one.
+data Layers { figures: Texture, magnified: Texture, halo: Texture, glow: Texture }
+
 pub fn draw(
   canvas: HTMLCanvasElement,
   stage: Stage,
@@ -33,28 +36,34 @@ pub fn draw(
     transparent,
     (edit pass) => draw_figures(edit pass, stage, shades, things),
   )
-  close_up = lens.close_up(stage, lens_pixels)
   magnified = frame.render_to_texture(lens_pixels, lens_pixels, transparent, (edit pass) => {
-    if lens.is_raised() { draw_figures(edit pass, close_up, shades, things) }
+    if lens.is_raised() {
+      draw_figures(edit pass, lens.close_up(stage, lens_pixels), shades, things)
+    }
   })
 
   halo = blurred(edit frame, figures, vec2(1.6, 1.6) / stage.camera().size)
   glow = blurred(edit frame, halo, vec2(13, 13) / stage.camera().size)
-  frame.render_to_screen(black, (edit pass) => pass.fill(pixel => {
-    on_lens = lens.on_lens(stage, stage.from_window(pixel.uv))
-    (at, figure) = if lens.is_raised() and on_lens.length() < 1 {
-      (close_up.from_window(on_lens / 2 + 0.5), magnified.sample(on_lens / 2 + 0.5))
-    } else {
-      (
-        stage.from_window(pixel.uv),
-        figures.sample(pixel.uv) + halo.sample(pixel.uv).rgb().with_alpha(0) * 0.28,
-      )
-    }
+  layers = Layers { figures, magnified, halo, glow }
+  frame.render_to_screen(
+    black,
+    (edit pass) => pass.fill(pixel => layers.color_at(stage, lens, pixel.uv)),
+  )
+}
 
-    scene = backdrop(stage, at, glow) * (1 - figure.a) + figure.rgb()
-    color = if lens.is_raised() { spyglass.framed(scene, on_lens) } else { scene }
-    (color * (1.1 - (pixel.uv - 0.5).length_squared())).map(developed)
-  }))
+fn Layers.color_at(self, stage: Stage, lens: Spyglass, spot: Vec2) -> Rgb {
+  var at = stage.from_window(spot)
+  var figure = @figures.sample(spot) + @halo.sample(spot).rgb().with_alpha(0) * 0.28
+  on_lens = lens.on_lens(stage, at)
+  if lens.is_raised() and on_lens.length() < 1 {
+    at = lens.close_up(stage, lens_pixels).from_window(on_lens / 2 + 0.5)
+    figure = @magnified.sample(on_lens / 2 + 0.5)
+  }
+
+  scene = backdrop(stage, at, @glow) * (1 - figure.a) + figure.rgb()
+  color = if lens.is_raised() { spyglass.framed(scene, on_lens) } else { scene }
+  vignette = 1.1 - (spot - 0.5).length_squared()
+  (color * vignette).map(developed)
 }
 
 fn draw_figures(edit pass: RenderPass, stage: Stage, shades: Shades, things: List<Flotsam>) {

@@ -1,5 +1,5 @@
 // The Styx: black water, slow eddies, mist, and the ferry's wake.
-import shading { Rgb, Vec2, abs, exp, noise, rgb, sin, smoothstep, vec2 }
+import shading { Rgb, Vec2, exp, noise, rgb, sin, smoothstep, vec2 }
 import ./colors { foam }
 import ./stage { Stage }
 

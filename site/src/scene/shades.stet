@@ -2,9 +2,9 @@
 import gpu
 import graphics { RenderPass }
 import math { pi }
-import shading { Vec2, direction, exp, mix, sign, sin, smoothstep, sqrt, vec2 }
+import shading { direction, exp, mix, sign, sin, smoothstep, sqrt, vec2 }
 import ../rules/census { Census, Passenger, Wader }
-import ../rules/longings { Shade, longing_of, quirk }
+import ../rules/longings { Shade, longing_of, offset_in_crowd, quirk }
 import ./banks
 import ./stage { Stage }
 import ./wisps { Wisp }
@@ -66,10 +66,10 @@ pub fn passenger(stage: Stage, standing: Passenger) -> Wisp {
 // Waders flail as they hit the water, and then give the hull a wide berth, in a file for each
 // longing.
 pub fn wader(stage: Stage, soaked: Wader) -> Wisp {
-  (own, fell_at) = (quirk(soaked.shade, 10), F32(soaked.x) / 1000)
+  (own, fell_at) = (quirk(soaked.shade, :lane), F32(soaked.x) / 1000)
   (shock, distance) = (exp(F32(soaked.ticks_wet) * -0.07), F32(soaked.distance) / 1000)
   file = F32(Int(longing_of(soaked.shade)))
-  lane = sign(fell_at) * (35 + file * 3.2 + own * 3 + quirk(soaked.shade, 11).powi(3) * 7)
+  lane = sign(fell_at) * (35 + file * 3.2 + own * 3 + quirk(soaked.shade, :dawdling).powi(3) * 7)
     + sin(distance * 0.11 + own) * 1.8
   Wisp {
     shade: soaked.shade,
@@ -84,10 +84,10 @@ pub fn wader(stage: Stage, soaked: Wader) -> Wisp {
 
 pub fn queuer(stage: Stage, shade: Shade, ahead: F32) -> Wisp {
   pace = max(stage.boarding_rate, 0) / queuers_per_metre
-  along = ahead / queuers_per_metre + pace * stage.lag + quirk(shade, 11).powi(3) * 7
+  along = ahead / queuers_per_metre + pace * stage.lag + quirk(shade, :dawdling).powi(3) * 7
   spine = banks.queue_line(along)
   forward = (banks.queue_line(along - 0.5) - spine).normalize_or_zero()
-  across = (quirk(shade, 8) + quirk(shade, 9) - 1) * 3.7 + sin(along * 0.3 - stage.time) * 0.25
+  across = offset_in_crowd(shade) * 3.7 + sin(along * 0.3 - stage.time) * 0.25
   Wisp {
     shade,
     at: spine + forward.perpendicular() * across + vec2(0, stage.near_bank()),
@@ -100,12 +100,17 @@ pub fn queuer(stage: Stage, shade: Shade, ahead: F32) -> Wisp {
 fn arrival(stage: Stage, shade: Shade, behind: F32) -> Wisp {
   clearing_jetty = (1 - stage.unloading) * 1600
   since = max(behind + min(stage.boarding_rate, 0) * stage.lag, 0) + clearing_jetty
-  on_jetty = vec2(quirk(shade, 10) * 7 - 3.5, stage.far_bank() + 7 - min(since / 110, 13))
+  on_jetty = vec2(quirk(shade, :lane) * 7 - 3.5, stage.far_bank() + 7 - min(since / 110, 13))
 
-  radius = sqrt(since) * (0.25 + quirk(shade, 11).powi(4) * 0.09)
+  radius = sqrt(since) * (0.25 + quirk(shade, :dawdling).powi(4) * 0.09)
   sway = sin(radius * 0.09 - stage.time * 0.5) * 0.22
-  across = (quirk(shade, 8) + quirk(shade, 9) - 1) * 0.6 + sway
+  across = offset_in_crowd(shade) * 0.6 + sway
   outward = direction((F32(Int(longing_of(shade))) - 2.5 + across) * 0.42 - pi / 2)
   at = on_jetty + outward * radius * smoothstep(4, 16, radius)
-  Wisp { shade, at, velocity: outward * 3, brightness: 0.6 + sin(radius * 0.2 - stage.time * 1.5) * 0.2 }
+  Wisp {
+    shade,
+    at,
+    velocity: outward * 3,
+    brightness: 0.6 + sin(radius * 0.2 - stage.time * 1.5) * 0.2,
+  }
 }

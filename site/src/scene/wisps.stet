@@ -53,7 +53,7 @@ fn place(stage: Stage, wisp: Wisp, within: Vec2) -> Vec2 {
 }
 
 fn corner(stage: Stage, wisp: Wisp, within: Vec2) -> Corner {
-  own = quirk(wisp.shade, 3)
+  own = quirk(wisp.shade, :sparkle)
   twinkle = 0.55 + own.powi(4) * 1.8 + sin(stage.time * 2 + own * 90) * 0.2
 
   // One that's drawn too large is dimmed, or the crowd would wash out in a small window.
