@@ -46,8 +46,13 @@ pub type Ferry {
 }
   claim @census.aboard.size <= @invited <= full_load
   claim if @phase == :boarding { @invited == booked_load }
+  claim if @phase == :landing { @distance >= river_width(@sights) }
   claim if @phase == :returning { @census.aboard.is_empty() }
   claim if @phase == :dawn { @census.delivered.size == population }
+  // The booked load is thirty thousand, or else everyone who has yet to cross.
+  claim if @phase == :ready {
+    @booked == min(booked_load, population - @census.delivered.size)
+  }
   // Whenever the ferry could cast off, the box has an item for each sight that balances it for the
   // booked load.
   claim if @phase == :ready {
@@ -112,6 +117,7 @@ pub fn Ferry.cast_off(edit self) {
 // that kind, or isn't under way.
 pub fn Ferry.toss(edit self, longing: Longing, x: Int, ahead: Int) -> Bool {
   claim result == (old @phase == :sailing and old @box.count(longing) > 0)
+  claim @box.count(longing) == old @box.count(longing) - (if result { 1 } else { 0 })
   claim identical(@census, old @census)
 
   if @phase != :sailing or not @box.take_out(longing) { return false }
@@ -136,6 +142,9 @@ pub fn Ferry.toss_off(edit self, longing: Longing, side: Side) -> Bool {
 pub fn Ferry.step(edit self) {
   // Nobody is ever taken back from the far bank.
   claim @census.delivered[..old @census.delivered.size] == old @census.delivered
+
+  // Nobody gets there without crossing the whole river.
+  claim if @census.delivered.size > old @census.delivered.size { @distance >= river_width(@sights) }
 
   @ticks += 1
   @ticks_idle = if @phase is :ready | :dawn { @ticks_idle + 1 } else { 0 }
@@ -175,7 +184,7 @@ pub fn Ferry.lures(self) -> List<Lure> {
 }
 
 fn Ferry.admit(edit self) {
-  require @phase is :boarding | :ready
+  proved require @phase is :boarding | :ready
 
   waiting = min(@invited - @census.aboard.size, @census.queuing.size)
   if waiting > 0 { @census.board(min(waiting, gangway_flow), crowd.embarking) }
@@ -183,12 +192,16 @@ fn Ferry.admit(edit self) {
 
 // If the queue runs out, the ferry waits for those who are still wading.
 fn Ferry.board_the_booked(edit self) {
+  proved require @phase == :boarding
+
   @admit()
   is_everyone = @census.queuing.is_empty() and @census.wading.is_empty()
   if @census.aboard.size == booked_load or is_everyone { @close_booking() }
 }
 
 fn Ferry.close_booking(edit self) {
+  proved require @census.aboard.size == min(booked_load, population - @census.delivered.size)
+
   @booked = @census.aboard.size
   @invited = @booked
   @sights = course.chart(@census.aboard, edit @rng)
@@ -197,7 +210,7 @@ fn Ferry.close_booking(edit self) {
 }
 
 fn Ferry.sail(edit self) {
-  require @phase == :sailing
+  proved require @phase == :sailing
 
   @distance += eased(sailing_speed, @distance, river_width(@sights) - @distance)
   @ship_water()
@@ -214,6 +227,8 @@ fn eased(speed: Int, behind: Int, ahead: Int) -> Int {
 }
 
 fn Ferry.ship_water(edit self) {
+  proved require @phase == :sailing
+
   // While both rails are clear, no water comes in and nobody falls out.
   claim if old @dip() == 0 { identical(@census, old @census) and @bilge <= old @bilge }
   claim if old @dip() > 0 { @bilge > old @bilge }
@@ -233,7 +248,7 @@ fn Ferry.ship_water(edit self) {
 }
 
 fn Ferry.spill(edit self, index: Size) {
-  require @phase is :sailing | :swamped
+  proved require @phase is :sailing | :swamped
 
   @census.spill(index, @distance)
   @spilled += 1
@@ -241,7 +256,7 @@ fn Ferry.spill(edit self, index: Size) {
 }
 
 fn Ferry.land(edit self) {
-  require @phase == :landing
+  proved require @phase == :landing
 
   for index in reverse 0..@census.aboard.size {
     if @census.aboard[index].stance.is_at_bow() { @census.deliver(index) }
@@ -251,14 +266,14 @@ fn Ferry.land(edit self) {
 }
 
 fn Ferry.abandon_ship(edit self) {
-  require @phase == :swamped
+  proved require @phase == :swamped
 
   for _ in 0..min(600, @census.aboard.size) { @spill(@census.aboard.size - 1) }
   if @census.aboard.is_empty() { @phase = :returning }
 }
 
 fn Ferry.row_back(edit self) {
-  require @phase == :returning
+  proved require @phase == :returning
 
   @bilge = @bilge * 9 / 10
   if @census.delivered.size == population {
@@ -271,7 +286,7 @@ fn Ferry.row_back(edit self) {
 }
 
 fn Ferry.open_booking(edit self) {
-  require @phase == :returning
+  proved require @phase == :returning
 
   @crossing += 1
   (@phase, @invited, @booked) = (:boarding, booked_load, 0)

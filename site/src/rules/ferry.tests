@@ -133,3 +133,19 @@ test "the box is enough for a lopsided load too" {
   ferry.step()
   expect (ferry.phase, ferry.soakings) == (:dawn, 0)
 }
+
+test "the box is enough for loads of all sorts of sizes and mixes" {
+  set_time_limit(10m)
+  seed = each(0..12)
+  var rng = random.new(seed), counts = List<Size>()
+  for _ in 0..5 {
+    counts.push(rng.below((booked_load - counts.sum()) * 2 / 3 + 1))
+  }
+
+  counts.push(if seed % 3 == 0 { 0 } else { booked_load - counts.sum() })
+  rng.shuffle(edit counts)
+
+  var ferry = with_only(counts, u32(seed))
+  expect ferry.cross(course.notice_range) > 0
+  expect (ferry.census.delivered.size, ferry.soakings) == (population, 0)
+}
