@@ -91,12 +91,15 @@ test "a dog that goes unanswered tips the ferry, and its admirers wade back to t
   wait(15s)
   expect tab.has_text(css(".trim p"), "cm under on the left!")
   expect tab.texts(css(".bubble")).any(text => complaints.lines_for(:soaked).has(text))
+  expect tab.bounding_boxes(css(".bubble")).all(bubble => 150 < bubble.x < 330)
+  expect (tab.attribute(css(".trim g"), "transform") else "").contains("rotate(-")
   expect not tab.is_visible("Bilge 0% full")
   expect count(tab, 2) > 500 and count(tab, 1) + count(tab, 2) == 30_000
   expect tab.is_visible("{ledger(tab)[2]} overboard on this crossing")
 
   seen = look(tab, under_way)
   expect seen.main_glow(-39, 8, 2) == :dogs  // The waders.
+  expect seen.glows_around(38, 20, 3).is_empty()
 
   // The right rail has swung inboard as it rose, and the left is under water.
   expect seen.is_timber(29.3, 0) and not seen.is_timber(-33, -8)
