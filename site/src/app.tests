@@ -98,7 +98,11 @@ test "a dog that goes unanswered tips the ferry, and its admirers wade back to t
   expect tab.is_visible("{ledger(tab)[2]} overboard on this crossing")
 
   seen = look(tab, under_way)
-  expect seen.main_glow(-39, 8, 2) == :dogs  // The waders.
+
+  // The waders are brighter than any reflection, and are all on the left.
+  file = List.filled_by(25, step => seen.color(-35, 43 + F64(step) * 0.4))
+  expect file.count(color => color.g > 170) >= 8
+  expect seen.main_glow(-35, 48, 1) == :dogs
   expect seen.glows_around(38, 20, 3).is_empty()
 
   // The right rail has swung inboard as it rose, and the left is under water.

@@ -47,11 +47,12 @@ pub fn step(edit census: Census, around: Surroundings) {
   })
 }
 
-// Puts everyone straight on the spot that they would have strolled to.
+// Puts everyone straight on the spot that they would have strolled to, standing still.
 pub fn settle(edit census: Census) {
   crowds = crowds_of(census.aboard)
   census.walk((shade, rank, edit stance) => {
     spot = spots.at_ease(shade, rank, crowds[Int(longing_of(shade))], 0)
+    stance = Stance { x: 0, y: 0 }
     stance.aim_for(spot)
     stance.move_to(spot)
   })
