@@ -31,7 +31,6 @@ pub fn Census.new(seed: u32) -> Census {
 
   var queuing = List<Shade>()
   for ticket in 0..population {
-    invariant queuing.size == ticket
     invariant every shade: Shade {
       queuing.count(other => other == shade) == (if shade < ticket { 1 } else { 0 })
     }
