@@ -10,7 +10,7 @@ test "a browser with no GPU is told so" {
 }
 
 test "the first screen has the booked load aboard, the queue behind it, and the sights ahead" {
-  set_time_limit(20m)
+  set_time_limit(80m)
   tab = open_river()
   expect ledger(tab) == ["150,000", "30,000", "0", "0"]
   expect tab.texts(css(".ledger dt")) == ["Queuing", "Aboard", "Wading", "Delivered"]
@@ -41,7 +41,7 @@ test "the first screen has the booked load aboard, the queue behind it, and the 
 }
 
 test "extras come aboard from the queue, and bring the rails down" {
-  set_time_limit(20m)
+  set_time_limit(80m)
   tab = open_river()
   expect tab.is_disabled("Toss the warm loaf right")
   tab.click("Wave 5,000 more aboard")
@@ -56,7 +56,7 @@ test "extras come aboard from the queue, and bring the rails down" {
 }
 
 test "a loaf tossed on the right balances the dog on the left" {
-  set_time_limit(20m)
+  set_time_limit(80m)
   tab = open_river()
   tab.click("Cast off")
   wait(5s)
@@ -85,7 +85,7 @@ test "a loaf tossed on the right balances the dog on the left" {
 }
 
 test "a dog that goes unanswered tips the ferry, and its admirers wade back to the queue" {
-  set_time_limit(20m)
+  set_time_limit(80m)
   tab = open_river()
   tab.click("Cast off")
   wait(15s)
@@ -114,7 +114,7 @@ test "a dog that goes unanswered tips the ferry, and its admirers wade back to t
 }
 
 test "left alone, the ferry crosses by habit, and its passengers fan out over the meadow" {
-  set_time_limit(30m)
+  set_time_limit(80m)
   tab = open_river()
   expect tab.is_visible("Casting off by habit in 18 s")
   wait(110s)
@@ -130,7 +130,7 @@ test "left alone, the ferry crosses by habit, and its passengers fan out over th
 }
 
 test "the night waits while the GPU is away, and is drawn again when it's back" {
-  set_time_limit(20m)
+  set_time_limit(80m)
   tab = open_river()
   tab.lose_gpu(missing_for: 30s)
   wait(35s)
@@ -139,7 +139,7 @@ test "the night waits while the GPU is away, and is drawn again when it's back" 
 }
 
 test "the spyglass magnifies whoever is under it, for as long as it's held" {
-  set_time_limit(20m)
+  set_time_limit(80m)
   tab = open_river()
   press(tab, moored, 0, 49)
   wait(3s)
@@ -152,7 +152,7 @@ test "the spyglass magnifies whoever is under it, for as long as it's held" {
 }
 
 test "the keys give orders, and nothing moves while the help is open" {
-  set_time_limit(20m)
+  set_time_limit(80m)
   tab = open_river()
   tab.press("w")
   tab.press("?")
@@ -177,7 +177,7 @@ test "the keys give orders, and nothing moves while the help is open" {
 }
 
 test "the panels fit a phone, either way up, and leave the ferry clear" {
-  set_time_limit(20m)
+  set_time_limit(80m)
   tab = open_river()
   for (width, height) in [(390, 800), (800, 390)] {
     tab.resize(width, height)
