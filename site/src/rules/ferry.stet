@@ -20,6 +20,15 @@ const farthest_throw = 52 * metre
 // While it's `ready`, the booked load is aboard and extras can be waved on.
 pub type Phase = boarding | ready | sailing | landing | swamped | returning | dawn
 
+table leads_to(from: Phase, to: Phase) -> Bool {
+  :boarding            | :ready               => true
+  :ready               | :sailing             => true
+  :sailing             | :landing or :swamped => true
+  :landing or :swamped | :returning           => true
+  :returning           | :boarding or :dawn   => true
+  _                    | _                    => false
+}
+
 // A piece of lost property that has been tossed in the river. Wherever it splashes, the current
 // brings it level with the next sight, so that the two drift out of view together.
 pub data Item { longing: Longing, x: Int, splash: Int, distance: Int, tossed_at: Int }
@@ -45,13 +54,23 @@ pub type Ferry {
   rng: Rng,
 }
   claim @census.aboard.size <= @invited <= full_load
+  claim @sights.size <= 5
+  claim 0 <= @distance <= river_width(@sights)
   claim if @phase == :boarding { @invited == booked_load }
   claim if @phase == :landing { @distance >= river_width(@sights) }
   claim if @phase == :returning { @census.aboard.is_empty() }
   claim if @phase == :dawn { @census.delivered.size == population }
-  // The booked load is thirty thousand, or else everyone who has yet to cross.
-  claim if @phase == :ready {
+  // No order and no tick skips a phase, so the ferry only ever sails from `ready`.
+  claim every pub method { @phase == old @phase or leads_to(old @phase, @phase) }
+  // Each crossing starts from the near bank, with nothing left over from the last.
+  claim if @phase is :boarding | :ready {
+    @distance == 0 and @bilge == 0 and @spilled == 0 and @tossed.is_empty()
+  }
+  // The booked load is thirty thousand, or else everyone who has yet to cross, and the ferry never
+  // sails without them.
+  claim if @phase is :ready | :sailing {
     @booked == min(booked_load, population - @census.delivered.size)
+      and @booked <= @census.aboard.size + @spilled
   }
   // Whenever the ferry could cast off, the box has an item for each sight that balances it for the
   // booked load.
@@ -110,6 +129,9 @@ pub fn Ferry.wave_aboard(edit self, count: Size) { @invited += min(count, @room(
 
 // Anyone who hasn't reached the gangway stays in the queue.
 pub fn Ferry.cast_off(edit self) {
+  claim @phase == (if old @phase == :ready { :sailing } else { old @phase })
+  claim identical(self, Ferry { ..old self, phase: @phase })
+
   if @phase == :ready { @phase = :sailing }
 }
 
@@ -145,6 +167,11 @@ pub fn Ferry.step(edit self) {
 
   // Nobody gets there without crossing the whole river.
   claim if @census.delivered.size > old @census.delivered.size { @distance >= river_width(@sights) }
+
+  // The ferry waits for Charon to cast off, and then makes headway on every tick.
+  claim if old @phase == :ready { @phase == :ready }
+  claim if old @phase == :sailing { old @distance <= @distance <= old @distance + sailing_speed }
+  claim if @phase == :sailing { @distance > old @distance }
 
   @ticks += 1
   @ticks_idle = if @phase is :ready | :dawn { @ticks_idle + 1 } else { 0 }
@@ -200,6 +227,7 @@ fn Ferry.board_the_booked(edit self) {
 }
 
 fn Ferry.close_booking(edit self) {
+  proved require @phase == :boarding
   proved require @census.aboard.size == min(booked_load, population - @census.delivered.size)
 
   @booked = @census.aboard.size
@@ -286,7 +314,7 @@ fn Ferry.row_back(edit self) {
 }
 
 fn Ferry.open_booking(edit self) {
-  proved require @phase == :returning
+  proved require @phase == :returning and @distance == 0
 
   @crossing += 1
   (@phase, @invited, @booked) = (:boarding, booked_load, 0)

@@ -31,6 +31,18 @@ test "nobody boards after the ferry has cast off" {
   expect ferry.census.aboard.size == 30_200
 }
 
+test "orders are ignored while the booked load is still coming aboard" {
+  var ferry = Ferry { census: Census(1), rng: random.new(1) }
+  ferry.step()
+  ferry.wave_aboard(5000)
+  ferry.cast_off()
+  expect (ferry.phase, ferry.census.aboard.size) == (:boarding, 200)
+
+  ferry.run_while(:boarding)
+  ferry.step()
+  expect (ferry.phase, ferry.census.aboard.size) == (:ready, 30_000)
+}
+
 test "an item can only be tossed under way, lands in the river, and drifts level with the next sight" {
   var ferry = Ferry(1)
   longing = ferry.sights[0].remedy
