@@ -72,6 +72,8 @@ pub type Ferry {
     @booked == min(booked_load, population - @census.delivered.size)
       and @booked <= @census.aboard.size + @spilled
   }
+  // Every extra who has been waved on is either aboard or in the queue.
+  claim if @phase == :ready { @invited <= @census.aboard.size + @census.queuing.size }
   // Whenever the ferry could cast off, the box has an item for each sight that balances it for the
   // booked load.
   claim if @phase == :ready {
@@ -121,11 +123,20 @@ pub fn Ferry.has_answered(self, sight: Sight) -> Bool {
 
 // How many more could be waved aboard.
 pub fn Ferry.room(self) -> Size {
+  // The offer is never for more than are waiting or more than would fit, and stops at no less.
+  spec uninvited = @census.queuing.size - (@invited - @census.aboard.size)
+  claim result == (if @phase == :ready { min(uninvited, full_load - @invited) } else { 0 })
+
   if @phase != :ready { return 0 }
   max(min(full_load, @census.aboard.size + @census.queuing.size) - @invited, 0)
 }
 
-pub fn Ferry.wave_aboard(edit self, count: Size) { @invited += min(count, @room()) }
+pub fn Ferry.wave_aboard(edit self, count: Size) {
+  claim @invited == old @invited + min(count, old @room())
+  claim identical(self, Ferry { ..old self, invited: @invited })
+
+  @invited += min(count, @room())
+}
 
 // Anyone who hasn't reached the gangway stays in the queue.
 pub fn Ferry.cast_off(edit self) {
@@ -172,6 +183,17 @@ pub fn Ferry.step(edit self) {
   claim if old @phase == :ready { @phase == :ready }
   claim if old @phase == :sailing { old @distance <= @distance <= old @distance + sailing_speed }
   claim if @phase == :sailing { @distance > old @distance }
+
+  // Only Charon invites extras. They come aboard until he casts off, and nobody does after that.
+  claim if @phase == :ready {
+    @invited == (if old @phase == :ready { old @invited } else { @booked })
+  }
+
+  claim if old @phase == :ready {
+    @census.aboard.size == min(old @census.aboard.size + gangway_flow, @invited)
+  }
+
+  claim if @census.aboard.size > old @census.aboard.size { old @phase is :boarding | :ready }
 
   @ticks += 1
   @ticks_idle = if @phase is :ready | :dawn { @ticks_idle + 1 } else { 0 }

@@ -105,6 +105,16 @@ fn with_only(counts: [Size], seed: u32) -> Ferry {
   Ferry { census, rng: random.new(seed) }
 }
 
+test "no more extras are offered than are left in the queue" {
+  left = each(0, 700)
+  var ferry = with_only([booked_load, left, 0, 0, 0, 0], 1)
+  ferry.run_while(:boarding)
+  expect ferry.room() == left
+
+  ferry.wave_aboard(5000)
+  expect (ferry.invited, ferry.room()) == (booked_load + left, 0)
+}
+
 // Casts off as soon as it can, answers each sight, and returns how near a rail came to the water.
 fn Ferry.cross(edit self, lead: Int) -> Int {
   @run_while(:boarding)
