@@ -107,7 +107,12 @@ fn Ferry.dip(self) -> Size { max(@lean().abs() - @freeboard(), 0) }
 
 // At 100, the bilge water has used up all of the freeboard.
 pub fn Ferry.percent_flooded(self) -> Int {
-  min(100 - 100 * @freeboard() / hull.freeboard(@census.aboard.size, 0), 100)
+  claim 0 <= result <= 100
+  claim (result == 100) == (@freeboard() <= 0)
+  claim if @bilge == 0 { result == 0 }
+
+  when_dry = hull.freeboard(@census.aboard.size, 0)
+  min(100 * (when_dry - @freeboard()) / when_dry, 100)
 }
 
 // The sight that's alongside, or else the next one to come.

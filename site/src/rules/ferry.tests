@@ -88,6 +88,12 @@ test "a full ferry that's left to itself is swamped, and everyone wades back to 
   expect (ferry.census.queuing.size, ferry.census.aboard.size) == (150_000, 30_000)
 }
 
+test "the bilge doesn't read as full while there's a millimetre of freeboard left" {
+  ferry = Ferry { ..under_way(1, 0), bilge: 58_399 }
+  expect (ferry.freeboard(), ferry.percent_flooded()) == (1, 99)
+  expect Ferry { ..ferry, bilge: 29_200 }.percent_flooded() == 50
+}
+
 // A ferry that's boarding the last shades of a night, with these numbers of each longing.
 fn with_only(counts: [Size], seed: u32) -> Ferry {
   var census = Census(seed)
