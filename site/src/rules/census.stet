@@ -42,6 +42,10 @@ pub fn Census.new(seed: u32) -> Census {
   Census { queuing }
 }
 
+pub spec fn Census.is_aboard(self, shade: Shade) -> Bool {
+  @aboard.count(passenger => passenger.shade == shade) > 0
+}
+
 // How many of these passengers have a longing.
 pub fn headcount(passengers: [Passenger], longing: Longing) -> Size {
   passengers.count(passenger => longing_of(passenger.shade) == longing)

@@ -63,7 +63,9 @@ pub fn rail_at(y: F32) -> F32 {
 }
 
 pub fn Stance.is_at_rail(self, side: Side) -> Bool {
-  F32(side.sign) * @place().x > max(rail_at(@place().y) - 1.2, 0)
+  claim if result { side.sign * @x > 0 }
+
+  side.sign * @x > 0 and @place().x.abs() > rail_at(@place().y) - 1.2
 }
 
 pub fn Stance.is_at_bow(self) -> Bool { @y < 2 * metre - half_length }
@@ -73,3 +75,7 @@ expect rail_at(0) == 30 and rail_at(44) == 0 and rail_at(-44) == 0
 expect Stance { x: -29_500, y: 0 }.is_at_rail(:left)
 expect not Stance { x: -29_500, y: 0 }.is_at_rail(:right)
 expect not Stance { x: -28_000, y: 0 }.is_at_rail(:left)
+
+// Halfway to the bow, the rail has curved in to about 26.2 metres.
+expect Stance { x: 25_100, y: -22_000 }.is_at_rail(:right)
+expect not Stance { x: 24_800, y: -22_000 }.is_at_rail(:right)

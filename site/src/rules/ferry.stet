@@ -1,6 +1,6 @@
 // A night's work: the ferry boards, crosses, lands and comes back, until the queue is gone.
 import random { Rng }
-import ./census { Census }
+import ./census { Census, Wader }
 import ./course { Sight, balances, is_in_range, river_width }
 import ./crowd { Lure, Surroundings }
 import ./deck { Side, in_metres, metre }
@@ -60,6 +60,9 @@ pub type Ferry {
   claim if @phase == :landing { @distance >= river_width(@sights) }
   claim if @phase == :returning { @census.aboard.is_empty() }
   claim if @phase == :dawn { @census.delivered.size == population }
+  // The ferry never carries on with a full bilge.
+  claim if @phase is :sailing | :landing { @freeboard() > 0 }
+  claim if @phase == :swamped { @bilge == hull.brimful }
   // No order and no tick skips a phase, so the ferry only ever sails from `ready`.
   claim every pub method { @phase == old @phase or leads_to(old @phase, @phase) }
   // Each crossing starts from the near bank, with nothing left over from the last.
@@ -183,6 +186,7 @@ pub fn Ferry.step(edit self) {
 
   // Nobody gets there without crossing the whole river.
   claim if @census.delivered.size > old @census.delivered.size { @distance >= river_width(@sights) }
+  claim if @census.delivered.size > old @census.delivered.size { old @phase == :landing }
 
   // The ferry waits for Charon to cast off, and then makes headway on every tick.
   claim if old @phase == :ready { @phase == :ready }
@@ -199,6 +203,22 @@ pub fn Ferry.step(edit self) {
   }
 
   claim if @census.aboard.size > old @census.aboard.size { old @phase is :boarding | :ready }
+
+  // Under way, what the river does follows from where everyone stands once they've moved.
+  claim if old @phase == :sailing {
+    is_shipping_fair(old self, self) and is_spilling_fair(old self, self)
+  }
+
+  // Nobody goes in at any other time, unless the ferry is swamped, and each soaking is counted.
+  spec may_spill = old @phase is :sailing | :swamped
+  claim if old @phase == :boarding { @census.aboard.size >= old @census.aboard.size }
+  claim if old @phase == :landing {
+    @census.aboard.size + @census.delivered.size
+      == old (@census.aboard.size + @census.delivered.size)
+  }
+
+  claim @soakings - old @soakings
+    == (if may_spill { old @census.aboard.size - @census.aboard.size } else { 0 })
 
   @ticks += 1
   @ticks_idle = if @phase is :ready | :dawn { @ticks_idle + 1 } else { 0 }
@@ -269,11 +289,7 @@ fn Ferry.sail(edit self) {
 
   @distance += eased(sailing_speed, @distance, river_width(@sights) - @distance)
   @ship_water()
-  if @freeboard() <= 0 {
-    (@phase, @bilge) = (:swamped, hull.brimful)
-  } else if @distance >= river_width(@sights) {
-    @phase = :landing
-  }
+  if @phase == :sailing and @distance >= river_width(@sights) { @phase = :landing }
 }
 
 // The ferry gathers way as it leaves one bank, and loses it as it nears the other.
@@ -287,17 +303,67 @@ fn Ferry.ship_water(edit self) {
   // While both rails are clear, no water comes in and nobody falls out.
   claim if old @dip() == 0 { identical(@census, old @census) and @bilge <= old @bilge }
   claim if old @dip() > 0 { @bilge > old @bilge }
+  claim is_shipping_fair(old self, self) and is_spilling_fair(old self, self)
+  claim @soakings + @census.aboard.size == old (@soakings + @census.aboard.size)
 
-  (dip, side) = (@dip(), Side.of(@lean()))
-  @bilge = hull.next_bilge(@bilge, dip)
-  if dip == 0 { return }
+  dip = @dip()
+  if dip > 0 { @wash_off(dip / 16, Side.of(@lean())) }
+  bilge = hull.next_bilge(@bilge, dip)
+  if hull.freeboard(@census.aboard.size, bilge) > 0 {
+    @bilge = bilge
+  } else {
+    (@phase, @bilge) = (:swamped, hull.brimful)
+  }
+}
 
-  var washed_off = dip / 16
+// Spills those who stand at one rail, up to a limit.
+fn Ferry.wash_off(edit self, limit: Size, side: Side) {
+  proved require @phase == :sailing
+
+  claim identical(self, Ferry {
+    ..old self,
+    census: @census,
+    spilled: @spilled,
+    soakings: @soakings,
+  })
+
+  claim @census.queuing == old @census.queuing and @census.delivered == old @census.delivered
+  claim 0 <= old @census.aboard.size - @census.aboard.size <= limit
+  claim @soakings + @census.aboard.size == old (@soakings + @census.aboard.size)
+  claim lean_before_spills(old self, self) == old @lean()
+  claim every wader in fallen(old self, self) {
+    fell_from(wader, side, @distance) and (old @census).is_aboard(wader.shade)
+  }
+
+  var washed_off = 0
   for index in reverse 0..@census.aboard.size {
-    if washed_off == 0 { return }
+    invariant identical(self, Ferry {
+      ..old self,
+      census: @census,
+      spilled: @spilled,
+      soakings: @soakings,
+    })
+
+    invariant @census.queuing == old @census.queuing and @census.delivered == old @census.delivered
+    invariant 0 <= washed_off <= limit
+      and @census.wading.size == old @census.wading.size + washed_off
+    invariant index <= @census.aboard.size
+    invariant every i in 0..index { @census.aboard[i].shade == (old @census.aboard)[i].shade }
+    invariant every wader in @census.wading[old @census.wading.size..] {
+      (old @census).is_aboard(wader.shade)
+    }
+
+    invariant @census.aboard.sum(passenger => Int(passenger.stance.x))
+        + @census.wading[old @census.wading.size..].sum(wader => Int(wader.x))
+      == (old @census.aboard).sum(passenger => Int(passenger.stance.x))
+    invariant every wader in @census.wading[old @census.wading.size..] {
+      fell_from(wader, side, @distance)
+    }
+
+    if washed_off == limit { return }
     if @census.aboard[index].stance.is_at_rail(side) {
       @spill(index)
-      washed_off -= 1
+      washed_off += 1
     }
   }
 }
@@ -322,6 +388,7 @@ fn Ferry.land(edit self) {
 
 fn Ferry.abandon_ship(edit self) {
   proved require @phase == :swamped
+  claim @soakings + @census.aboard.size == old (@soakings + @census.aboard.size)
 
   for _ in 0..min(600, @census.aboard.size) { @spill(@census.aboard.size - 1) }
   if @census.aboard.is_empty() { @phase = :returning }
@@ -347,4 +414,53 @@ fn Ferry.open_booking(edit self) {
   (@phase, @invited, @booked) = (:boarding, booked_load, 0)
   (@sights, @tossed, @box) = ([], [], LostProperty.empty())
   (@bilge, @spilled) = (0, 0)
+}
+
+// ## What the claims say of a tick under way
+
+// Those who have left the deck are the newest waders.
+spec fn fallen(before: Ferry, after: Ferry) -> [Wader] {
+  (wading, count) = (after.census.wading, before.census.aboard.size - after.census.aboard.size)
+  if 0 <= count <= wading.size { wading[wading.size - count..] } else { [] }
+}
+
+// The lean once everyone had moved, with the fallen put back where they stood.
+spec fn lean_before_spills(before: Ferry, after: Ferry) -> Int {
+  staying = after.census.aboard.sum(passenger => Int(passenger.stance.x))
+  (staying + fallen(before, after).sum(wader => Int(wader.x))) / hull.stiffness
+}
+
+// Whether a wader is at a rail of a ferry that has come this far.
+spec fn fell_from(wader: Wader, side: Side, distance: Int) -> Bool {
+  y = distance - wader.distance
+  -deck.half_beam <= wader.x <= deck.half_beam
+    and -deck.half_length <= y <= deck.half_length
+    and deck.Stance { x: wader.x, y: i32(y) }.is_at_rail(side)
+}
+
+// Whoever falls stood at a rail that was under water.
+spec fn is_spilling_fair(before: Ferry, after: Ferry) -> Bool {
+  lean = lean_before_spills(before, after)
+  fallen(before, after).size == before.census.aboard.size - after.census.aboard.size
+    and every wader in fallen(before, after) {
+      before.census.is_aboard(wader.shade)
+        and lean.abs() > before.freeboard()
+        and fell_from(wader, if lean > 0 { :right } else { :left }, after.distance)
+    }
+}
+
+// Water comes in just when a rail is under, and the ferry is swamped just when that water has used
+// up the last of its freeboard. Swamping fills the bilge, so `after.bilge` would be no evidence.
+spec fn is_shipping_fair(before: Ferry, after: Ferry) -> Bool {
+  dip = lean_before_spills(before, after).abs() - before.freeboard()
+  if dip <= 0 {
+    return after.bilge <= before.bilge and after.phase != :swamped
+  }
+
+  bilge = before.bilge + dip.ceil_div(4)
+  if bilge >= hull.bilge_capacity(after.census.aboard.size) {
+    after.phase == :swamped
+  } else {
+    after.phase != :swamped and after.bilge == bilge
+  }
 }

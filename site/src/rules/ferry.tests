@@ -88,6 +88,46 @@ test "a full ferry that's left to itself is swamped, and everyone wades back to 
   expect (ferry.census.queuing.size, ferry.census.aboard.size) == (150_000, 30_000)
 }
 
+// A booked load under way. Each group has a size and stands at one x, and the rest are on the keel.
+fn with_groups(groups: [(Size, Int)]) -> Ferry {
+  var census = Census(1)
+  for (count, x) in groups {
+    census.board(count, _ => deck.Stance { x: deck.Across(x), y: 0 })
+  }
+
+  census.board(booked_load - census.aboard.size, _ => deck.Stance { x: 0, y: 0 })
+  var ferry = Ferry { census, rng: random.new(1) }
+  ferry.close_booking()
+  ferry.cast_off()
+  ferry
+}
+
+test "a ferry that's shipping water floats until the very bucket that fills its bilge" {
+  var ferry = with_groups([(5840, 10_000)])
+  expect (ferry.lean(), ferry.freeboard()) == (584, 584)
+
+  // A rail that only touches the water lets none in.
+  ferry.ship_water()
+  expect ferry.bilge == 0
+
+  // With 2 mm of freeboard left, the rail is 582 mm under and lets in 146 buckets.
+  ferry.bilge = 58_253
+  ferry.ship_water()
+  expect (ferry.phase, ferry.bilge, ferry.freeboard()) == (:sailing, 58_399, 1)
+
+  ferry.bilge = 58_254
+  ferry.ship_water()
+  expect ferry.phase == :swamped
+}
+
+test "a rail that's under water loses one of those who stand at it for each 16 mm" {
+  sign = each(-1, 1)
+  var ferry = with_groups([(4000, sign * 29_000), (220, sign * 28_000), (100, sign * -29_000)])
+  expect ferry.lean() == sign * (584 + 38 * 16)
+  ferry.ship_water()
+  expect ferry.census.wading.map(wader => Int(wader.x)) == List.filled(38, sign * 29_000)
+}
+
 test "the bilge doesn't read as full while there's a millimetre of freeboard left" {
   ferry = Ferry { ..under_way(1, 0), bilge: 58_399 }
   expect (ferry.freeboard(), ferry.percent_flooded()) == (1, 99)

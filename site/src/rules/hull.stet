@@ -22,8 +22,18 @@ pub fn lean(aboard: [Passenger]) -> Int {
   aboard.sum(passenger => Int(passenger.stance.x)) / stiffness
 }
 
+// How many buckets the bilge has room for under a load.
+pub spec fn bilge_capacity(load: Size) -> Int {
+  (empty_freeboard - load / shades_per_millimetre) * buckets_per_millimetre
+}
+
 // How high the rails of a level deck are above the river. At zero, the ferry is swamped.
 pub fn freeboard(load: Size, bilge: Size) -> Int {
+  claim (result <= 0) == (bilge >= bilge_capacity(load))
+
+  // No load that Charon may take swamps the ferry by its weight alone.
+  claim if load <= full_load and bilge == 0 { result > 0 }
+
   empty_freeboard - load / shades_per_millimetre - bilge / buckets_per_millimetre
 }
 
