@@ -37,15 +37,21 @@ fn remedy_for(sight: Longing, booked: [Passenger], edit rng: Rng) -> Longing {
   sight
 }
 
+// Whether the sights come into range one at a time, in order, and only between the two banks.
+pub spec fn is_well_spaced(sights: [Sight]) -> Bool {
+  every later, sight in sights {
+    notice_range < sight.distance < river_width(sights) - notice_range
+      and every earlier in 0..later { sight.distance - sights[earlier].distance > 2 * notice_range }
+  }
+}
+
 // A full booking passes five sights. The last stragglers of the night are let off with two.
 pub fn chart(booked: [Passenger], edit rng: Rng) -> List<Sight> {
   claim 2 <= result.size <= 5
   claim every sight in result { balances(booked, sight.longing, sight.remedy) }
 
   // No two sights are ever in range together, so each remedy has a crowd that's free to answer it.
-  claim every i in 1..result.size {
-    result[i].distance - result[i - 1].distance > 2 * notice_range
-  }
+  claim is_well_spaced(result)
 
   var order: List<Longing> = Longing.all
   rng.shuffle(edit order)

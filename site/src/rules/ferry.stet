@@ -84,6 +84,42 @@ pub type Ferry {
       balances(@census.aboard[..@booked], sight.longing, sight.remedy)
     }
   }
+  // They go on balancing under way, for as long as nobody has spilled.
+  claim if @phase == :sailing and @spilled == 0 {
+    every sight in @sights {
+      balances(@census.aboard[..@booked], sight.longing, sight.remedy)
+    }
+  }
+  claim course.is_well_spaced(@sights)
+  claim if @phase is :ready | :sailing { @sights.size >= 2 }
+  // Whoever tosses only what was packed still has an item for each sight that's unanswered.
+  claim if @phase == :sailing and is_as_packed(@tossed, @sights) {
+    @box.answers(unanswered(@sights, @tossed))
+  }
+
+// Whether each item was tossed for the sight that it was packed for, and no sight got two.
+pub spec fn is_as_packed(tossed: [Item], sights: [Sight]) -> Bool {
+  every turn, item in tossed {
+    sights.any(sight => sight.distance == item.distance and sight.remedy == item.longing)
+      and every earlier in 0..turn { tossed[earlier].distance != item.distance }
+  }
+}
+
+spec fn unanswered(sights: [Sight], tossed: [Item]) -> [Sight] {
+  sights.filter(sight => not tossed.any(item => item.distance == sight.distance))
+}
+
+// An item that's tossed as it was packed leaves one sight fewer that needs its kind.
+proof fn answers_one_sight(sights: [Sight], tossed: [Item], item: Item) {
+  spec was = unanswered(sights, tossed)
+  spec now = unanswered(sights, tossed + [item])
+  claim if is_as_packed(tossed + [item], sights) {
+    is_as_packed(tossed, sights) and every longing: Longing {
+      now.count(sight => sight.remedy == longing) + (if longing == item.longing { 1 } else { 0 })
+        <= was.count(sight => sight.remedy == longing)
+    }
+  }
+}
 
 // The night begins with the first booked load already aboard.
 pub fn Ferry.new(seed: u32) -> Ferry {
@@ -159,18 +195,34 @@ pub fn Ferry.cast_off(edit self) {
 pub fn Ferry.toss(edit self, longing: Longing, x: Int, ahead: Int) -> Bool {
   claim result == (old @phase == :sailing and old @box.count(longing) > 0)
   claim @box.count(longing) == old @box.count(longing) - (if result { 1 } else { 0 })
-  claim identical(@census, old @census)
+  claim identical(self, Ferry { ..old self, box: @box, tossed: @tossed })
+  claim every other: Longing {
+    other == longing or @box.count(other) == (old @box).count(other)
+  }
 
-  if @phase != :sailing or not @box.take_out(longing) { return false }
+  // What leaves the box lands on the side that it was thrown to, level with the next sight.
+  claim @tossed.size == old @tossed.size + (if result { 1 } else { 0 })
+  claim (old @tossed).is_prefix_of(@tossed)
+  claim if result and @tossed.last() is some(item) {
+    item.longing == longing
+      and Side.of(item.x) == Side.of(x)
+      and item.x.abs() > deck.half_beam
+      and if @next_sight() is some(sight) { item.distance == sight.distance }
+  }
+
+  if @phase != :sailing { return false }
   splash = @distance + ahead.clamp(-farthest_throw, farthest_throw)
-  @tossed.push(Item {
+  thrown = Item {
     longing,
     x: Side.of(x).sign * x.abs().clamp(nearest_throw, farthest_throw),
     splash,
     distance: @next_sight()?.distance else splash,
     tossed_at: @ticks,
-  })
+  }
 
+  proof answers_one_sight(@sights, @tossed, thrown)
+  if not @box.take_out(longing) { return false }
+  @tossed.push(thrown)
   true
 }
 
@@ -219,6 +271,11 @@ pub fn Ferry.step(edit self) {
 
   claim @soakings - old @soakings
     == (if may_spill { old @census.aboard.size - @census.aboard.size } else { 0 })
+
+  // From when the box is packed until the ferry turns back, only a toss changes it.
+  claim if old @phase is not :boarding | :returning {
+    identical(@box, old @box) and @sights == old @sights and @tossed == old @tossed
+  }
 
   @ticks += 1
   @ticks_idle = if @phase is :ready | :dawn { @ticks_idle + 1 } else { 0 }
