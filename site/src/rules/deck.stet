@@ -14,6 +14,8 @@ pub table Side | sign: Int {
 }
 
 pub fn Side.of(x: Int) -> Side {
+  claim result.sign * x >= 0
+
   if x < 0 { :left } else { :right }
 }
 

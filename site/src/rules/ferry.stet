@@ -156,6 +156,18 @@ pub fn Ferry.percent_flooded(self) -> Int {
 
 // The sight that's alongside, or else the next one to come.
 pub fn Ferry.next_sight(self) -> Sight? {
+  claim if result is some(next) {
+    @sights.has(next) and next.distance >= @distance - course.notice_range
+  }
+
+  claim every sight in @sights {
+    if sight.distance >= @distance { result is some(next) and next.distance <= sight.distance }
+  }
+
+  claim every sight in @sights {
+    if is_near(sight.distance, @distance) { result == sight }
+  }
+
   @sights.first_where(sight => sight.distance + course.notice_range >= @distance)
 }
 
@@ -227,6 +239,11 @@ pub fn Ferry.toss(edit self, longing: Longing, x: Int, ahead: Int) -> Bool {
 }
 
 pub fn Ferry.toss_off(edit self, longing: Longing, side: Side) -> Bool {
+  claim result == (old @phase == :sailing and old @box.count(longing) > 0)
+  claim if result {
+    @tossed.last() is some(item) and item.longing == longing and Side.of(item.x) == side
+  }
+
   @toss(longing, side.sign * 41 * metre, (@next_sight()?.distance else @distance) - @distance)
 }
 
@@ -302,6 +319,17 @@ pub fn Ferry.step(edit self) {
 
 // What the passengers can see from the deck.
 pub fn Ferry.lures(self) -> List<Lure> {
+  // Each sight and item that's in range draws its own crowd to its own side, and nothing else does.
+  claim if @phase != :sailing { result.is_empty() }
+  claim every longing: Longing {
+    every side: Side {
+      if @phase == :sailing {
+        result.any(lure => lure.longing == longing and lure.side == side)
+          == @is_in_view(longing, side)
+      }
+    }
+  }
+
   if @phase != :sailing { return [] }
   afloat = @sights.map(sight => (sight.longing, sight.x(), sight.distance))
     + @tossed.map(item => (item.longing, item.x, item.distance))
@@ -312,6 +340,21 @@ pub fn Ferry.lures(self) -> List<Lure> {
       side: Side.of(x),
       abreast: in_metres(@distance - distance),
     })
+}
+
+spec fn Ferry.is_in_view(self, longing: Longing, side: Side) -> Bool {
+  @sights.any(
+    sight => sight.longing == longing and sight.side == side and is_near(sight.distance, @distance)
+  )
+    or @tossed.any(
+      item => item.longing == longing
+        and Side.of(item.x) == side
+        and is_near(item.distance, @distance)
+    )
+}
+
+spec fn is_near(thing: Int, ferry: Int) -> Bool {
+  ferry - course.notice_range <= thing <= ferry + course.notice_range
 }
 
 fn Ferry.admit(edit self) {

@@ -1,8 +1,8 @@
 // What Charon does when nobody tells him otherwise. He has been at this for a very long time.
 import ./course
 import ./crowd { ticks_per_second }
-import ./deck { metre }
-import ./ferry { Ferry }
+import ./deck { Side, metre }
+import ./ferry { Ferry, is_as_packed }
 
 // He lets the rush get going before he reaches for the box.
 const usual_lead = course.notice_range - 2 * metre
@@ -32,6 +32,17 @@ pub fn seconds_left(ferry: Ferry) -> Int {
 
 // Tosses what was packed for the next sight off the far side, once it's within `lead`.
 pub fn answer_sight(edit ferry: Ferry, lead: Int = usual_lead) {
+  // If only what was packed has been tossed so far, he never finds that the item is missing.
+  spec was_as_packed = is_as_packed(old ferry.tossed, old ferry.sights)
+  claim if was_as_packed { is_as_packed(ferry.tossed, ferry.sights) }
+  claim if was_as_packed and ferry.phase == :sailing and ferry.next_sight() is some(next) {
+    ferry.has_answered(next) or next.distance - ferry.distance > lead
+  }
+
+  claim if ferry.tossed.size > old ferry.tossed.size and ferry.tossed.last() is some(item) {
+    ferry.next_sight() is some(next) and Side.of(item.x) != next.side
+  }
+
   sight = ferry.next_sight() else return
   if ferry.has_answered(sight) or sight.distance - ferry.distance > lead { return }
   _ = ferry.toss_off(sight.remedy, sight.side.opposite())
