@@ -53,9 +53,21 @@ pub fn headcount(passengers: [Passenger], longing: Longing) -> Size {
 
 // The same for all of the longings at once, in their order.
 pub fn headcounts(passengers: [Passenger]) -> List<Size> {
+  claim result.size == Longing.all.size
+  claim every longing: Longing { result[Int(longing)] == headcount(passengers, longing) }
+
   var counts = List.filled(Longing.all.size, Size(0))
   for passenger in passengers { counts[Int(longing_of(passenger.shade))] += 1 }
   counts
+}
+
+// Whether each crowd splits in half by rank, with at most one left over.
+pub spec fn splits_evenly(passengers: [Passenger]) -> Bool {
+  every longing: Longing {
+    passengers.count(
+      passenger => longing_of(passenger.shade) == longing and passenger.rank % 2 == 1
+    ) == headcount(passengers, longing) / 2
+  }
 }
 
 // Takes shades from the front of the queue, and stands each one where `place` says.
@@ -65,9 +77,14 @@ pub fn Census.board(edit self, count: Size, place: pure fn(Shade) -> Stance) {
   claim @aboard.size == old @aboard.size + count
   claim identical(@aboard[..old @aboard.size], (old @aboard)[..])
   claim @wading == old @wading and @delivered == old @delivered
+  claim if splits_evenly(old @aboard) { splits_evenly(@aboard) }
 
   var ranks = headcounts(@aboard)
   for shade in @queuing[..count] {
+    invariant ranks.size == Longing.all.size
+    invariant every longing: Longing { ranks[Int(longing)] == headcount(@aboard, longing) }
+    invariant if splits_evenly(old @aboard) { splits_evenly(@aboard) }
+
     edit rank = ranks[Int(longing_of(shade))]
     @aboard.push(Passenger { shade, rank: u32(rank), stance: place(shade) })
     rank += 1
@@ -80,6 +97,7 @@ pub fn Census.board(edit self, count: Size, place: pure fn(Shade) -> Stance) {
 pub fn Census.walk(edit self, step: pure fn(Shade, u32, edit Stance)) {
   claim identical(self, Census { ..old self, aboard: @aboard })
   claim @aboard.map(passenger => passenger.shade) == (old @aboard).map(passenger => passenger.shade)
+  claim if splits_evenly(old @aboard) { splits_evenly(@aboard) }
 
   for edit passenger in @aboard { step(passenger.shade, passenger.rank, edit passenger.stance) }
 }

@@ -1,6 +1,6 @@
 // A night's work: the ferry boards, crosses, lands and comes back, until the queue is gone.
 import random { Rng }
-import ./census { Census, Wader }
+import ./census { Census, Wader, splits_evenly }
 import ./course { Sight, balances, is_in_range, river_width }
 import ./crowd { Lure, Surroundings }
 import ./deck { Side, in_metres, metre }
@@ -89,6 +89,9 @@ pub type Ferry {
     every sight in @sights {
       balances(@census.aboard[..@booked], sight.longing, sight.remedy)
     }
+  }
+  claim if @phase is :boarding | :ready | :sailing and @spilled == 0 {
+    splits_evenly(@census.aboard)
   }
   claim course.is_well_spaced(@sights)
   claim if @phase is :ready | :sailing { @sights.size >= 2 }
