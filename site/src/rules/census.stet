@@ -118,7 +118,21 @@ pub fn Census.wade(edit self, stride: pure fn(Wader) -> u16) {
   claim @queuing[..old @queuing.size] == old @queuing
   claim identical(@aboard, old @aboard) and @delivered == old @delivered
 
+  // Whoever is still in the river has taken a stride, and has yet to reach the bank.
+  claim every wader in @wading {
+    wader.distance > -deck.mooring and any was in old @wading {
+      was.shade == wader.shade and wader.distance == was.distance - stride(was)
+    }
+  }
+
   for index in reverse 0..@wading.size {
+    invariant index <= @wading.size and @wading[..index] == (old @wading)[..index]
+    invariant every wader in @wading[index..] {
+      wader.distance > -deck.mooring and any was in old @wading {
+        was.shade == wader.shade and wader.distance == was.distance - stride(was)
+      }
+    }
+
     @wading[index].distance -= stride(@wading[index])
     @wading[index].ticks_wet += 1
     if @wading[index].distance <= -deck.mooring { @queuing.push(@wading.swap_remove(index).shade) }

@@ -297,6 +297,13 @@ pub fn Ferry.step(edit self) {
     identical(@box, old @box) and @sights == old @sights and @tossed == old @tossed
   }
 
+  // Each wader who hasn't just fallen in is at least ten centimetres nearer to the queue.
+  claim every index, wader in @census.wading {
+    index >= @census.wading.size - (@soakings - old @soakings) or any was in old @census.wading {
+      was.shade == wader.shade and -deck.mooring < wader.distance <= was.distance - metre / 10
+    }
+  }
+
   @ticks += 1
   @ticks_idle = if @phase is :ready | :dawn { @ticks_idle + 1 } else { 0 }
   crowd.step(edit @census, Surroundings {
