@@ -1,6 +1,8 @@
-import test_tabs { BoundingBox, css, open_tab, wait }
+import test_tabs { BoundingBox, becomes_true, css, open_tab, wait }
 import ./complaints
-import ./watching { advice, count, landing, ledger, look, moored, open_river, press, under_way }
+import ./watching {
+  advice, count, landing, ledger, look, moored, open_river, press, stock, under_way,
+}
 
 with test_tabs
 
@@ -113,7 +115,7 @@ test "a dog that goes unanswered tips the ferry, and its admirers wade back to t
   expect count(tab, 0) + count(tab, 1) + count(tab, 2) == 180_000
 }
 
-test "left alone, the ferry crosses by habit, and its passengers fan out over the meadow" {
+test "left alone, the ferry crosses by habit, lands its passengers, and loads again" {
   set_time_limit(80m)
   tab = open_river()
   expect tab.is_visible("Casting off by habit in 18 s")
@@ -127,6 +129,56 @@ test "left alone, the ferry crosses by habit, and its passengers fan out over th
 
   wait(8s)
   expect ledger(tab) == ["150,000", "0", "0", "30,000"]
+  expect advice(tab) == "Back for the next lot."
+
+  // The keys work at any time, but neither order may take effect with the load part aboard.
+  wait(4s)
+  for key in ["w", "c"] { tab.press(key) }
+  wait(1s)
+  expect advice(tab) == "The booked load is coming aboard. Mind the gap."
+  expect 0 < count(tab, 1) < 30_000 and count(tab, 0) + count(tab, 1) == 150_000
+  expect tab.is_visible("The mist is lifting…") and stock(tab) == 0
+  expect not tab.is_visible("Cast off")
+
+  wait(5s)
+  expect ledger(tab) == ["120,000", "30,000", "0", "30,000"]
+  expect tab.is_visible("Drifting ahead on crossing 2") and tab.count(css(".is-ahead")) == 5
+  expect stock(tab) == 8
+
+  // Charon has in his hand what was packed for the new first sight.
+  tab.click("Cast off")
+  wait(1s)
+  (in_hand, _) = tab.texts(css("[aria-pressed=true] b"))[0].cut_text(" ×")
+  expect advice(tab).contains("! Toss the {in_hand} off the ")
+}
+
+test "a full ferry that's left to itself is swamped, and comes back dry for another load" {
+  set_time_limit(80m)
+  tab = open_river()
+  for _ in 0..6 { tab.click("Wave 5,000 more aboard") }
+  wait(8s)
+  expect ledger(tab) == ["120,000", "60,000", "0", "0"] and tab.is_disabled("That's the lot")
+
+  tab.click("Cast off")
+  expect becomes_true(40s, () => tab.is_visible("Bilge 100% full"))
+  expect advice(tab) == "Swamped! Everyone is walking home."
+  expect tab.texts(css(".trim p")) == ["Awash from end to end"]
+  expect tab.is_disabled("Toss the warm loaf right") and tab.count(css(".is-passed")) == 5
+
+  wait(3s)
+  seen = look(tab, under_way)
+  expect not seen.is_timber(-31, 0) and not seen.is_timber(31, 0)
+
+  expect becomes_true(5s, () => advice(tab) == "Back for the next lot.")
+  expect tab.is_visible("60,000 overboard on this crossing")
+  expect count(tab, 0) + count(tab, 2) == 180_000
+
+  expect becomes_true(20s, () => tab.is_visible("Cast off"))
+  expect count(tab, 1) == 30_000 and count(tab, 0) + count(tab, 2) == 150_000
+  expect tab.is_visible("Drifting ahead on crossing 2") and stock(tab) == 8
+  expect tab.is_visible("Bilge 0% full") and not tab.has_text(css(".helm"), "overboard")
+  afloat = look(tab, moored)
+  expect afloat.is_timber(-31, 0) and afloat.is_timber(31, 0)
 }
 
 test "the night waits while the GPU is away, and is drawn again when it's back" {

@@ -32,6 +32,11 @@ pub fn count(tab: BrowserTab, place: Size) -> Int {
 
 pub fn advice(tab: BrowserTab) -> Text { tab.texts(css(".helm p")).join("") }
 
+// How many items the box shows, of all kinds together.
+pub fn stock(tab: BrowserTab) -> Int {
+  tab.texts(css(".box b")).sum(label => label[label.size - 1..].to_int() else panic("no count"))
+}
+
 // Places in the picture are given in metres from the middle of the ferry.
 pub type Picture { tab: BrowserTab, framing: Framing }
 
