@@ -3,6 +3,7 @@ import browser
 import shading { Vec2, vec2 }
 import ./game
 import ./keyboard
+import ./night { FromDusk, Night }
 import ./panels/box { LostPropertyBox }
 import ./panels/bubbles { Bubbles }
 import ./panels/helm { Helm }
@@ -11,6 +12,8 @@ import ./panels/ledger { Ledger }
 import ./panels/lookout { Lookout }
 import ./panels/menu { Menu }
 import ./panels/trim { Trim }
+
+with Night = FromDusk {}
 
 view Page() {
   <main class="dark" on.keydown={keyboard.hear(event)}>

@@ -4,6 +4,7 @@ import browser
 import gpu
 import shading { Vec2 }
 import ./chatter { Remark }
+import ./night { Night }
 import ./report { Report }
 import ./rules/crowd { ticks_per_second }
 import ./rules/deck { Side }
@@ -66,7 +67,7 @@ task find_gpu {
 
 // The GPU only ever has a copy of the shades, so without one the night just waits where it is.
 pub fn play(canvas: HTMLCanvasElement) {
-  var world = World(first_night)
+  var world = World(first_night, already_across: Night.already_across())
   var last_frame = await Window.next_frame(), ticks_due = 1.0
   loop {
     now = await Window.next_frame()

@@ -11,6 +11,7 @@ pub data Framing { astern: F64, span: F64 }
 pub const moored = Framing { astern: 10, span: 162 }
 pub const under_way = Framing { astern: -3, span: 118 }
 pub const landing = Framing { astern: -36, span: 170 }
+pub const at_dawn = Framing { astern: -72, span: 250 }
 
 // Drawing is slow in a test, so it's off except while the test looks.
 pub fn open_river() -> BrowserTab {

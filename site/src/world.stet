@@ -4,7 +4,7 @@ import graphics
 import shading { Vec2, vec2 }
 import ./chatter { Chatter }
 import ./rules/deck { metre }
-import ./rules/ferry { Ferry }
+import ./rules/ferry { Ferry, HeadStart }
 import ./scene/flotsam
 import ./scene/picture
 import ./scene/shades { Shades }
@@ -23,8 +23,8 @@ pub type World {
   shades: Shades? = none,
 }
 
-pub fn World.new(seed: u32) -> World {
-  ferry = Ferry(seed)
+pub fn World.new(seed: u32, already_across: HeadStart = 0) -> World {
+  ferry = Ferry(seed, already_across: already_across)
   World { chatter: Chatter(seed), viewpoint: Viewpoint.of(ferry), ferry }
 }
 

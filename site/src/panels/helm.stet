@@ -68,7 +68,7 @@ fn describe_habit(report: Report) -> Text {
 }
 
 fn verdict(crossings: Int, soakings: Int) -> Text {
-  "Everyone is across, in {crossings} crossings and with {soakings.with_noun("soaking", "soakings")}. {remark(crossings)}"
+  "Everyone is across, in {crossings.with_noun("crossing", "crossings")} and with {soakings.with_noun("soaking", "soakings")}. {remark(crossings)}"
 }
 
 table remark(crossings: Int) -> Str {

@@ -124,10 +124,17 @@ proof fn answers_one_sight(sights: [Sight], tossed: [Item], item: Item) {
   }
 }
 
+// How many shades begin the night on the far bank. Only tests ask for any.
+pub type HeadStart = Int where 0 <= it < population
+
 // The night begins with the first booked load already aboard.
-pub fn Ferry.new(seed: u32) -> Ferry {
+pub fn Ferry.new(seed: u32, already_across: HeadStart = 0) -> Ferry {
+  claim result.phase == :ready and result.census.delivered.size == already_across
+
   var census = Census(seed)
-  census.board(booked_load, crowd.embarking)
+  census.board(already_across, crowd.embarking)
+  for index in reverse 0..already_across { census.deliver(index) }
+  census.board(min(booked_load, census.queuing.size), crowd.embarking)
   crowd.settle(edit census)
   var ferry = Ferry { census, rng: random.new(seed) }
   ferry.close_booking()

@@ -1,0 +1,64 @@
+import test_tabs { becomes_true, css, wait }
+import ./watching { advice, at_dawn, ledger, look, moored, open_river, stock }
+
+data JoinedLate { across: HeadStart }
+
+JoinedLate is Night {
+  fn already_across(self) -> HeadStart { @across }
+}
+
+test "the last extras are offered by their number"
+    with test_tabs, Night = JoinedLate { across: 149_300 } {
+  set_time_limit(80m)
+  tab = open_river()
+  expect advice(tab).contains("There's room for 700 more,")
+  tab.click("Wave 700 more aboard")
+  wait(1s)
+  expect ledger(tab) == ["0", "30,700", "0", "149,300"] and tab.is_disabled("That's the lot")
+
+  tab.press("w")
+  wait(1s)
+  expect advice(tab).starts_with("700 extras.")
+}
+
+test "dawn comes when the last shade has landed, and waits for Charon to begin another night"
+    with test_tabs, Night = JoinedLate { across: 179_400 } {
+  set_time_limit(80m)
+  tab = open_river()
+  expect advice(tab) == "That's the last of the queue, and the box holds enough for them."
+  expect tab.is_disabled("That's the lot") and tab.count(css(".is-ahead")) == 2
+  expect not tab.is_visible("Begin another night")
+
+  tab.click("Cast off")
+  expect becomes_true(1m, () => tab.is_visible("Begin another night"))
+  expect ledger(tab) == ["0", "0", "0", "180,000"]
+  expect advice(tab)
+    == "Everyone is across, in 1 crossing and with 0 soakings. Hades very nearly smiles."
+
+  // Habit would have moved on by now.
+  wait(26s)
+  expect ledger(tab) == ["0", "0", "0", "180,000"]
+  seen = look(tab, at_dawn)
+  expect seen.glows_around(0, 0, 20).is_empty()
+  expect seen.main_glow(-50, -85, 4) == :dogs and seen.main_glow(50, -85, 4) == :music
+
+  tab.click("Begin another night")
+  wait(1s)
+  expect ledger(tab) == ["150,000", "30,000", "0", "0"] and stock(tab) == 8
+  expect tab.is_visible("Cast off") and not tab.is_checked("Force of habit")
+  loaded = look(tab, moored)
+  expect Set.of([10.0, 14, 17, 20].flat_map(reach => loaded.glows_around(0, 0, reach))).size == 6
+}
+
+test "left alone at dawn, habit counts down to another night"
+    with test_tabs, Night = JoinedLate { across: 179_999 } {
+  set_time_limit(80m)
+  tab = open_river()
+  expect becomes_true(80s, () => tab.is_visible("Another night falls in 25 s"))
+  wait(24s)
+  expect tab.is_visible("Another night falls in 1 s") and ledger(tab)[3] == "180,000"
+
+  wait(1400ms)
+  expect ledger(tab) == ["150,000", "30,000", "0", "0"]
+  expect tab.is_visible("Casting off by habit in 18 s") and tab.is_checked("Force of habit")
+}
