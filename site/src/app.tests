@@ -165,9 +165,11 @@ test "a full ferry that's left to itself is swamped, and comes back dry for anot
   expect tab.texts(css(".trim p")) == ["Awash from end to end"]
   expect tab.is_disabled("Toss the warm loaf right") and tab.count(css(".is-passed")) == 5
 
+  // Waders stream off both sides, and the skull on the prow is dim under the water.
   wait(3s)
   seen = look(tab, under_way)
-  expect not seen.is_timber(-31, 0) and not seen.is_timber(31, 0)
+  expect seen.glows_around(-45, 25, 3).size > 8 and seen.glows_around(45, 25, 3).size > 8
+  expect seen.brightness(0.4, -49.3) < 110
 
   expect becomes_true(5s, () => advice(tab) == "Back for the next lot.")
   expect tab.is_visible("60,000 overboard on this crossing")
@@ -179,6 +181,7 @@ test "a full ferry that's left to itself is swamped, and comes back dry for anot
   expect tab.is_visible("Bilge 0% full") and not tab.has_text(css(".helm"), "overboard")
   afloat = look(tab, moored)
   expect afloat.is_timber(-31, 0) and afloat.is_timber(31, 0)
+  expect afloat.brightness(0.4, -49.3) > 130
 }
 
 test "the night waits while the GPU is away, and is drawn again when it's back" {
