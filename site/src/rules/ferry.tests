@@ -202,6 +202,16 @@ test "the box is enough for a lopsided load too" {
   expect (ferry.phase, ferry.soakings) == (:dawn, 0)
 }
 
+// The crowd's ribbons turn with the time. Of 240 lopsided crossings that began at random times,
+// this load, course and time came nearest to the water.
+test "the box is enough after a wait at the jetty, even for one who tosses as late as habit does" {
+  set_time_limit(5m)
+  var ferry = with_only([15_500, 14_500, 0, 0, 0, 0], 241)
+  ferry.ticks = 5427
+  expect ferry.cross(42 * metre) > 0
+  expect (ferry.census.delivered.size, ferry.soakings) == (population, 0)
+}
+
 test "the box is enough for loads of all sorts of sizes and mixes" {
   set_time_limit(10m)
   seed = each(0..12)
