@@ -64,7 +64,7 @@ pub type Ferry {
   claim if @phase is :sailing | :landing { @freeboard() > 0 }
   claim if @phase == :swamped { @bilge == hull.brimful }
   // No order and no tick skips a phase, so the ferry only ever sails from `ready`.
-  claim every pub method { @phase == old @phase or leads_to(old @phase, @phase) }
+  claim every method { @phase == old @phase or leads_to(old @phase, @phase) }
   // Each crossing starts from the near bank, with nothing left over from the last.
   claim if @phase is :boarding | :ready {
     @distance == 0 and @bilge == 0 and @spilled == 0 and @tossed.is_empty()
@@ -90,39 +90,17 @@ pub type Ferry {
       balances(@census.aboard[..@booked], sight.longing, sight.remedy)
     }
   }
+  // So do the two halves of a crowd that's split by an item of its own kind.
   claim if @phase is :boarding | :ready | :sailing and @spilled == 0 {
     splits_evenly(@census.aboard)
   }
+  // No two of the ferry's sights are ever in range together.
   claim course.is_well_spaced(@sights)
   claim if @phase is :ready | :sailing { @sights.size >= 2 }
   // Whoever tosses only what was packed still has an item for each sight that's unanswered.
   claim if @phase == :sailing and is_as_packed(@tossed, @sights) {
     @box.answers(unanswered(@sights, @tossed))
   }
-
-// Whether each item was tossed for the sight that it was packed for, and no sight got two.
-pub spec fn is_as_packed(tossed: [Item], sights: [Sight]) -> Bool {
-  every turn, item in tossed {
-    sights.any(sight => sight.distance == item.distance and sight.remedy == item.longing)
-      and every earlier in 0..turn { tossed[earlier].distance != item.distance }
-  }
-}
-
-spec fn unanswered(sights: [Sight], tossed: [Item]) -> [Sight] {
-  sights.filter(sight => not tossed.any(item => item.distance == sight.distance))
-}
-
-// An item that's tossed as it was packed leaves one sight fewer that needs its kind.
-proof fn answers_one_sight(sights: [Sight], tossed: [Item], item: Item) {
-  spec was = unanswered(sights, tossed)
-  spec now = unanswered(sights, tossed + [item])
-  claim if is_as_packed(tossed + [item], sights) {
-    is_as_packed(tossed, sights) and every longing: Longing {
-      now.count(sight => sight.remedy == longing) + (if longing == item.longing { 1 } else { 0 })
-        <= was.count(sight => sight.remedy == longing)
-    }
-  }
-}
 
 // How many shades begin the night on the far bank. Only tests ask for any.
 pub type HeadStart = Int where 0 <= it < population
@@ -359,21 +337,6 @@ pub fn Ferry.lures(self) -> List<Lure> {
     })
 }
 
-spec fn Ferry.is_in_view(self, longing: Longing, side: Side) -> Bool {
-  @sights.any(
-    sight => sight.longing == longing and sight.side == side and is_near(sight.distance, @distance)
-  )
-    or @tossed.any(
-      item => item.longing == longing
-        and Side.of(item.x) == side
-        and is_near(item.distance, @distance)
-    )
-}
-
-spec fn is_near(thing: Int, ferry: Int) -> Bool {
-  ferry - course.notice_range <= thing <= ferry + course.notice_range
-}
-
 fn Ferry.admit(edit self) {
   proved require @phase is :boarding | :ready
 
@@ -454,17 +417,8 @@ fn Ferry.wash_off(edit self, limit: Size, side: Side) {
 
   var washed_off = 0
   for index in reverse 0..@census.aboard.size {
-    invariant identical(self, Ferry {
-      ..old self,
-      census: @census,
-      spilled: @spilled,
-      soakings: @soakings,
-    })
-
-    invariant @census.queuing == old @census.queuing and @census.delivered == old @census.delivered
     invariant 0 <= washed_off <= limit
       and @census.wading.size == old @census.wading.size + washed_off
-    invariant index <= @census.aboard.size
     invariant every i in 0..index { @census.aboard[i].shade == (old @census.aboard)[i].shade }
     invariant every wader in @census.wading[old @census.wading.size..] {
       (old @census).is_aboard(wader.shade)
@@ -473,9 +427,6 @@ fn Ferry.wash_off(edit self, limit: Size, side: Side) {
     invariant @census.aboard.sum(passenger => Int(passenger.stance.x))
         + @census.wading[old @census.wading.size..].sum(wader => Int(wader.x))
       == (old @census.aboard).sum(passenger => Int(passenger.stance.x))
-    invariant every wader in @census.wading[old @census.wading.size..] {
-      fell_from(wader, side, @distance)
-    }
 
     if washed_off == limit { return }
     if @census.aboard[index].stance.is_at_rail(side) {
@@ -531,6 +482,47 @@ fn Ferry.open_booking(edit self) {
   (@phase, @invited, @booked) = (:boarding, booked_load, 0)
   (@sights, @tossed, @box) = ([], [], LostProperty.empty())
   (@bilge, @spilled) = (0, 0)
+}
+
+// ## What the claims say of the box and the sights
+
+// Whether each item was tossed for the sight that it was packed for, and no sight got two.
+pub spec fn is_as_packed(tossed: [Item], sights: [Sight]) -> Bool {
+  every turn, item in tossed {
+    sights.any(sight => sight.distance == item.distance and sight.remedy == item.longing)
+      and every earlier in 0..turn { tossed[earlier].distance != item.distance }
+  }
+}
+
+spec fn unanswered(sights: [Sight], tossed: [Item]) -> [Sight] {
+  sights.filter(sight => not tossed.any(item => item.distance == sight.distance))
+}
+
+// An item that's tossed as it was packed leaves one sight fewer that needs its kind.
+proof fn answers_one_sight(sights: [Sight], tossed: [Item], item: Item) {
+  spec was = unanswered(sights, tossed)
+  spec now = unanswered(sights, tossed + [item])
+  claim if is_as_packed(tossed + [item], sights) {
+    is_as_packed(tossed, sights) and every longing: Longing {
+      now.count(sight => sight.remedy == longing) + (if longing == item.longing { 1 } else { 0 })
+        <= was.count(sight => sight.remedy == longing)
+    }
+  }
+}
+
+spec fn Ferry.is_in_view(self, longing: Longing, side: Side) -> Bool {
+  @sights.any(
+    sight => sight.longing == longing and sight.side == side and is_near(sight.distance, @distance)
+  )
+    or @tossed.any(
+      item => item.longing == longing
+        and Side.of(item.x) == side
+        and is_near(item.distance, @distance)
+    )
+}
+
+spec fn is_near(thing: Int, ferry: Int) -> Bool {
+  ferry - course.notice_range <= thing <= ferry + course.notice_range
 }
 
 // ## What the claims say of a tick under way
