@@ -65,6 +65,14 @@ pub type Ferry {
   claim if @phase == :swamped { @bilge == hull.brimful }
   // No order and no tick skips a phase, so the ferry only ever sails from `ready`.
   claim every method { @phase == old @phase or leads_to(old @phase, @phase) }
+  // Whatever Charon does, shades are only delivered by a ferry that has reached the far bank.
+  claim every method {
+    old @phase == :landing or @census.delivered == old @census.delivered
+  }
+  // Several claims below lapse once someone spills, so that count can't be allowed to run ahead.
+  claim every method {
+    @spilled - old @spilled == @soakings - old @soakings or @phase == :boarding
+  }
   // Each crossing starts from the near bank, with nothing left over from the last.
   claim if @phase is :boarding | :ready {
     @distance == 0 and @bilge == 0 and @spilled == 0 and @tossed.is_empty()
@@ -243,7 +251,6 @@ pub fn Ferry.step(edit self) {
 
   // Nobody gets there without crossing the whole river.
   claim if @census.delivered.size > old @census.delivered.size { @distance >= river_width(@sights) }
-  claim if @census.delivered.size > old @census.delivered.size { old @phase == :landing }
 
   // The ferry waits for Charon to cast off, and then makes headway on every tick.
   claim if old @phase == :ready { @phase == :ready }
