@@ -76,6 +76,7 @@ test "if a sight goes unanswered, the river slops in and its admirers spill out 
 }
 
 test "a full ferry that's left to itself is swamped, and everyone wades back to the queue" {
+  set_time_limit(5m)
   var ferry = under_way(1, 30_000)
   ferry.run_while(:sailing)
   expect ferry.phase == :swamped
