@@ -1,5 +1,5 @@
-fn under_way(pixels: Vec2) -> World {
-  var world = World(265)
+fn under_way(pixels: Vec2, already_across: HeadStart = 0) -> World {
+  var world = World(265, already_across: already_across)
   world.pixels = pixels
   world.ferry.cast_off()
   world.step(none)
@@ -22,4 +22,40 @@ test "a press on the crowd at the bow of a leaning ferry raises the spyglass, an
 test "a press on the queue tosses nothing, though the ferry has cast off" {
   var world = under_way(vec2(800, 500))
   expect not world.press(shades.queuer(world.stage(), 0, 2000).at)
+}
+
+// Where some of the shades on the deck and on the two banks are drawn.
+fn World.dry_shades(self) -> List<Vec2> {
+  (stage, census) = (@stage(), @ferry.census)
+  var places = census.aboard.chunks(23).map(few => shades.passenger(stage, few[0]).at).list()
+  for ahead in 0..min(census.queuing.size, 20_000) by 23 {
+    places.push(shades.queuer(stage, census.queuing[ahead], F32(ahead)).at)
+  }
+
+  for behind in 0..min(census.delivered.size, 20_000) by 23 {
+    places.push(shades.arrival(stage, census.delivered[behind], F32(behind)).at)
+  }
+
+  places
+}
+
+// With no sight answered, a big load leans hard to each side, and a small one reaches the far bank.
+test "all the way across, a press on open water tosses an item to that side, and one on a crowd never does" {
+  set_time_limit(10m)
+  (already_across, pixels) = each((0, vec2(800, 500)), (179_400, vec2(390, 800)))
+  var world = under_way(pixels, already_across: already_across)
+  while world.ferry.phase == :sailing {
+    if world.ferry.ticks % 20 == 1 {
+      for at in world.dry_shades() { expect not world.press(at) }
+
+      untouched = copy world.ferry
+      for at in [vec2(-38, 0), vec2(38, 0), vec2(-26, -38), vec2(26, 38)] {
+        expect world.press(at)
+        expect world.ferry.tossed.map(item => item.x < 0) == [at.x < 0]
+        world.ferry = untouched
+      }
+    }
+
+    world.step(none)
+  }
 }

@@ -97,7 +97,7 @@ pub fn queuer(stage: Stage, shade: Shade, ahead: F32) -> Wisp {
 }
 
 // On the far bank each longing takes a path of its own, and newcomers push the others along it.
-fn arrival(stage: Stage, shade: Shade, behind: F32) -> Wisp {
+pub fn arrival(stage: Stage, shade: Shade, behind: F32) -> Wisp {
   clearing_jetty = (1 - stage.unloading) * 1600
   since = max(behind + min(stage.boarding_rate, 0) * stage.lag, 0) + clearing_jetty
   on_jetty = vec2(quirk(shade, :lane) * 7 - 3.5, stage.far_bank() + 7 - min(since / 110, 13))
