@@ -5,6 +5,8 @@ import shading { Vec2, vec2 }
 import ./chatter { Chatter }
 import ./rules/deck { metre }
 import ./rules/ferry { Ferry, HeadStart }
+import ./scene/banks
+import ./scene/boat
 import ./scene/flotsam
 import ./scene/picture
 import ./scene/shades { Shades }
@@ -40,9 +42,11 @@ pub fn World.step(edit self, held: Vec2?) {
 // A touch on the river tosses an item there, if it can. Any other raises the spyglass, and returns
 // false.
 pub fn World.touch(edit self, longing: Longing, spot: Vec2) -> Bool {
-  at = @stage().from_window(spot)
+  stage = @stage()
+  at = stage.from_window(spot)
   (x, ahead) = ((at.x * metre).to_int_clamped(), (-at.y * metre).to_int_clamped())
-  if at.x.abs() > deck.rail_at(at.y) and @ferry.toss(longing, x, ahead) { return true }
+  is_river = not boat.covers(stage, at) and not banks.covers(stage, at)
+  if is_river and @ferry.toss(longing, x, ahead) { return true }
   @spyglass.raise(spot)
   false
 }

@@ -38,15 +38,30 @@ pub fn queue_line(along: F32) -> Vec2 {
   vec2(x, y - bay(x) + sin(x * 0.09) * sin((y - first_row) * 0.05) * 2.5)
 }
 
+// Measures a place in the scene from the nearer jetty, and says whether that's the queue's.
+fn on_nearer_bank(stage: Stage, at: Vec2) -> (Vec2, Bool) {
+  (near, far) = (at.y - stage.near_bank(), stage.far_bank() - at.y)
+  (vec2(at.x, max(near, far)), near > far)
+}
+
+fn above_waterline(place: Vec2) -> F32 { place.y + bay(place.x) - 2 - noise(place * 0.11) * 4.5 }
+
+fn outside_jetty(place: Vec2) -> F32 { max(abs(place.x) - 6.5, abs(place.y - 1) - 8) }
+
+// Whether a bank or its jetty is drawn at a place in the scene.
+pub fn covers(stage: Stage, at: Vec2) -> Bool {
+  (place, _) = on_nearer_bank(stage, at)
+  above_waterline(place) > 0 or outside_jetty(place) < 0
+}
+
 // Draws whichever bank is nearer over the water at one pixel.
 pub fn over(water: Rgb, stage: Stage, at: Vec2, light: Rgb) -> Rgb {
-  (near, far) = (at.y - stage.near_bank(), stage.far_bank() - at.y)
-  place = vec2(at.x, max(near, far))
+  (place, is_shingle) = on_nearer_bank(stage, at)
   if place.y < -2 * bay_depth { return water }
 
-  inland = place.y + bay(place.x) - 2 - noise(place * 0.11) * 4.5
+  inland = above_waterline(place)
   lapping = smoothstep(0.6, 1, sin(inland * 1.7 - stage.time * 1.3)) * exp(min(inland, 0) * 0.5)
-  ground = if near > far { shingle(place, light) } else { meadow(stage, place, light) }
+  ground = if is_shingle { shingle(place, light) } else { meadow(stage, place, light) }
   shore =
     (water + foam * lapping * 0.09).mix(ground * smoothstep(-3, 4, inland), stage.inside(-inland))
   with_jetty(shore, stage, place, light)
@@ -75,5 +90,5 @@ fn with_jetty(ground: Rgb, stage: Stage, place: Vec2, light: Rgb) -> Rgb {
   lamp = lamplight * (1 + noise(vec2(stage.time * 5, 0)) * 0.3) / (0.12 + to_lamp * to_lamp)
   boards =
     rgb(0.2, 0.12, 0.06) * smoothstep(0, 0.25, fract(place.y * 0.7)) * (light * 0.4 + lamp + 0.12)
-  ground.mix(boards, stage.inside(max(abs(place.x) - 6.5, abs(place.y - 1) - 8))) + lamp * 0.7
+  ground.mix(boards, stage.inside(outside_jetty(place))) + lamp * 0.7
 }

@@ -19,10 +19,19 @@ fn outside_deck(place: Vec2) -> F32 {
   (abs(place.x) - deck.rail_at(place.y)) / sqrt(1 + slope * slope)
 }
 
+// The same for the side of the hull, which comes into view under the high rail.
+fn outside_strakes(stage: Stage, at: Vec2) -> F32 {
+  outside_deck(at + vec2(stage.roll() * 9, 0)) - rail_width + abs(stage.roll()) * 2
+}
+
+// Whether the ferry is drawn at a place in the scene, as it leans now.
+pub fn covers(stage: Stage, at: Vec2) -> Bool {
+  outside_deck(stage.to_deck(at)) < rail_width or outside_strakes(stage, at) < 0
+}
+
 // Draws the ferry over the water at one pixel.
 pub fn over(water: Rgb, stage: Stage, at: Vec2, light: Rgb) -> Rgb {
-  // The side of the hull comes into view under the high rail.
-  outside_hull = outside_deck(at + vec2(stage.roll() * 9, 0)) - rail_width + abs(stage.roll()) * 2
+  outside_hull = outside_strakes(stage, at)
   afloat = water + river.wake(stage, at, max(outside_hull, 0))
   place = stage.to_deck(at)
   edge = outside_deck(place)
