@@ -249,3 +249,14 @@ test "the panels fit a phone, either way up, and leave the ferry clear" {
     }
   }
 }
+
+test "a key that does nothing leaves habit at the oar, and the booked load dry" {
+  set_time_limit(80m)
+  tab = open_river()
+  tab.click("Cast off")
+  wait(400ms)
+  tab.click("Force of habit")
+  tab.press("w")
+  wait(12s)
+  expect ledger(tab) == ["150,000", "30,000", "0", "0"] and tab.is_checked("Force of habit")
+}
