@@ -108,6 +108,8 @@ fn tick(edit world: World) {
 
 // Returns false if nothing came of the order.
 fn obey(edit world: World, given: Order) -> Bool {
+  claim result == (given is :new_night or not identical(world.ferry, old world.ferry))
+
   match given {
     :wave_aboard => world.ferry.wave_aboard(wave)
     :cast_off => world.ferry.cast_off()
