@@ -27,7 +27,7 @@ pub var remarks: List<Remark> = []
 pub var is_paused = false
 pub var in_hand = Longing.bread
 
-// The ferry runs itself until someone gives an order.
+// The ferry runs itself until an order is carried out.
 pub var is_habit = true
 var held: Vec2? = none
 var orders: List<Order> = []
@@ -111,8 +111,9 @@ fn obey(edit world: World, given: Order) -> Bool {
   claim result == (given is :new_night or not identical(world.ferry, old world.ferry))
 
   match given {
-    :wave_aboard => world.ferry.wave_aboard(wave)
-    :cast_off => world.ferry.cast_off()
+    :wave_aboard if world.ferry.room() > 0 => world.ferry.wave_aboard(wave)
+    :cast_off if world.ferry.phase == :ready => world.ferry.cast_off()
+    :wave_aboard | :cast_off => return false
     :new_night => world = another_night()
     :toss_off(longing, side) => return world.ferry.toss_off(longing, side)
     :touch(spot) => return world.touch(@in_hand, spot)

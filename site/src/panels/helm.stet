@@ -63,7 +63,7 @@ fn describe_habit(report: Report) -> Text {
   match report.phase {
     :ready => "Casting off by habit in {report.seconds_left} s"
     :dawn => "Another night falls in {report.seconds_left} s"
-    else => "Habit has the oar. Give any order to take over."
+    else => "Habit has the oar. Toss something, or switch it off, to take over."
   }
 }
 
