@@ -260,3 +260,15 @@ test "a key that does nothing leaves habit at the oar, and the booked load dry" 
   wait(12s)
   expect ledger(tab) == ["150,000", "30,000", "0", "0"] and tab.is_checked("Force of habit")
 }
+
+test "clicks on a river that's waiting for its GPU don't empty the box when it's back" {
+  set_time_limit(80m)
+  tab = open_river()
+  tab.click("Cast off")
+  wait(400ms)
+  tab.lose_gpu(missing_for: 5s)
+  wait(3s)
+  for _ in 0..3 { tab.click("Toss the warm loaf right") }
+  wait(5s)
+  expect stock(tab) == 8
+}
