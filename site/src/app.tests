@@ -1,5 +1,6 @@
 import test_tabs { BoundingBox, becomes_true, css, open_tab, wait }
 import ./complaints
+import ./keyboard
 import ./watching {
   advice, count, landing, ledger, look, moored, open_river, press, stock, under_way,
 }
@@ -271,4 +272,26 @@ test "clicks on a river that's waiting for its GPU don't empty the box when it's
   for _ in 0..3 { tab.click("Toss the warm loaf right") }
   wait(5s)
   expect stock(tab) == 8
+}
+
+test "no key, button or press is saved up while the GPU is away, at the jetty or under way" {
+  set_time_limit(80m)
+  tab = open_river()
+  if each(false, true) { tab.click("Cast off") }
+  wait(400ms)
+  tab.lose_gpu(missing_for: 5s)
+  wait(3s)
+  before = (ledger(tab), advice(tab), stock(tab))
+
+  for command in keyboard.commands.filter(command => command.id != :help) {
+    tab.press(command.keys)
+  }
+
+  for label in tab.texts(css(".helm button")) { tab.click(label) }
+  press(tab, under_way, 45, -20)
+  tab.pointer_up()
+
+  wait(5s)
+  expect not tab.is_visible("This page needs WebGPU.")
+  expect (ledger(tab), advice(tab), stock(tab)) == before
 }
