@@ -32,8 +32,11 @@ pub var is_habit = true
 var held: Vec2? = none
 var orders: List<Order> = []
 
-// It's carried out at the next tick.
-pub fn order(take given: Order) { @orders.push(given) }
+// It's carried out at the next tick. Without a GPU there are no ticks, and orders are dropped, or
+// else every click at the frozen river would be carried out at once when it thawed.
+pub fn order(take given: Order) {
+  if @has_gpu == true { @orders.push(given) }
+}
 
 pub fn press(spot: Vec2) {
   @held = spot
