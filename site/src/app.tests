@@ -207,6 +207,23 @@ test "the spyglass magnifies whoever is under it, for as long as it's held" {
   expect tab.is_checked("Force of habit")
 }
 
+test "a key raises the spyglass too, for as long as it's held" {
+  set_time_limit(80m)
+  tab = open_river()
+  tab.key_down("s")
+  for _ in 0..3 {
+    wait(1s)
+    tab.key_repeat("s")
+  }
+
+  expect look(tab, moored).has_spyglass_in_middle()
+
+  tab.key_up("s")
+  wait(2s)
+  expect not look(tab, moored).has_spyglass_in_middle()
+  expect tab.is_checked("Force of habit")
+}
+
 test "the keys give orders, and nothing moves while the help is open" {
   set_time_limit(80m)
   tab = open_river()

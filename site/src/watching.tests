@@ -73,6 +73,14 @@ pub fn Picture.is_timber(self, x: F64, y: F64) -> Bool {
   color.r > color.g >= color.b and color.r > 25
 }
 
+// Whether the spyglass's brass rim runs across the deck, as it does when it's in mid-window.
+pub fn Picture.has_spyglass_in_middle(self) -> Bool {
+  radius = @framing.span * 0.19
+  [-0.6, -0.4, -0.2, 0, 0.2, 0.4, 0.6].all(
+    angle => @is_timber(angle.sin() * radius, @framing.astern - angle.cos() * radius)
+  )
+}
+
 // The longings that glow at 25 points in a square.
 pub fn Picture.glows_around(self, x: F64, y: F64, reach: F64) -> List<Longing> {
   var found = List<Longing>()
