@@ -2,7 +2,8 @@ import test_tabs { BoundingBox, becomes_true, css, open_tab, wait }
 import ./complaints
 import ./keyboard
 import ./watching {
-  advice, count, landing, ledger, look, moored, open_river, press, stock, under_way,
+  advice, count, landing, ledger, look, moored, open_river, press, stock, tab_to_and_press,
+  under_way,
 }
 
 with test_tabs
@@ -246,6 +247,31 @@ test "the keys give orders, and nothing moves while the help is open" {
   tab.click("Help")
   tab.click("Start a new night")
   wait(1s)
+  expect ledger(tab) == ["150,000", "30,000", "0", "0"] and tab.is_visible("Cast off")
+}
+
+test "all that a mouse can do, the keyboard can do alone" {
+  set_time_limit(80m)
+  tab = open_river()
+  tab_to_and_press(tab, "Wave 5,000 more aboard")
+  expect advice(tab).starts_with("5,000 extras.")
+  tab_to_and_press(tab, "Cast off")
+  tab_to_and_press(tab, "Toss the old fiddle left")
+  tab.press("down")
+  tab.press("left")
+  wait(400ms)  // The toss takes the oar at the next tick.
+  tab_to_and_press(tab, "Force of habit")
+  expect tab.is_checked("Force of habit") and stock(tab) == 6
+  expect tab.texts(css("[aria-pressed=true] b")) == ["wet umbrella ×0"]
+
+  // The spyglass costs nothing, even under way.
+  wait(3s)
+  tab.press("s")
+  wait(400ms)
+  expect look(tab, under_way).has_spyglass_in_middle() and stock(tab) == 6
+
+  tab_to_and_press(tab, "Help")
+  tab_to_and_press(tab, "Start a new night")
   expect ledger(tab) == ["150,000", "30,000", "0", "0"] and tab.is_visible("Cast off")
 }
 

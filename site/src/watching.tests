@@ -38,6 +38,18 @@ pub fn stock(tab: BrowserTab) -> Int {
   tab.texts(css(".box b")).sum(label => label[label.size - 1..].to_int() else panic("no count"))
 }
 
+// Works a control as someone with no mouse would.
+pub fn tab_to_and_press(tab: BrowserTab, control: Str) {
+  for _ in 0..30 {
+    if tab.is_focused(control) { break }
+    tab.press("tab")
+  }
+
+  expect tab.is_focused(control)
+  tab.press("space")
+  wait(400ms)
+}
+
 // Places in the picture are given in metres from the middle of the ferry.
 pub type Picture { tab: BrowserTab, framing: Framing }
 
