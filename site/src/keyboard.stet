@@ -1,10 +1,11 @@
 // The keyboard's shortcuts. The same list fills the help sheet.
+import shading { vec2 }
 import widgets/shortcuts { Command, Listener }
 import ./game
 import ./rules/deck { Side }
 import ./rules/longings { Longing }
 
-pub type Shortcut = wave_aboard | cast_off | toss(Side) | rummage(Int) | help
+pub type Shortcut = wave_aboard | cast_off | toss(Side) | rummage(Int) | spyglass | help
 
 pub const commands: List<Command<Shortcut>> = [
   Command { id: :wave_aboard, label: "Wave more aboard", keys: "w" },
@@ -13,20 +14,23 @@ pub const commands: List<Command<Shortcut>> = [
   Command { id: :toss(:right), label: "Toss off the right", keys: "right" },
   Command { id: :rummage(-1), label: "Pick up the item above", keys: "up" },
   Command { id: :rummage(1), label: "Pick up the item below", keys: "down" },
+  Command { id: :spyglass, label: "Hold for a closer look", keys: "s" },
   Command { id: :help, label: "Pause, and show this", keys: "?" },
 ]
 
 var listener = Listener()
 
 pub fn hear(key: KeyEvent) {
-  if key.repeat { return }
   shortcut = @listener.press(key, commands) else return
+  if key.repeat and shortcut != :spyglass { return }
   match shortcut {
     :wave_aboard => game.order(:wave_aboard)
     :cast_off => game.order(:cast_off)
     :toss(side) => game.order(:toss_off(game.in_hand, side))
     :rummage(by) =>
       game.take_in_hand(Longing.all[(Int(game.in_hand) + by).floor_mod(Longing.all.size)])
+    // Under way, the middle of the window is always on the deck, so this never tosses anything.
+    :spyglass => game.order(:touch(vec2(0.5, 0.5)))
     :help => game.set_paused(true)
   }
 }
