@@ -125,8 +125,21 @@ pub fn Census.wade(edit self, stride: pure fn(Wader) -> u16) {
     }
   }
 
+  // Nobody gets out any sooner.
+  claim every was in old @wading {
+    was.distance - stride(was) <= -deck.mooring or any wader in @wading {
+      wader.shade == was.shade and wader.distance == was.distance - stride(was)
+    }
+  }
+
   for index in reverse 0..@wading.size {
     invariant index <= @wading.size and @wading[..index] == (old @wading)[..index]
+    invariant every was in (old @wading)[index..] {
+      was.distance - stride(was) <= -deck.mooring or any wader in @wading[index..] {
+        wader.shade == was.shade and wader.distance == was.distance - stride(was)
+      }
+    }
+
     invariant every wader in @wading[index..] {
       wader.distance > -deck.mooring and any was in old @wading {
         was.shade == wader.shade and wader.distance == was.distance - stride(was)

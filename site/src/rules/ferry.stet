@@ -296,6 +296,14 @@ pub fn Ferry.step(edit self) {
     }
   }
 
+  // And they wade the whole way: whoever was more than two metres out is still in the river.
+  claim every was in old @census.wading {
+    was.distance <= 2 * metre - deck.mooring
+      or @census.wading.any(
+        wader => wader.shade == was.shade and wader.distance >= was.distance - 2 * metre
+      )
+  }
+
   @ticks += 1
   @ticks_idle = if @phase is :ready | :dawn { @ticks_idle + 1 } else { 0 }
   crowd.step(edit @census, Surroundings {
@@ -330,6 +338,13 @@ pub fn Ferry.lures(self) -> List<Lure> {
           == @is_in_view(longing, side)
       }
     }
+  }
+
+  // A crowd is dealt out evenly among its lures, so one that was listed twice would tip the ferry.
+  claim if @phase == :sailing {
+    result.size
+      == @sights.count(sight => is_near(sight.distance, @distance))
+        + @tossed.count(item => is_near(item.distance, @distance))
   }
 
   if @phase != :sailing { return [] }

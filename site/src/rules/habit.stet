@@ -12,6 +12,18 @@ const seconds_at_dawn = 25
 
 // Call this before each tick.
 pub fn act(edit ferry: Ferry) {
+  // He tosses only what was packed, and has done so by the time a sight is two metres past the bow.
+  spec was_as_packed = is_as_packed(old ferry.tossed, old ferry.sights)
+  claim if was_as_packed { is_as_packed(ferry.tossed, ferry.sights) }
+  claim if was_as_packed and old ferry.phase == :sailing and ferry.next_sight() is some(next) {
+    ferry.tossed.any(item => item.distance == next.distance)
+      or next.distance - ferry.distance > deck.half_length - 2 * metre
+  }
+
+  claim if ferry.tossed.size > old ferry.tossed.size and ferry.tossed.last() is some(item) {
+    ferry.next_sight() is some(next) and Side.of(item.x) != next.side
+  }
+
   if ferry.phase == :sailing { answer_sight(edit ferry) }
   if ferry.phase != :ready { return }
 
@@ -36,7 +48,8 @@ pub fn answer_sight(edit ferry: Ferry, lead: Int = usual_lead) {
   spec was_as_packed = is_as_packed(old ferry.tossed, old ferry.sights)
   claim if was_as_packed { is_as_packed(ferry.tossed, ferry.sights) }
   claim if was_as_packed and ferry.phase == :sailing and ferry.next_sight() is some(next) {
-    ferry.has_answered(next) or next.distance - ferry.distance > lead
+    ferry.tossed.any(item => item.distance == next.distance)
+      or next.distance - ferry.distance > lead
   }
 
   claim if ferry.tossed.size > old ferry.tossed.size and ferry.tossed.last() is some(item) {
