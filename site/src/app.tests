@@ -59,6 +59,42 @@ test "extras come aboard from the queue, and bring the rails down" {
   expect tab.texts(css(".trim p")) == ["43 cm to spare"]
 }
 
+test "the ferry waits for the extras while the helm counts them down, and then leaves by itself" {
+  set_time_limit(80m)
+  tab = open_river()
+  for key in ["w", "w", "w", "w", "w", "w", "c"] { tab.press(key) }
+  wait(1s)
+  expect advice(tab) == "Casting off once 26,000 more are aboard." and count(tab, 1) == 34_000
+  expect tab.is_disabled("That's the lot") and tab.is_disabled("Cast off")
+  expect tab.is_disabled("Toss the warm loaf right") and not tab.is_checked("Force of habit")
+
+  wait(6s)
+  expect advice(tab) == "Casting off once 2,000 more are aboard."
+  expect tab.count(css(".is-ahead")) == 5
+  expect look(tab, moored).main_glow(45, -49, 4) == :gossip
+
+  wait(200ms)
+  expect ledger(tab) == ["120,000", "60,000", "0", "0"] and not tab.is_visible("Cast off")
+  expect advice(tab) == "A paddling dog on the left! Toss the warm loaf off the right."
+}
+
+test "no order, and no habit, changes a ferry that's waiting for its extras" {
+  set_time_limit(80m)
+  tab = open_river()
+  for key in ["w", "c"] { tab.press(key) }
+  wait(200ms)
+  tab.click("Force of habit")
+  for key in ["w", "c", "right"] { tab.press(key) }
+  press(tab, moored, 45, 10)
+  tab.pointer_up()
+  wait(400ms)
+  expect advice(tab).starts_with("Casting off once ") and tab.is_checked("Force of habit")
+
+  wait(2s)
+  expect advice(tab).starts_with("A paddling dog")
+  expect ledger(tab) == ["145,000", "35,000", "0", "0"] and tab.is_visible("warm loaf ×3")
+}
+
 test "a loaf tossed on the right balances the dog on the left" {
   set_time_limit(80m)
   tab = open_river()
@@ -256,6 +292,7 @@ test "all that a mouse can do, the keyboard can do alone" {
   tab_to_and_press(tab, "Wave 5,000 more aboard")
   expect advice(tab).starts_with("5,000 extras.")
   tab_to_and_press(tab, "Cast off")
+  wait(1s)  // The extras are still boarding.
   tab_to_and_press(tab, "Toss the old fiddle left")
   tab.press("down")
   tab.press("left")

@@ -21,6 +21,16 @@ test "the last extras are offered by their number"
   expect advice(tab).starts_with("700 extras.")
 }
 
+test "the ferry waits for the last of the queue, and no longer"
+    with test_tabs, Night = JoinedLate { across: 147_000 } {
+  set_time_limit(80m)
+  tab = open_river()
+  for key in ["w", "c"] { tab.press(key) }
+  wait(1s)
+  expect ledger(tab) == ["0", "33,000", "0", "147,000"] and not tab.is_visible("Cast off")
+  expect tab.count(css(".is-coming")) == 1
+}
+
 test "dawn comes when the last shade has landed, and waits for Charon to begin another night"
     with test_tabs, Night = JoinedLate { across: 179_400 } {
   set_time_limit(80m)

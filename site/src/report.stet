@@ -14,6 +14,7 @@ pub data Report {
   wading: Int,
   delivered: Int,
   extras: Int,
+  invited: Int,
   room: Int,
   spilled: Int,
   soakings: Int,
@@ -40,6 +41,7 @@ pub fn Report.of(ferry: Ferry) -> Report {
     wading: ferry.census.wading.size,
     delivered: ferry.census.delivered.size,
     extras: ferry.invited - ferry.booked,
+    invited: ferry.invited,
     room: ferry.room(),
     spilled: ferry.spilled,
     soakings: ferry.soakings,
@@ -58,7 +60,7 @@ pub fn Report.of(ferry: Ferry) -> Report {
 }
 
 fn progress_of(ferry: Ferry, sight: Sight) -> Progress {
-  if ferry.phase == :ready { return :ahead }
+  if ferry.phase is :ready | :last_call { return :ahead }
   next = ferry.next_sight() else return :passed
   if ferry.phase != :sailing or sight.distance < next.distance { return :passed }
   if sight != next { return :ahead }

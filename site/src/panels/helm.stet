@@ -10,7 +10,7 @@ pub view Helm(report: Report) {
       <small>"{report.spilled.with_commas()} overboard on this crossing"</small>
     }
     if game.is_habit { <small>{describe_habit(report)}</small> }
-    if report.phase == :ready {
+    if report.phase is :ready | :last_call {
       <div class="orders">
         <button disabled={report.room == 0} on.click={game.order(:wave_aboard)}>
           if report.room == 0 {
@@ -19,7 +19,13 @@ pub view Helm(report: Report) {
             "Wave {min(report.room, game.wave).with_commas()} more aboard"
           }
         </button>
-        <button class="primary" on.click={game.order(:cast_off)}>"Cast off"</button>
+        <button
+          class="primary"
+          disabled={report.phase == :last_call}
+          on.click={game.order(:cast_off)}
+        >
+          "Cast off"
+        </button>
       </div>
     }
     if report.phase == :dawn {
@@ -32,6 +38,7 @@ fn advice(report: Report) -> Text {
   match report.phase {
     :boarding => "The booked load is coming aboard. Mind the gap."
     :ready => advice_on_loading(report)
+    :last_call => countdown(report.invited - report.aboard)
     :sailing => advice_under_way(report)
     :landing => "The far bank. Everybody off, and take your regrets with you."
     :swamped => "Swamped! Everyone is walking home."
@@ -49,6 +56,13 @@ fn advice_on_loading(report: Report) -> Text {
     "That's the last of the queue, and the box holds enough for them."
   }
 }
+
+fn countdown(missing: Int) -> Text {
+  "Casting off once {missing.with_noun("more is", "more are")} aboard."
+}
+
+expect countdown(26_000) == "Casting off once 26,000 more are aboard."
+expect countdown(1) == "Casting off once 1 more is aboard."
 
 fn advice_under_way(report: Report) -> Text {
   sighting = report.current() else return "Nothing ahead now but the far bank."

@@ -17,16 +17,18 @@ const gangway_flow = 200
 const nearest_throw = 38 * metre
 const farthest_throw = 52 * metre
 
-// While it's `ready`, the booked load is aboard and extras can be waved on.
-pub type Phase = boarding | ready | sailing | landing | swamped | returning | dawn
+// While it's `ready`, the booked load is aboard and extras can be waved on. At `last_call`, Charon
+// has given the order to cast off, and some of them have yet to board.
+pub type Phase = boarding | ready | last_call | sailing | landing | swamped | returning | dawn
 
 table leads_to(from: Phase, to: Phase) -> Bool {
-  :boarding            | :ready               => true
-  :ready               | :sailing             => true
-  :sailing             | :landing or :swamped => true
-  :landing or :swamped | :returning           => true
-  :returning           | :boarding or :dawn   => true
-  _                    | _                    => false
+  :boarding            | :ready                 => true
+  :ready               | :last_call or :sailing => true
+  :last_call           | :sailing               => true
+  :sailing             | :landing or :swamped   => true
+  :landing or :swamped | :returning             => true
+  :returning           | :boarding or :dawn     => true
+  _                    | _                      => false
 }
 
 // A piece of lost property that has been tossed in the river. Wherever it splashes, the current
@@ -63,7 +65,7 @@ pub type Ferry {
   // The ferry never carries on with a full bilge.
   claim if @phase is :sailing | :landing { @freeboard() > 0 }
   claim if @phase == :swamped { @bilge == hull.brimful }
-  // No order and no tick skips a phase, so the ferry only ever sails from `ready`.
+  // No order and no tick skips a phase, so the ferry only ever sails once it has been `ready`.
   claim every method { @phase == old @phase or leads_to(old @phase, @phase) }
   // Whatever Charon does, shades are only delivered by a ferry that has reached the far bank.
   claim every method {
@@ -74,20 +76,23 @@ pub type Ferry {
     @spilled - old @spilled == @soakings - old @soakings or @phase == :boarding
   }
   // Each crossing starts from the near bank, with nothing left over from the last.
-  claim if @phase is :boarding | :ready {
+  claim if @phase is :boarding | :ready | :last_call {
     @distance == 0 and @bilge == 0 and @spilled == 0 and @tossed.is_empty()
   }
   // The booked load is thirty thousand, or else everyone who has yet to cross, and the ferry never
   // sails without them.
-  claim if @phase is :ready | :sailing {
+  claim if @phase is :ready | :last_call | :sailing {
     @booked == min(booked_load, population - @census.delivered.size)
       and @booked <= @census.aboard.size + @spilled
   }
   // Every extra who has been waved on is either aboard or in the queue.
-  claim if @phase == :ready { @invited <= @census.aboard.size + @census.queuing.size }
+  claim if @phase is :ready | :last_call { @invited <= @census.aboard.size + @census.queuing.size }
+  // The ferry sails with all of them and nobody else, and only waits while one is missing.
+  claim if @phase == :sailing { @census.aboard.size + @spilled == @invited }
+  claim if @phase == :last_call { @census.aboard.size < @invited }
   // Whenever the ferry could cast off, the box has an item for each sight that balances it for the
   // booked load.
-  claim if @phase == :ready {
+  claim if @phase is :ready | :last_call {
     @booked <= @census.aboard.size and @box.answers(@sights) and every sight in @sights {
       balances(@census.aboard[..@booked], sight.longing, sight.remedy)
     }
@@ -99,12 +104,12 @@ pub type Ferry {
     }
   }
   // So do the two halves of a crowd that's split by an item of its own kind.
-  claim if @phase is :boarding | :ready | :sailing and @spilled == 0 {
+  claim if @phase is :boarding | :ready | :last_call | :sailing and @spilled == 0 {
     splits_evenly(@census.aboard)
   }
   // No two of the ferry's sights are ever in range together.
   claim course.is_well_spaced(@sights)
-  claim if @phase is :ready | :sailing { @sights.size >= 2 }
+  claim if @phase is :ready | :last_call | :sailing { @sights.size >= 2 }
   // Whoever tosses only what was packed still has an item for each sight that's unanswered.
   claim if @phase == :sailing and is_as_packed(@tossed, @sights) {
     @box.answers(unanswered(@sights, @tossed))
@@ -190,12 +195,13 @@ pub fn Ferry.wave_aboard(edit self, count: Size) {
   @invited += min(count, @room())
 }
 
-// Anyone who hasn't reached the gangway stays in the queue.
+// If anyone who was waved on has yet to board, the ferry leaves once they have.
 pub fn Ferry.cast_off(edit self) {
-  claim @phase == (if old @phase == :ready { :sailing } else { old @phase })
+  claim if old @phase == :ready { @phase is :last_call | :sailing } else { @phase == old @phase }
   claim identical(self, Ferry { ..old self, phase: @phase })
 
-  if @phase == :ready { @phase = :sailing }
+  if @phase != :ready { return }
+  @phase = if @census.aboard.size < @invited { :last_call } else { :sailing }
 }
 
 // Throws an item as near to a place in the river as Charon can. Returns false if he has none of
@@ -257,16 +263,19 @@ pub fn Ferry.step(edit self) {
   claim if old @phase == :sailing { old @distance <= @distance <= old @distance + sailing_speed }
   claim if @phase == :sailing { @distance > old @distance }
 
-  // Only Charon invites extras. They come aboard until he casts off, and nobody does after that.
+  // Only Charon invites extras. They come aboard until the last is on, and nobody does under way.
   claim if @phase == :ready {
     @invited == (if old @phase == :ready { old @invited } else { @booked })
   }
 
-  claim if old @phase == :ready {
+  claim if old @phase is :last_call | :sailing { @invited == old @invited }
+  claim if old @phase is :ready | :last_call {
     @census.aboard.size == min(old @census.aboard.size + gangway_flow, @invited)
   }
 
-  claim if @census.aboard.size > old @census.aboard.size { old @phase is :boarding | :ready }
+  claim if @census.aboard.size > old @census.aboard.size {
+    old @phase is :boarding | :ready | :last_call
+  }
 
   // Under way, what the river does follows from where everyone stands once they've moved.
   claim if old @phase == :sailing {
@@ -313,12 +322,12 @@ pub fn Ferry.step(edit self) {
   })
 
   // The waders put on a spurt when there's a ferry to catch.
-  haste = if @phase is :returning | :boarding | :ready { 6 } else { 1 }
+  haste = if @phase is :returning | :boarding | :ready | :last_call { 6 } else { 1 }
   @census.wade(wader => u16((100 + Int(wader.shade % 97) * 2) * haste))
 
   match @phase {
     :boarding => @board_the_booked()
-    :ready => @admit()
+    :ready | :last_call => @admit()
     :sailing => @sail()
     :landing => @land()
     :swamped => @abandon_ship()
@@ -360,10 +369,11 @@ pub fn Ferry.lures(self) -> List<Lure> {
 }
 
 fn Ferry.admit(edit self) {
-  proved require @phase is :boarding | :ready
+  proved require @phase is :boarding | :ready | :last_call
 
   waiting = min(@invited - @census.aboard.size, @census.queuing.size)
   if waiting > 0 { @census.board(min(waiting, gangway_flow), crowd.embarking) }
+  if @phase == :last_call and @census.aboard.size == @invited { @phase = :sailing }
 }
 
 // If the queue runs out, the ferry waits for those who are still wading.

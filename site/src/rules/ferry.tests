@@ -21,14 +21,42 @@ test "there's room for thirty thousand more, and no more than that" {
   expect (ferry.census.aboard.size, ferry.booked, ferry.room()) == (60_000, 30_000, 0)
 }
 
-test "nobody boards after the ferry has cast off" {
+test "the ferry leaves on the tick that the last extra boards, and takes nobody else" {
+  set_time_limit(2m)
+  (extras, ticks) = each((0, 0), (1, 1), (200, 1), (201, 2), (5000, 25))
   var ferry = Ferry(1)
-  ferry.wave_aboard(5000)
-  ferry.step()
+  expected =
+    Set.of(ferry.census.aboard.map(passenger => passenger.shade) + ferry.census.queuing[..extras])
+  ferry.wave_aboard(extras)
   ferry.cast_off()
+  for _ in 0..ticks {
+    ferry.wave_aboard(5000)
+    ferry.cast_off()
+    expect ferry.phase == :last_call and not ferry.toss_off(ferry.sights[0].remedy, :left)
+    ferry.step()
+  }
+
+  expect (ferry.phase, ferry.distance) == (:sailing, 0)
   ferry.wave_aboard(5000)
   ferry.step()
-  expect ferry.census.aboard.size == 30_200
+  expect Set.of(ferry.census.aboard.map(passenger => passenger.shade)) == expected
+}
+
+test "the ferry doesn't wait for waders, even if it has room for them" {
+  var census = Census(1)
+  census.board(population - booked_load - 300, crowd.embarking)
+  for index in reverse 0..census.aboard.size {
+    if index < 1000 { census.spill(index, 600 * metre) } else { census.deliver(index) }
+  }
+
+  census.board(booked_load, crowd.embarking)
+  var ferry = Ferry { census, rng: random.new(1) }
+  ferry.close_booking()
+  ferry.wave_aboard(5000)
+  ferry.cast_off()
+  for _ in 0..2 { ferry.step() }
+  expect (ferry.phase, ferry.census.aboard.size, ferry.census.wading.size)
+    == (:sailing, 30_300, 1000)
 }
 
 test "orders are ignored while the booked load is still coming aboard" {

@@ -24,6 +24,9 @@ pub fn act(edit ferry: Ferry) {
     ferry.next_sight() is some(next) and Side.of(item.x) != next.side
   }
 
+  // He neither cancels an order to cast off, nor waves anyone on after it.
+  claim if old ferry.phase == :last_call { identical(ferry, old ferry) }
+
   if ferry.phase == :sailing { answer_sight(edit ferry) }
   if ferry.phase != :ready { return }
 

@@ -17,3 +17,23 @@ test "left to habit, Charon has every shade across by dawn, though some of them 
   expect extras[..4] == [0, 10_000, 20_000, 30_000] and ferry.soakings > 0
   expect ferry.census.delivered.sorted() == List.filled_by(population, ticket => u32(ticket))
 }
+
+test "habit that takes over late waits for the extras it waves on, but adds none to Charon's" {
+  set_time_limit(5m)
+  var ferry = Ferry(265)
+  ferry.cast_off()
+  while ferry.phase != :ready or seconds_left(ferry) > 0 {
+    answer_sight(edit ferry)
+    ferry.step()
+  }
+
+  (has_cast_off, load) = each((false, 40_000), (true, 35_000))
+  ferry.wave_aboard(5000)
+  if has_cast_off { ferry.cast_off() }
+  while ferry.phase != :sailing {
+    act(edit ferry)
+    ferry.step()
+  }
+
+  expect ferry.census.aboard.size == load
+}

@@ -8,11 +8,11 @@ import ./stage { Stage }
 
 // How far astern the picture is centred, and how much of the river's length it shows.
 table framing_for(phase: Phase) -> (F32, F32) {
-  :boarding or :ready  => (10, 162)
-  :sailing or :swamped => (-3, 118)
-  :landing             => (-36, 170)
-  :returning           => (0, 190)
-  :dawn                => (-72, 250)
+  :boarding or :ready or :last_call => (10, 162)
+  :sailing or :swamped              => (-3, 118)
+  :landing                          => (-36, 170)
+  :returning                        => (0, 190)
+  :dawn                             => (-72, 250)
 }
 
 pub type Viewpoint { before: Stage, latest: Stage }
@@ -36,7 +36,7 @@ fn stage_of(ferry: Ferry) -> Stage {
     way: if ferry.phase is :sailing | :returning { 1 } else { 0 },
     sunk: if ferry.phase == :swamped { 1 } else { 0 },
     hush: if ferry.lures().is_empty() { 0 } else { 1 },
-    peering: if ferry.phase == :ready { 1 } else { 0 },
+    peering: if ferry.phase is :ready | :last_call { 1 } else { 0 },
     unloading: if ferry.phase == :landing { 1 } else { 0 },
   }
 }
