@@ -1,4 +1,4 @@
-import test_tabs { BoundingBox, becomes_true, css, open_tab, wait }
+import test_tabs { BoundingBox, BrowserTab, becomes_true, css, open_tab, wait }
 import ./complaints
 import ./keyboard
 import ./watching {
@@ -122,6 +122,51 @@ test "a loaf tossed on the right balances the dog on the left" {
   wait(7800ms)
   next = look(tab, under_way)
   expect next.main_glow(-41, 0, 2) == :dogs and next.main_glow(25, 0, 2) == :gossip
+}
+
+// Casts off, tosses these, and checks the advice. Then habit takes over until the dog has passed.
+fn pass_the_dog(tab: BrowserTab, tosses: [Text], advised: Str) {
+  tab.click("Cast off")
+  wait(400ms)
+  for toss in tosses { tab.click("Toss the {toss}") }
+  wait(400ms)
+  expect advice(tab) == advised
+  tab.click("Force of habit")
+  expect becomes_true(20s, () => advice(tab).starts_with("A pair of gossips"))
+}
+
+test "after a slip off the dog's own side, the helm goes on advising, and habit tosses one loaf" {
+  set_time_limit(80m)
+  tab = open_river()
+  pass_the_dog(
+    tab,
+    ["wet umbrella left"],
+    "A paddling dog on the left! Toss the warm loaf off the right.",
+  )
+  expect tab.is_visible("warm loaf ×2") and stock(tab) == 6
+
+  // The number moves a little with the tick of each toss. With no loaf, it's over 6,000.
+  expect 1600 < count(tab, 2) < 1700
+}
+
+test "anything off the far side answers the dog, and habit adds no second counterweight" {
+  set_time_limit(80m)
+  tab = open_river()
+  pass_the_dog(tab, ["wet umbrella right"], "A paddling dog on the left. Keep an eye on the rail.")
+  expect tab.is_visible("warm loaf ×3") and stock(tab) == 7
+  expect ledger(tab) == ["150,000", "30,000", "0", "0"]
+    and not tab.has_text(css(".helm"), "overboard")
+}
+
+test "once a slip has used up the loaves, the helm says so, and habit tosses nothing for the dog" {
+  set_time_limit(80m)
+  tab = open_river()
+  pass_the_dog(
+    tab,
+    List.filled(3, "warm loaf left"),
+    "A paddling dog on the left, and what was packed for it is gone!",
+  )
+  expect tab.is_visible("warm loaf ×0") and stock(tab) == 5
 }
 
 test "a dog that goes unanswered tips the ferry, and its admirers wade back to the queue" {

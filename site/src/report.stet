@@ -29,7 +29,7 @@ pub data Report {
 
 pub type Progress = ahead | coming | alongside | passed
 
-// It's answered once anything has been tossed for it.
+// It's answered once anything has been tossed for it off the far side.
 pub data Sighting { sight: Sight, progress: Progress, is_answered: Bool }
 
 pub fn Report.of(ferry: Ferry) -> Report {

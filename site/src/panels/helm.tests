@@ -1,4 +1,6 @@
+import ../rules/deck { Side }
 import ../rules/ferry { Ferry }
+import ../rules/longings { Longing }
 
 test "Charon is told when a sight is answered, and when he has squandered what was packed for one" {
   set_time_limit(2m)
@@ -10,4 +12,50 @@ test "Charon is told when a sight is answered, and when he has squandered what w
   while ferry.phase == :sailing and ferry.next_sight() == ferry.sights[0] { ferry.step() }
   expect advice(Report.of(ferry))
     == "A pair of gossips on the right, and what was packed for it is gone!"
+}
+
+// On this night the dog on the left wants a loaf, and the gossips on the right want a bone.
+test "whatever is tossed, the helm advises until something has gone off the far side" {
+  set_time_limit(5m)
+  var ferry = Ferry(265)
+  ferry.cast_off()
+  for (near, far, remedy, warning, order) in [
+    (
+      Side.left,
+      Side.right,
+      Longing.bread,
+      "A paddling dog on the left",
+      "Toss the warm loaf off the right.",
+    ),
+    (
+      Side.right,
+      Side.left,
+      Longing.dogs,
+      "A pair of gossips on the right",
+      "Toss the chewed bone off the left.",
+    ),
+  ] {
+    while ferry.next_sight()?.remedy != remedy { ferry.step() }
+    for slip in Longing.all {
+      var slipped = copy ferry
+      while slipped.toss_off(slip, near) {
+        expect advice(Report.of(slipped))
+          == if slipped.box.count(remedy) > 0 {
+            "{warning}! {order}"
+          } else {
+            "{warning}, and what was packed for it is gone!"
+          }
+
+        for answer in Longing.all {
+          var answered = copy slipped
+          if answered.toss_off(answer, far) {
+            expect advice(Report.of(answered)) == "{warning}. Keep an eye on the rail."
+          }
+        }
+      }
+    }
+
+    // An answer to this sight is no answer to the next.
+    expect ferry.toss_off(remedy, far)
+  }
 }

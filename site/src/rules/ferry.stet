@@ -110,9 +110,9 @@ pub type Ferry {
   // No two of the ferry's sights are ever in range together.
   claim course.is_well_spaced(@sights)
   claim if @phase is :ready | :last_call | :sailing { @sights.size >= 2 }
-  // Whoever tosses only what was packed still has an item for each sight that's unanswered.
+  // Whoever tosses only what was packed still has an item for each sight that has had none.
   claim if @phase == :sailing and is_as_packed(@tossed, @sights) {
-    @box.answers(unanswered(@sights, @tossed))
+    @box.answers(untried(@sights, @tossed))
   }
 
 // How many shades begin the night on the far bank. Only tests ask for any.
@@ -172,8 +172,11 @@ pub fn Ferry.next_sight(self) -> Sight? {
   @sights.first_where(sight => sight.distance + course.notice_range >= @distance)
 }
 
+// Any item off the far side answers a sight, whether or not it was packed for it.
 pub fn Ferry.has_answered(self, sight: Sight) -> Bool {
-  @tossed.any(item => item.distance == sight.distance)
+  claim result == is_tossed_for(@tossed, sight, sight.side.opposite())
+
+  @tossed.any(item => item.distance == sight.distance and Side.of(item.x) != sight.side)
 }
 
 // ## What Charon can do
@@ -258,10 +261,10 @@ pub fn Ferry.step(edit self) {
   // Nobody gets there without crossing the whole river.
   claim if @census.delivered.size > old @census.delivered.size { @distance >= river_width(@sights) }
 
-  // The ferry waits for Charon to cast off, and then makes headway on every tick.
+  // The ferry waits for Charon to cast off, and once under way it makes headway on every tick.
   claim if old @phase == :ready { @phase == :ready }
   claim if old @phase == :sailing { old @distance <= @distance <= old @distance + sailing_speed }
-  claim if @phase == :sailing { @distance > old @distance }
+  claim if old @phase == :sailing and @phase == :sailing { @distance > old @distance }
 
   // Only Charon invites extras. They come aboard until the last is on, and nobody does under way.
   claim if @phase == :ready {
@@ -281,6 +284,9 @@ pub fn Ferry.step(edit self) {
   claim if old @phase == :sailing {
     is_shipping_fair(old self, self) and is_spilling_fair(old self, self)
   }
+
+  // A moored ferry ships no water, however it leans.
+  claim if old @phase is :boarding | :ready | :last_call | :landing { @bilge == old @bilge }
 
   // Nobody goes in at any other time, unless the ferry is swamped, and each soaking is counted.
   spec may_spill = old @phase is :sailing | :swamped
@@ -370,6 +376,9 @@ pub fn Ferry.lures(self) -> List<Lure> {
 
 fn Ferry.admit(edit self) {
   proved require @phase is :boarding | :ready | :last_call
+  claim if old @phase != :boarding {
+    @census.aboard.size == min(old @census.aboard.size + gangway_flow, @invited)
+  }
 
   waiting = min(@invited - @census.aboard.size, @census.queuing.size)
   if waiting > 0 { @census.board(min(waiting, gangway_flow), crowd.embarking) }
@@ -526,14 +535,19 @@ pub spec fn is_as_packed(tossed: [Item], sights: [Sight]) -> Bool {
   }
 }
 
-spec fn unanswered(sights: [Sight], tossed: [Item]) -> [Sight] {
+// Whether anything has gone off one side for a sight.
+pub spec fn is_tossed_for(tossed: [Item], sight: Sight, side: Side) -> Bool {
+  tossed.any(item => item.distance == sight.distance and Side.of(item.x) == side)
+}
+
+spec fn untried(sights: [Sight], tossed: [Item]) -> [Sight] {
   sights.filter(sight => not tossed.any(item => item.distance == sight.distance))
 }
 
 // An item that's tossed as it was packed leaves one sight fewer that needs its kind.
 proof fn answers_one_sight(sights: [Sight], tossed: [Item], item: Item) {
-  spec was = unanswered(sights, tossed)
-  spec now = unanswered(sights, tossed + [item])
+  spec was = untried(sights, tossed)
+  spec now = untried(sights, tossed + [item])
   claim if is_as_packed(tossed + [item], sights) {
     is_as_packed(tossed, sights) and every longing: Longing {
       now.count(sight => sight.remedy == longing) + (if longing == item.longing { 1 } else { 0 })

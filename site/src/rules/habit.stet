@@ -2,7 +2,7 @@
 import ./course
 import ./crowd { ticks_per_second }
 import ./deck { Side, metre }
-import ./ferry { Ferry, is_as_packed }
+import ./ferry { Ferry, is_as_packed, is_tossed_for }
 
 // He lets the rush get going before he reaches for the box.
 const usual_lead = course.notice_range - 2 * metre
@@ -12,16 +12,19 @@ const seconds_at_dawn = 25
 
 // Call this before each tick.
 pub fn act(edit ferry: Ferry) {
-  // He tosses only what was packed, and has done so by the time a sight is two metres past the bow.
-  spec was_as_packed = is_as_packed(old ferry.tossed, old ferry.sights)
-  claim if was_as_packed { is_as_packed(ferry.tossed, ferry.sights) }
-  claim if was_as_packed and old ferry.phase == :sailing and ferry.next_sight() is some(next) {
-    ferry.tossed.any(item => item.distance == next.distance)
-      or next.distance - ferry.distance > deck.half_length - 2 * metre
+  claim if old ferry.phase == :sailing {
+    tosses_when_due(old ferry, ferry, deck.half_length - 2 * metre)
   }
 
-  claim if ferry.tossed.size > old ferry.tossed.size and ferry.tossed.last() is some(item) {
-    ferry.next_sight() is some(next) and Side.of(item.x) != next.side
+  claim if old ferry.phase != :sailing { ferry.tossed == old ferry.tossed }
+
+  // So long as he has no slip to make good, he keeps to what was packed and never finds it missing.
+  claim if is_in_order(old ferry) { is_as_packed(ferry.tossed, ferry.sights) }
+  claim if is_in_order(old ferry)
+      and old ferry.phase == :sailing
+      and ferry.next_sight() is some(next) {
+    is_tossed_for(ferry.tossed, next, next.side.opposite())
+      or next.distance - ferry.distance > deck.half_length - 2 * metre
   }
 
   // He neither cancels an order to cast off, nor waves anyone on after it.
@@ -47,19 +50,37 @@ pub fn seconds_left(ferry: Ferry) -> Int {
 
 // Tosses what was packed for the next sight off the far side, once it's within `lead`.
 pub fn answer_sight(edit ferry: Ferry, lead: Int = usual_lead) {
-  // If only what was packed has been tossed so far, he never finds that the item is missing.
-  spec was_as_packed = is_as_packed(old ferry.tossed, old ferry.sights)
-  claim if was_as_packed { is_as_packed(ferry.tossed, ferry.sights) }
-  claim if was_as_packed and ferry.phase == :sailing and ferry.next_sight() is some(next) {
-    ferry.tossed.any(item => item.distance == next.distance)
-      or next.distance - ferry.distance > lead
-  }
-
-  claim if ferry.tossed.size > old ferry.tossed.size and ferry.tossed.last() is some(item) {
-    ferry.next_sight() is some(next) and Side.of(item.x) != next.side
+  claim if old ferry.phase == :sailing { tosses_when_due(old ferry, ferry, lead) }
+  claim if is_in_order(old ferry) { is_as_packed(ferry.tossed, ferry.sights) }
+  claim if is_in_order(old ferry) and ferry.phase == :sailing and ferry.next_sight() is some(next) {
+    is_tossed_for(ferry.tossed, next, next.side.opposite()) or next.distance - ferry.distance > lead
   }
 
   sight = ferry.next_sight() else return
   if ferry.has_answered(sight) or sight.distance - ferry.distance > lead { return }
   _ = ferry.toss_off(sight.remedy, sight.side.opposite())
+}
+
+// Only what was packed has been tossed, and nothing has gone off the next sight's own side.
+spec fn is_in_order(ferry: Ferry) -> Bool {
+  is_as_packed(ferry.tossed, ferry.sights)
+    and if ferry.next_sight() is some(next) { not is_tossed_for(ferry.tossed, next, next.side) }
+}
+
+// Whatever was tossed before, the packed item goes off the far side if there's one left, the sight
+// is within `lead`, and nothing has gone off that side for it. Otherwise nothing is tossed, since a
+// second counterweight would tip the ferry the other way.
+spec fn tosses_when_due(before: Ferry, after: Ferry, lead: Int) -> Bool {
+  if before.next_sight() is some(next)
+      and before.box.count(next.remedy) > 0
+      and next.distance - before.distance <= lead
+      and not is_tossed_for(before.tossed, next, next.side.opposite()) {
+    after.tossed.size == before.tossed.size + 1
+      and after.tossed.last() is some(item)
+      and item.longing == next.remedy
+      and item.distance == next.distance
+      and Side.of(item.x) != next.side
+  } else {
+    after.tossed == before.tossed
+  }
 }

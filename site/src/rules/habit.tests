@@ -37,3 +37,23 @@ test "habit that takes over late waits for the extras it waves on, but adds none
 
   expect ferry.census.aboard.size == load
 }
+
+// The dog is on the left, 80 metres out, and the box has three loaves for it.
+test "after a slip, habit tosses the loaf at its usual time, or at once if that has passed" {
+  set_time_limit(2m)
+  (taken_over_at, tossed_at) = each((0, 38 * metre), (60 * metre, 60 * metre))
+  var ferry = Ferry(265)
+  ferry.cast_off()
+  expect ferry.toss_off(:rain, :left)
+  while ferry.distance < tossed_at {
+    if ferry.distance >= taken_over_at { act(edit ferry) }
+    ferry.step()
+  }
+
+  expect ferry.tossed.size == 1
+  for _ in 0..3 {
+    act(edit ferry)
+    expect ferry.tossed[1..].map(item => (item.longing, Side.of(item.x))) == [(:bread, :right)]
+    ferry.step()
+  }
+}
