@@ -267,6 +267,20 @@ test "a full ferry that's left to itself is swamped, and comes back dry for anot
   expect afloat.brightness(0.4, -49.3) > 130
 }
 
+test "after a swamping at the dog, the sights beyond it read as not reached until the next booking" {
+  set_time_limit(80m)
+  tab = open_river()
+  for key in ["w", "w", "w", "w", "w", "w", "c"] { tab.press(key) }
+  expect becomes_true(40s, () => advice(tab).starts_with("Swamped!"))
+  while tab.is_visible("Drifting ahead on crossing 1") {
+    expect tab.texts(css(".lookout small"))
+      == ["Gone", "Not reached", "Not reached", "Not reached", "Not reached"]
+    wait(200ms)
+  }
+
+  expect tab.is_visible("The mist is lifting…") and tab.count(css(".lookout li")) == 0
+}
+
 test "the night waits while the GPU is away, and is drawn again when it's back" {
   set_time_limit(80m)
   tab = open_river()
