@@ -67,7 +67,7 @@ canvas { position: fixed; inset: 0; width: 100%; height: 100%; touch-action: non
 .lookout li { display: flex; align-items: center; gap: 0.7rem; padding: 0.3rem 0.5rem; border-radius: 0.5rem; transition: 0.4s; }
 .lookout .is-coming, .lookout .is-alongside { box-shadow: inset 0 0 0 1px var(--glow); }
 .lookout .is-alongside { background: color-mix(in srgb, var(--glow) 18%, transparent); }
-.lookout .is-passed { opacity: 0.35; }
+.lookout .is-passed, .lookout .is-unreached { opacity: 0.35; }
 
 .trim { grid-area: trim; text-align: center; }
 .trim svg { display: block; width: 100%; margin-bottom: 0.4rem; }

@@ -246,7 +246,7 @@ test "a full ferry that's left to itself is swamped, and comes back dry for anot
   expect becomes_true(40s, () => tab.is_visible("Bilge 100% full"))
   expect advice(tab) == "Swamped! Everyone is walking home."
   expect tab.texts(css(".trim p")) == ["Awash from end to end"]
-  expect tab.is_disabled("Toss the warm loaf right") and tab.count(css(".is-passed")) == 5
+  expect tab.is_disabled("Toss the warm loaf right") and tab.count(css(".is-passed")) == 1
 
   // Waders stream off both sides, and the skull on the prow is dim under the water.
   wait(3s)

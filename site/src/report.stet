@@ -1,6 +1,6 @@
 // The few figures that the panels show, copied out of the ferry after each tick.
 import ./rules/census { headcounts }
-import ./rules/course { Sight, is_in_range }
+import ./rules/course { Sight, is_in_range, notice_range }
 import ./rules/ferry { Ferry, Phase }
 import ./rules/habit
 import ./rules/longings { Longing }
@@ -27,7 +27,7 @@ pub data Report {
   sights: List<Sighting>,
 }
 
-pub type Progress = ahead | coming | alongside | passed
+pub type Progress = ahead | coming | alongside | passed | unreached
 
 // It's answered once anything has been tossed for it off the far side.
 pub data Sighting { sight: Sight, progress: Progress, is_answered: Bool }
@@ -61,8 +61,12 @@ pub fn Report.of(ferry: Ferry) -> Report {
 
 fn progress_of(ferry: Ferry, sight: Sight) -> Progress {
   if ferry.phase is :ready | :last_call { return :ahead }
+  if ferry.phase != :sailing {
+    return if sight.distance - ferry.farthest > notice_range { :unreached } else { :passed }
+  }
+
   next = ferry.next_sight() else return :passed
-  if ferry.phase != :sailing or sight.distance < next.distance { return :passed }
+  if sight.distance < next.distance { return :passed }
   if sight != next { return :ahead }
   if is_in_range(sight.distance, ferry.distance) { :alongside } else { :coming }
 }

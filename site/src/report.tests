@@ -27,6 +27,8 @@ test "however a crossing ends, a sight is gone just when it has been in range, a
       if is_near { seen.add(sight.longing) }
       is_in_view = is_near and ferry.phase == :sailing
       expect (sighting.progress == :passed) == (seen.has(sight.longing) and not is_in_view)
+      is_over = ferry.phase is not :last_call | :sailing
+      expect (sighting.progress == :unreached) == (is_over and not seen.has(sight.longing))
     }
   }
 

@@ -16,6 +16,8 @@ pub view Lookout(report: Report) {
             <b>{words.sight_name(longing)}</b>
             if sighting.progress == :passed {
               <small>"Gone"</small>
+            } else if sighting.progress == :unreached {
+              <small>"Not reached"</small>
             } else {
               <small>
                 "{report.crowd(longing).with_commas()} "

@@ -36,8 +36,8 @@ table leads_to(from: Phase, to: Phase) -> Bool {
 pub data Item { longing: Longing, x: Int, splash: Int, distance: Int, tossed_at: Int }
 
 // `invited` counts the booked load and the extras, whether or not they've come aboard yet.
-// `spilled` is for this crossing, and `soakings` for the whole night. `ticks_idle` is how long the
-// ferry has been waiting for Charon.
+// `farthest` and `spilled` are for this crossing, and `soakings` for the whole night. `ticks_idle`
+// is how long the ferry has been waiting for Charon.
 pub type Ferry {
   pub readonly census: Census,
   pub readonly phase: Phase = :boarding,
@@ -48,6 +48,7 @@ pub type Ferry {
   pub readonly box: LostProperty = LostProperty.empty(),
   pub readonly tossed: List<Item> = [],
   pub readonly distance: Int = 0,
+  pub readonly farthest: Int = 0,
   pub readonly bilge: Size = 0,
   pub readonly spilled: Size = 0,
   pub readonly soakings: Size = 0,
@@ -58,6 +59,10 @@ pub type Ferry {
   claim @census.aboard.size <= @invited <= full_load
   claim @sights.size <= 5
   claim 0 <= @distance <= river_width(@sights)
+  claim if @phase is :returning | :dawn { @farthest >= @distance } else { @farthest == @distance }
+  claim every method {
+    @phase == :boarding or @farthest == max(old @farthest, @distance)
+  }
   claim if @phase == :boarding { @invited == booked_load }
   claim if @phase == :landing { @distance >= river_width(@sights) }
   claim if @phase == :returning { @census.aboard.is_empty() }
@@ -409,6 +414,7 @@ fn Ferry.sail(edit self) {
   proved require @phase == :sailing
 
   @distance += eased(sailing_speed, @distance, river_width(@sights) - @distance)
+  @farthest = @distance
   @ship_water()
   if @phase == :sailing and @distance >= river_width(@sights) { @phase = :landing }
 }
@@ -522,7 +528,7 @@ fn Ferry.open_booking(edit self) {
   @crossing += 1
   (@phase, @invited, @booked) = (:boarding, booked_load, 0)
   (@sights, @tossed, @box) = ([], [], LostProperty.empty())
-  (@bilge, @spilled) = (0, 0)
+  (@farthest, @bilge, @spilled) = (0, 0, 0)
 }
 
 // ## What the claims say of the box and the sights
