@@ -390,6 +390,19 @@ test "the panels fit a phone, either way up, and leave the ferry clear" {
   }
 }
 
+test "in a nearly square window, no part of the dog is drawn under the left panels" {
+  set_time_limit(80m)
+  tab = open_river()
+  tab.resize(1280, 1000)
+  _ = look(tab, moored)
+
+  // Its outline is far brighter than its ripples.
+  lookout = tab.bounding_box(css(".lookout"))
+  for y in 0..600 by 2 {
+    expect tab.color_at(css("canvas"), lookout.x + lookout.width, F64(y)).g < 170
+  }
+}
+
 test "a key that does nothing leaves habit at the oar, and the booked load dry" {
   set_time_limit(80m)
   tab = open_river()
