@@ -2,11 +2,9 @@
 import test_tabs { BrowserTab, TestColor, css, open_blank_tab, wait }
 import ./rules/longings { Longing }
 
-const width = 800.0
-const height = 500.0
-
 // The picture is centred `astern` metres behind the middle of the ferry, and is `span` metres high.
-pub data Framing { astern: F64, span: F64 }
+// `width` and `height` are the window's.
+pub data Framing { astern: F64, span: F64, width: F64 = 800, height: F64 = 500 }
 
 pub const moored = Framing { astern: 10, span: 162 }
 pub const under_way = Framing { astern: -3, span: 118 }
@@ -61,7 +59,7 @@ pub fn look(tab: BrowserTab, framing: Framing) -> Picture {
 }
 
 fn Framing.on_screen(self, x: F64, y: F64) -> (F64, F64) {
-  (width / 2 + x * height / @span, height / 2 + (y - @astern) * height / @span)
+  (@width / 2 + x * @height / @span, @height / 2 + (y - @astern) * @height / @span)
 }
 
 pub fn press(tab: BrowserTab, framing: Framing, x: F64, y: F64) {
