@@ -30,10 +30,10 @@ canvas { position: fixed; inset: 0; width: 100%; height: 100%; touch-action: non
   inset: 0;
   display: grid;
   grid-template:
-    "ledger . trim" auto
-    "lookout . box" auto
-    ". . box" 1fr
-    "helm . menu" auto / 17.5rem 1fr 17.5rem;
+    "ledger gap trim" auto
+    "lookout gap box" auto
+    ". gap box" 1fr
+    "helm gap menu" auto / 17.5rem 1fr 17.5rem;
   align-items: start;
   gap: 0.7rem;
   padding: 0.9rem;
@@ -56,6 +56,9 @@ canvas { position: fixed; inset: 0; width: 100%; height: 100%; touch-action: non
 .panel small { display: block; color: var(--faded); font-size: 0.82rem; }
 .panel b { color: var(--glow); font-weight: 400; }
 .panel li svg { flex: none; width: 1.6rem; height: 1.6rem; color: var(--glow); }
+
+/* This is empty. The page measures it, to fit the sights in between the panels. */
+.gap { grid-area: gap; align-self: stretch; }
 
 .ledger { grid-area: ledger; }
 .ledger h1 { margin-bottom: 0.6rem; font-size: 1.5rem; font-weight: 400; line-height: 1.15; }
@@ -131,7 +134,8 @@ canvas { position: fixed; inset: 0; width: 100%; height: 100%; touch-action: non
     grid-template:
       "ledger ledger" auto
       "lookout trim" auto
-      "menu menu" 1fr
+      "menu menu" auto
+      "gap gap" 1fr
       "helm helm" auto
       "box box" auto / 1fr 8.5rem;
     gap: 0.3rem;
@@ -143,7 +147,6 @@ canvas { position: fixed; inset: 0; width: 100%; height: 100%; touch-action: non
   .ledger h1 { margin: 0; font-size: 1.1rem; }
   .ledger dl { grid-template-columns: repeat(4, 1fr); }
   .ledger dd { font-size: 1rem; }
-  .menu { align-self: start; }
   .lookout, .trim { align-self: stretch; }
   .orders, .box ul { grid-template-columns: 1fr 1fr; }
   .lookout ol { display: flex; }

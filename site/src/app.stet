@@ -36,6 +36,7 @@ view Page() {
         <Trim report={report}/>
         <LostPropertyBox report={report}/>
         <Menu/>
+        <div class="gap" on.mount={game.watch_gap(element)}></div>
       </div>
     }
     if game.is_paused { <Help/> }

@@ -31,11 +31,11 @@ test "the first screen has the booked load aboard, the queue behind it, and the 
   seen = look(tab, moored)
   expect Set.of(seen.glows_around(0, 0, 20)).size >= 5
   expect seen.main_glow(0, 49, 1.5) == :dogs  // The head of the queue.
-  expect seen.main_glow(-59, -43, 4) == :dogs
-  expect seen.main_glow(45, -49, 4) == :gossip
-  expect seen.main_glow(33, -57, 2) == :rain
-  expect seen.main_glow(22, -60, 2) == :music
-  expect seen.main_glow(-14, -63, 2) == :bread
+  expect seen.main_glow(-46, -12, 4) == :dogs
+  expect seen.main_glow(42, -31.5, 4) == :gossip
+  expect seen.main_glow(34.5, -46.5, 2) == :rain
+  expect seen.main_glow(24, -56.5, 2) == :music
+  expect seen.main_glow(-12.5, -61.5, 2) == :bread
 
   expect seen.is_timber(-31, 0) and seen.is_timber(31, 0)
   expect seen.brightness(0, -53.2) > 200  // The lantern.
@@ -71,7 +71,7 @@ test "the ferry waits for the extras while the helm counts them down, and then l
   wait(6s)
   expect advice(tab) == "Casting off once 2,000 more are aboard."
   expect tab.count(css(".is-ahead")) == 5
-  expect look(tab, moored).main_glow(45, -49, 4) == :gossip
+  expect look(tab, moored).main_glow(42, -31.5, 4) == :gossip
 
   wait(200ms)
   expect ledger(tab) == ["120,000", "60,000", "0", "0"] and not tab.is_visible("Cast off")

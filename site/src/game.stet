@@ -2,7 +2,7 @@
 // every frame.
 import browser
 import gpu
-import shading { Vec2 }
+import shading { Vec2, vec2 }
 import ./chatter { Remark }
 import ./night { Night }
 import ./report { Report }
@@ -30,6 +30,7 @@ pub var in_hand = Longing.bread
 // The ferry runs itself until an order is carried out.
 pub var is_habit = true
 var held: Vec2? = none
+var covered = Vec2.zero()
 var orders: List<Order> = []
 
 // It's carried out at the next tick. Without a GPU there are no ticks, and orders are dropped, or
@@ -54,6 +55,14 @@ pub fn take_in_hand(longing: Longing) { @in_hand = longing }
 pub fn set_paused(is_on: Bool) { @is_paused = is_on }
 
 pub fn set_habit(is_on: Bool) { @is_habit = is_on }
+
+// Keeps track of how much of the window the panels take, from the gap that they leave.
+pub fn watch_gap(gap: HTMLElement) {
+  ResizeObserver(_ => {
+    box = gap.get_bounding_client_rect()
+    @covered = vec2(F32(box.left / F64(window.inner_width)), F32(box.top / F64(window.inner_height)))
+  }).observe(gap)
+}
 
 // A browser may take its GPU away, as after a long sleep, and then have none for a while.
 task find_gpu {
@@ -85,7 +94,7 @@ pub fn play(canvas: HTMLCanvasElement) {
       ticks_due -= 1
     }
 
-    world.draw(canvas, F32(ticks_due))
+    world.draw(canvas, F32(ticks_due), @covered)
   }
 }
 

@@ -22,6 +22,7 @@ pub type World {
   viewpoint: Viewpoint,
   spyglass: Spyglass = Spyglass(),
   pixels: Vec2 = vec2(1, 1),
+  covered: Vec2 = Vec2.zero(),
   shades: Shades? = none,
 }
 
@@ -53,13 +54,15 @@ pub fn World.touch(edit self, longing: Longing, spot: Vec2) -> Bool {
 
 pub fn World.forget_gpu(edit self) { @shades = none }
 
-fn World.stage(self) -> Stage { @viewpoint.stage(@pixels, 1) }
+fn World.stage(self) -> Stage { @viewpoint.stage(@pixels, 1, covered: @covered) }
 
-// `progress` is how much of the next tick has gone by, from 0 to 1.
-pub fn World.draw(edit self, canvas: HTMLCanvasElement, progress: F32) {
+// `progress` is how much of the next tick has gone by, from 0 to 1. `covered` is the share of the
+// window that panels take at each side, and at the top.
+pub fn World.draw(edit self, canvas: HTMLCanvasElement, progress: F32, covered: Vec2) {
   graphics.resize_to_display(canvas)
   @pixels = vec2(F32(max(canvas.width, 1)), F32(max(canvas.height, 1)))
-  stage = @viewpoint.stage(@pixels, progress)
+  @covered = covered
+  stage = @viewpoint.stage(@pixels, progress, covered: covered)
   shades = @shades.take() else Shades.of(@ferry.census)
   picture.draw(canvas, stage, shades, flotsam.around(@ferry, stage), @spyglass)
   @shades = shades

@@ -24,19 +24,32 @@ const ring_reach: F32 = 1.6
 pub data Flotsam { longing: Longing, is_sight: Bool, at: Vec2, radius: F32, afloat: F32 }
 
 pub fn around(ferry: Ferry, stage: Stage) -> List<Flotsam> {
-  List.filled_by(ferry.sights.size, turn => drifting(stage, ferry.sights[turn], F32(turn)))
+  List.filled_by(ferry.sights.size, turn => drifting(stage, ferry.sights[turn], turn))
     + ferry.tossed.map(item => tossed(stage, item))
 }
 
 // Before a crossing, the sights are all brought into view, dwindling into the distance in turn.
-fn drifting(stage: Stage, sight: Sight, turn: F32) -> Flotsam {
-  nearness = exp(turn * -0.16)
-  foreseen = vec2(F32(sight.side.sign) * (nearness * 96 - 37), nearness * 44 - 87)
+// These are how far out and ahead each one is then, and its radius. They curve round the bow, and
+// are far enough apart for all five to be on one side.
+table foreseen_at(turn: Int) -> (F32, F32, F32) {
+  0    => (46, 12, 9.2)
+  1    => (42, 31.5, 7.8)
+  2    => (34.5, 46.5, 6.7)
+  3    => (24, 56.5, 5.7)
+  else => (12.5, 61.5, 4.9)
+}
+
+// How far out and ahead their drawings reach.
+pub const foreseen_reach = vec2(57, 67.5)
+
+fn drifting(stage: Stage, sight: Sight, turn: Int) -> Flotsam {
+  (out, ahead, radius) = foreseen_at(turn)
+  foreseen = vec2(F32(sight.side.sign) * out, -ahead)
   Flotsam {
     longing: sight.longing,
     is_sight: true,
     at: in_river(stage, sight.x(), sight.distance).mix(foreseen, stage.peering),
-    radius: sight_radius * mix(1, nearness * 0.85, stage.peering),
+    radius: mix(sight_radius, radius, stage.peering),
     afloat: 99,
   }
 }

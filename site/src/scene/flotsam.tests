@@ -38,7 +38,7 @@ test "however a sight bobs, nothing but its ripples is drawn outside its outline
 
 // Where the five sights are drawn at the jetty, if they're all on one side.
 fn all_on(side: Side, ferry: Ferry, stage: Stage) -> List<Flotsam> {
-  List.filled_by(5, turn => drifting(stage, Sight { ..ferry.sights[turn], side }, F32(turn)))
+  List.filled_by(5, turn => drifting(stage, Sight { ..ferry.sights[turn], side }, turn))
 }
 
 test "at the jetty, the sights are on their own side and in order, clear of the ferry and each other" {
@@ -58,7 +58,8 @@ test "at the jetty, the sights are on their own side and in order, clear of the 
 fn stage_in(tab: BrowserTab, ferry: Ferry, width: Int, height: Int) -> Stage {
   tab.resize(width, height)
   wait(200ms)
-  Viewpoint.of(ferry).stage(vec2(F32(width), F32(height)), 1)
+  (pixels, gap) = (vec2(F32(width), F32(height)), tab.bounding_box(css(".gap")))
+  Viewpoint.of(ferry).stage(pixels, 1, covered: vec2(F32(gap.x), F32(gap.y)) / pixels)
 }
 
 // The pixel at which a place is drawn.

@@ -1,10 +1,13 @@
 // Where Charon is looking. It follows the ferry smoothly from one tick to the next.
-import shading { Vec2, mix }
+import shading { Vec2, mix, vec2 }
 import ../rules/course { river_width }
 import ../rules/crowd { ticks_per_second }
 import ../rules/deck { in_metres }
 import ../rules/ferry { Ferry, Phase }
+import ./flotsam { foreseen_reach }
 import ./stage { Stage }
+
+const least_width = 108
 
 // How far astern the picture is centred, and how much of the river's length it shows.
 table framing_for(phase: Phase) -> (F32, F32) {
@@ -50,13 +53,18 @@ pub fn Viewpoint.follow(edit self, ferry: Ferry) {
 }
 
 // `progress` is how far the picture has come from the tick before to the latest, from 0 to 1.
-pub fn Viewpoint.stage(self, pixels: Vec2, progress: F32) -> Stage {
+// `covered` is the share of the window that panels take at each side, and at the top.
+pub fn Viewpoint.stage(self, pixels: Vec2, progress: F32, covered: Vec2 = Vec2.zero()) -> Stage {
   change = @latest - @before
   between = @before + change * progress
 
   // A narrow window shows more of the river's length, so that the sights still fit in it.
-  least_width = mix(108, 136, between.peering)
-  pixel = max(between.span / pixels.y, least_width / pixels.x)
+  usual = max(between.span / pixels.y, least_width / pixels.x)
+
+  // At the jetty, Charon stands back until they clear the panels too, if those leave any room.
+  room = (vec2(0.5, 0.5) - covered).max(vec2(0.05, 0.05)) * pixels
+  needed = ((foreseen_reach + vec2(0, between.astern)) / room).max_abs_component()
+  pixel = mix(usual, max(usual, needed), between.peering)
   Stage {
     ..between,
     span: pixels.y * pixel,
