@@ -60,7 +60,8 @@ pub fn set_habit(is_on: Bool) { @is_habit = is_on }
 pub fn watch_gap(gap: HTMLElement) {
   ResizeObserver(_ => {
     box = gap.get_bounding_client_rect()
-    @covered = vec2(F32(box.left / F64(window.inner_width)), F32(box.top / F64(window.inner_height)))
+    @covered =
+      vec2(F32(box.left / F64(window.inner_width)), F32(box.top / F64(window.inner_height)))
   }).observe(gap)
 }
 

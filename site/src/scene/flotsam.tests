@@ -1,4 +1,5 @@
 import test_tabs { BoundingBox, BrowserTab, css, wait }
+import ../complaints { Mood }
 import ../rules/deck { Side }
 import ../watching { open_river }
 import ./boat
@@ -107,5 +108,29 @@ test "the page draws the sights at the jetty where these tests take them to be" 
       expect seen.main_glow(F64(thing.at.x), F64(thing.at.y), F64(thing.radius) * 0.4)
         == thing.longing
     }
+  }
+}
+
+test "at the jetty, nobody's remark covers a sight, whichever side it's on" with test_tabs {
+  set_time_limit(80m)
+  (tab, ferry) = (open_river(), Ferry(265))
+  tab.click("Force of habit")
+  (width, height) = each((390, 800), (1024, 768))
+  stage = stage_in(tab, ferry, width, height)
+  outlines =
+    Side.all.flat_map(side => all_on(side, ferry, stage)).flat_map(thing => thing.outline())
+
+  var heard = Set<Text>()
+  for _ in 0..20 {
+    wait(2s)
+    for text in tab.texts(css(".bubble")) { heard.add(text) }
+    for bubble in tab.bounding_boxes(css(".bubble")) {
+      expect not outlines.any(at => bubble.overlaps(pixel_at(stage, at)))
+    }
+  }
+
+  // Both the deck and the queue still have their say.
+  for mood in [Mood.idle, Mood.queuing] {
+    expect complaints.lines_for(mood).count(line => heard.has(line)) >= 3
   }
 }
