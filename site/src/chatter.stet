@@ -4,6 +4,7 @@ import shading { Vec2, vec2 }
 import ./complaints { Mood }
 import ./rules/census { Passenger, Wader }
 import ./rules/crowd { ticks_per_second }
+import ./rules/deck { metre }
 import ./rules/ferry { Ferry }
 import ./rules/longings { Longing, Shade, longing_of }
 import ./scene/shades
@@ -51,12 +52,18 @@ fn pick_speaker(ferry: Ferry, stage: Stage, edit rng: Rng) -> Speaker? {
     shade = try ferry.census.queuing.get(index)
     Speaker { shade, at: shades.queuer(stage, shade, F32(index)).at, mood: :queuing }
   } else {
-    passenger = try rng.choice(ferry.census.aboard)
+    passenger = try pick_passenger(ferry, edit rng)
     mood = try mood_aboard(ferry, passenger)
     stance = passenger.stance
     place = if mood is :thrilled(_) { stance.goal() } else { stance.place() }
     Speaker { shade: passenger.shade, at: stage.from_deck(place), mood }
   }
+}
+
+// At the jetty, a bubble from anywhere but the stern could cover one of the sights.
+fn pick_passenger(ferry: Ferry, edit rng: Rng) -> Passenger? {
+  if ferry.phase is not :ready | :last_call { return rng.choice(ferry.census.aboard) }
+  rng.choice(ferry.census.aboard.filter(passenger => passenger.stance.y > 20 * metre))
 }
 
 // During a rush, the bystanders can't get a word in.
