@@ -412,6 +412,7 @@ fn Ferry.close_booking(edit self) {
 
 fn Ferry.sail(edit self) {
   proved require @phase == :sailing
+  claim is_shipping_fair(old self, self) and is_spilling_fair(old self, self)
 
   @distance += eased(sailing_speed, @distance, river_width(@sights) - @distance)
   @farthest = @distance
