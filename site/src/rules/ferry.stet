@@ -9,7 +9,7 @@ import ./longings { Longing, population }
 import ./lost_property { LostProperty }
 
 // These are all for one tick.
-const sailing_speed = 2 * metre / 5
+pub const sailing_speed = 2 * metre / 5
 const returning_speed = 5 * metre
 const gangway_flow = 200
 

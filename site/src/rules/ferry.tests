@@ -233,7 +233,7 @@ test "the box is enough for a lopsided load too" {
 
 // The crowd's ribbons turn with the time. Of 240 lopsided crossings that began at random times,
 // this load, course and time came nearest to the water.
-test "the box is enough after a wait at the jetty, even for one who tosses as late as habit does" {
+test "the box is enough after a wait at the jetty, even for one who tosses two metres late" {
   set_time_limit(5m)
   var ferry = with_only([15_500, 14_500, 0, 0, 0, 0], 241)
   ferry.ticks = 5427

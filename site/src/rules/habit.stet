@@ -1,11 +1,10 @@
 // What Charon does when nobody tells him otherwise. He has been at this for a very long time.
-import ./course
 import ./crowd { ticks_per_second }
-import ./deck { Side, metre }
-import ./ferry { Ferry, is_as_packed, is_tossed_for }
+import ./deck { Side }
+import ./ferry { Ferry, is_as_packed, is_tossed_for, sailing_speed }
 
-// He lets the rush get going before he reaches for the box.
-const usual_lead = course.notice_range - 2 * metre
+// He tosses on the last tick before a sight draws level with the bow.
+const usual_lead = deck.half_length + sailing_speed
 
 const seconds_at_jetty = 18
 const seconds_at_dawn = 25
@@ -13,7 +12,7 @@ const seconds_at_dawn = 25
 // Call this before each tick.
 pub fn act(edit ferry: Ferry) {
   claim if old ferry.phase == :sailing {
-    tosses_when_due(old ferry, ferry, deck.half_length - 2 * metre)
+    tosses_when_due(old ferry, ferry, deck.half_length + sailing_speed)
   }
 
   claim if old ferry.phase != :sailing { ferry.tossed == old ferry.tossed }
@@ -24,7 +23,7 @@ pub fn act(edit ferry: Ferry) {
       and old ferry.phase == :sailing
       and ferry.next_sight() is some(next) {
     is_tossed_for(ferry.tossed, next, next.side.opposite())
-      or next.distance - ferry.distance > deck.half_length - 2 * metre
+      or next.distance - ferry.distance > deck.half_length + sailing_speed
   }
 
   // He neither cancels an order to cast off, nor waves anyone on after it.

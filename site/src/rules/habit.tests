@@ -1,3 +1,4 @@
+import ./deck { metre }
 import ./longings { population }
 
 test "left to habit, Charon has every shade across by dawn, though some of them get wet" {
@@ -41,7 +42,7 @@ test "habit that takes over late waits for the extras it waves on, but adds none
 // The dog is on the left, 80 metres out, and the box has three loaves for it.
 test "after a slip, habit tosses the loaf at its usual time, or at once if that has passed" {
   set_time_limit(2m)
-  (taken_over_at, tossed_at) = each((0, 38 * metre), (60 * metre, 60 * metre))
+  (taken_over_at, tossed_at) = each((0, 35_600), (60 * metre, 60 * metre))
   var ferry = Ferry(265)
   ferry.cast_off()
   expect ferry.toss_off(:rain, :left)
@@ -55,5 +56,18 @@ test "after a slip, habit tosses the loaf at its usual time, or at once if that 
     act(edit ferry)
     expect ferry.tossed[1..].map(item => (item.longing, Side.of(item.x))) == [(:bread, :right)]
     ferry.step()
+  }
+}
+
+test "habit has answered each sight by the time it's level with the bow, and no more than a tick sooner" {
+  set_time_limit(2m)
+  var ferry = Ferry(265)
+  ferry.cast_off()
+  while ferry.phase == :sailing {
+    act(edit ferry)
+    ferry.step()
+    for sight in ferry.sights {
+      expect ferry.has_answered(sight) == (sight.distance - ferry.distance <= 44 * metre)
+    }
   }
 }
