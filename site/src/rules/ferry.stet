@@ -7,6 +7,7 @@ import ./deck { Side, in_metres, metre }
 import ./hull { booked_load, full_load }
 import ./longings { Longing, population }
 import ./lost_property { LostProperty }
+import ./plan { counts_on }
 
 // These are all for one tick.
 pub const sailing_speed = 2 * metre / 5
@@ -37,7 +38,8 @@ pub data Item { longing: Longing, x: Int, splash: Int, distance: Int, tossed_at:
 
 // `invited` counts the booked load and the extras, whether or not they've come aboard yet.
 // `farthest` and `spilled` are for this crossing, and `soakings` for the whole night. `ticks_idle`
-// is how long the ferry has been waiting for Charon.
+// is how long the ferry has been waiting for Charon. `choices` has an item for each sight, which
+// only counts while that sight is open.
 pub type Ferry {
   pub readonly census: Census,
   pub readonly phase: Phase = :boarding,
@@ -54,6 +56,7 @@ pub type Ferry {
   pub readonly soakings: Size = 0,
   pub readonly ticks: Int = 0,
   pub readonly ticks_idle: Int = 0,
+  choices: List<Longing?> = [],
   rng: Rng,
 }
   claim @census.aboard.size <= @invited <= full_load
@@ -119,6 +122,9 @@ pub type Ferry {
   claim if @phase == :sailing and is_as_packed(@tossed, @sights) {
     @box.answers(untried(@sights, @tossed))
   }
+  // The plan never counts on more of an item than the box holds.
+  claim @choices.size == @sights.size
+  claim every longing: Longing { counts_on(@plan(), longing) <= @box.count(longing) }
 
 // How many shades begin the night on the far bank. Only tests ask for any.
 pub type HeadStart = Int where 0 <= it < population
@@ -184,6 +190,31 @@ pub fn Ferry.has_answered(self, sight: Sight) -> Bool {
   @tossed.any(item => item.distance == sight.distance and Side.of(item.x) != sight.side)
 }
 
+// ## The plan
+
+// A sight is open until it's answered or gone, or the crossing ends.
+pub fn Ferry.is_open(self, sight: Sight) -> Bool {
+  @phase is :ready | :last_call | :sailing
+    and sight.distance + course.notice_range >= @distance
+    and not @has_answered(sight)
+}
+
+// The item that's planned for each sight. One that isn't open has none.
+pub fn Ferry.plan(self) -> List<Longing?> {
+  List.filled_by(@sights.size, turn => if @is_open(@sights[turn]) { @choices[turn] } else { none })
+}
+
+pub fn Ferry.planned_for(self, sight: Sight) -> Longing? { @plan()[try @sights.find(sight)] }
+
+// Plans an item for a sight, counting from 0. Returns false if that changes nothing.
+pub fn Ferry.change_plan(edit self, turn: Size, longing: Longing) -> Bool {
+  sight = @sights.get(turn) else return false
+  held = @box.count(longing)
+  if not @is_open(sight) or held == 0 or @choices[turn] == longing { return false }
+  @choices = plan.with_item(@plan(), turn, longing, held)
+  true
+}
+
 // ## What Charon can do
 
 // How many more could be waved aboard.
@@ -217,7 +248,7 @@ pub fn Ferry.cast_off(edit self) {
 pub fn Ferry.toss(edit self, longing: Longing, x: Int, ahead: Int) -> Bool {
   claim result == (old @phase == :sailing and old @box.count(longing) > 0)
   claim @box.count(longing) == old @box.count(longing) - (if result { 1 } else { 0 })
-  claim identical(self, Ferry { ..old self, box: @box, tossed: @tossed })
+  claim identical(self, Ferry { ..old self, box: @box, tossed: @tossed, choices: @choices })
   claim every other: Longing {
     other == longing or @box.count(other) == (old @box).count(other)
   }
@@ -232,7 +263,7 @@ pub fn Ferry.toss(edit self, longing: Longing, x: Int, ahead: Int) -> Bool {
       and if @next_sight() is some(sight) { item.distance == sight.distance }
   }
 
-  if @phase != :sailing { return false }
+  if @phase != :sailing or @box.count(longing) == 0 { return false }
   splash = @distance + ahead.clamp(-farthest_throw, farthest_throw)
   thrown = Item {
     longing,
@@ -243,9 +274,9 @@ pub fn Ferry.toss(edit self, longing: Longing, x: Int, ahead: Int) -> Bool {
   }
 
   proof answers_one_sight(@sights, @tossed, thrown)
-  if not @box.take_out(longing) { return false }
   @tossed.push(thrown)
-  true
+  @choices = plan.cut_back(@plan(), longing, @box.count(longing) - 1)
+  @box.take_out(longing)
 }
 
 pub fn Ferry.toss_off(edit self, longing: Longing, side: Side) -> Bool {
@@ -407,6 +438,7 @@ fn Ferry.close_booking(edit self) {
   @invited = @booked
   @sights = course.chart(@census.aboard, edit @rng)
   @box = LostProperty.packed_for(@sights, edit @rng)
+  @choices = @sights.map(sight => some(sight.remedy))
   @phase = :ready
 }
 
@@ -528,7 +560,7 @@ fn Ferry.open_booking(edit self) {
 
   @crossing += 1
   (@phase, @invited, @booked) = (:boarding, booked_load, 0)
-  (@sights, @tossed, @box) = ([], [], LostProperty.empty())
+  (@sights, @choices, @tossed, @box) = ([], [], [], LostProperty.empty())
   (@farthest, @bilge, @spilled) = (0, 0, 0)
 }
 
