@@ -164,7 +164,7 @@ test "once a slip has used up the loaves, the helm says so, and habit tosses not
   pass_the_dog(
     tab,
     List.filled(3, "warm loaf left"),
-    "A paddling dog on the left, and what was packed for it is gone!",
+    "A paddling dog on the left, and nothing is planned for it!",
   )
   expect tab.is_visible("warm loaf ×0") and stock(tab) == 5
 }

@@ -29,8 +29,9 @@ pub data Report {
 
 pub type Progress = ahead | coming | alongside | passed | unreached
 
-// It's answered once anything has been tossed for it off the far side.
-pub data Sighting { sight: Sight, progress: Progress, is_answered: Bool }
+// It's answered once anything has been tossed for it off the far side. Only an open sight has an
+// item planned.
+pub data Sighting { sight: Sight, progress: Progress, is_answered: Bool, planned: Longing? }
 
 pub fn Report.of(ferry: Ferry) -> Report {
   Report {
@@ -55,6 +56,7 @@ pub fn Report.of(ferry: Ferry) -> Report {
       sight,
       progress: progress_of(ferry, sight),
       is_answered: ferry.has_answered(sight),
+      planned: ferry.planned_for(sight),
     }),
   }
 }

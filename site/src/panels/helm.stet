@@ -69,8 +69,8 @@ fn advice_under_way(report: Report) -> Text {
   sight = sighting.sight
   warning = "{words.sight_name(sight.longing)} on the {sight.side.name}"
   if sighting.is_answered { return "{warning}. Keep an eye on the rail." }
-  if report.in_box(sight.remedy) == 0 { return "{warning}, and what was packed for it is gone!" }
-  "{warning}! Toss the {words.item_name(sight.remedy)} off the {sight.side.opposite().name}."
+  item = sighting.planned else return "{warning}, and nothing is planned for it!"
+  "{warning}! Toss the {words.item_name(item)} off the {sight.side.opposite().name}."
 }
 
 fn describe_habit(report: Report) -> Text {

@@ -11,7 +11,15 @@ test "Charon is told when a sight is answered, and when he has squandered what w
 
   while ferry.phase == :sailing and ferry.next_sight() == ferry.sights[0] { ferry.step() }
   expect advice(Report.of(ferry))
-    == "A pair of gossips on the right, and what was packed for it is gone!"
+    == "A pair of gossips on the right, and nothing is planned for it!"
+}
+
+test "the helm names the item that's planned, and not the one that was packed" {
+  var ferry = Ferry(265)
+  expect ferry.change_plan(0, :rain)
+  ferry.cast_off()
+  expect advice(Report.of(ferry))
+    == "A paddling dog on the left! Toss the wet umbrella off the right."
 }
 
 // On this night the dog on the left wants a loaf, and the gossips on the right want a bone.
@@ -43,7 +51,7 @@ test "whatever is tossed, the helm advises until something has gone off the far 
           == if slipped.box.count(remedy) > 0 {
             "{warning}! {order}"
           } else {
-            "{warning}, and what was packed for it is gone!"
+            "{warning}, and nothing is planned for it!"
           }
 
         for answer in Longing.all {

@@ -17,11 +17,11 @@ pub fn act(edit ferry: Ferry) {
 
   claim if old ferry.phase != :sailing { ferry.tossed == old ferry.tossed }
 
-  // So long as he has no slip to make good, he keeps to what was packed and never finds it missing.
+  // Left to himself he keeps to what was packed, and he never finds a planned item missing.
   claim if is_in_order(old ferry) { is_as_packed(ferry.tossed, ferry.sights) }
-  claim if is_in_order(old ferry)
-      and old ferry.phase == :sailing
-      and ferry.next_sight() is some(next) {
+  claim if old ferry.phase == :sailing
+      and ferry.next_sight() is some(next)
+      and (old ferry).planned_for(next) is not none {
     is_tossed_for(ferry.tossed, next, next.side.opposite())
       or next.distance - ferry.distance > deck.half_length + sailing_speed
   }
@@ -47,36 +47,42 @@ pub fn seconds_left(ferry: Ferry) -> Int {
   max(patience - ferry.ticks_idle / ticks_per_second, 0)
 }
 
-// Tosses what was packed for the next sight off the far side, once it's within `lead`.
+// Tosses what's planned for the next sight off the far side, once it's within `lead`.
 pub fn answer_sight(edit ferry: Ferry, lead: Int = usual_lead) {
   claim if old ferry.phase == :sailing { tosses_when_due(old ferry, ferry, lead) }
   claim if is_in_order(old ferry) { is_as_packed(ferry.tossed, ferry.sights) }
-  claim if is_in_order(old ferry) and ferry.phase == :sailing and ferry.next_sight() is some(next) {
+  claim if ferry.phase == :sailing
+      and ferry.next_sight() is some(next)
+      and (old ferry).planned_for(next) is not none {
     is_tossed_for(ferry.tossed, next, next.side.opposite()) or next.distance - ferry.distance > lead
   }
 
   sight = ferry.next_sight() else return
-  if ferry.has_answered(sight) or sight.distance - ferry.distance > lead { return }
-  _ = ferry.toss_off(sight.remedy, sight.side.opposite())
+  item = ferry.planned_for(sight) else return
+  if sight.distance - ferry.distance <= lead { _ = ferry.toss_off(item, sight.side.opposite()) }
 }
 
-// Only what was packed has been tossed, and nothing has gone off the next sight's own side.
+// Only what was packed has been tossed, nothing has gone off the next sight's own side, and its
+// plan hasn't been changed.
 spec fn is_in_order(ferry: Ferry) -> Bool {
   is_as_packed(ferry.tossed, ferry.sights)
-    and if ferry.next_sight() is some(next) { not is_tossed_for(ferry.tossed, next, next.side) }
+    and if ferry.next_sight() is some(next) {
+      not is_tossed_for(ferry.tossed, next, next.side)
+        and (ferry.planned_for(next) else next.remedy) == next.remedy
+    }
 }
 
-// Whatever was tossed before, the packed item goes off the far side if there's one left, the sight
+// Whatever was tossed before, the planned item goes off the far side if there is one, the sight
 // is within `lead`, and nothing has gone off that side for it. Otherwise nothing is tossed, since a
 // second counterweight would tip the ferry the other way.
 spec fn tosses_when_due(before: Ferry, after: Ferry, lead: Int) -> Bool {
   if before.next_sight() is some(next)
-      and before.box.count(next.remedy) > 0
+      and before.planned_for(next) is some(planned)
       and next.distance - before.distance <= lead
       and not is_tossed_for(before.tossed, next, next.side.opposite()) {
     after.tossed.size == before.tossed.size + 1
       and after.tossed.last() is some(item)
-      and item.longing == next.remedy
+      and item.longing == planned
       and item.distance == next.distance
       and Side.of(item.x) != next.side
   } else {

@@ -71,3 +71,21 @@ test "habit has answered each sight by the time it's level with the bow, and no 
     }
   }
 }
+
+test "habit tosses what's planned, and nothing for a sight that has lost its item" {
+  set_time_limit(2m)
+  var ferry = Ferry(265)
+  expect ferry.change_plan(0, :rain)
+  ferry.cast_off()
+  expect ferry.toss_off(:music, :right)
+
+  // That answered the dog and freed the umbrella, but the basket's fiddle is gone.
+  expect ferry.change_plan(1, :rain)
+  while ferry.phase == :sailing {
+    act(edit ferry)
+    ferry.step()
+  }
+
+  expect ferry.tossed.map(item => item.longing) == [:music, :rain, :gossip, :bread]
+  expect ferry.farthest > ferry.sights[4].distance
+}
