@@ -90,6 +90,12 @@ canvas { position: fixed; inset: 0; width: 100%; height: 100%; touch-action: non
 .box button { display: flex; align-items: center; min-width: 0; border-radius: 0.5rem; cursor: pointer; }
 .box .item { flex: 1; justify-content: start; gap: 0.5rem; padding: 0.3rem 0.4rem; font-size: 0.95rem; white-space: nowrap; }
 .box .item[aria-pressed="true"] { background: color-mix(in srgb, var(--glow) 14%, transparent); box-shadow: inset 0 0 0 1px var(--glow); }
+.box .next-wave { margin-left: auto; color: var(--parchment); font-size: 0.9rem; }
+
+/* Nothing can be tossed while there's a wave to show, so the arrows make room for it. */
+.box li:has(.next-wave) .toss { flex-basis: 0.8rem; }
+.box li:has(.next-wave) .item { gap: 0.3rem; }
+
 .box .toss { flex: 0 0 1.8rem; justify-content: center; background: color-mix(in srgb, var(--glow) 16%, transparent); }
 .box .toss:hover { background: color-mix(in srgb, var(--glow) 35%, transparent); }
 .box .toss:disabled { background: none; opacity: 0.2; cursor: default; }
@@ -147,6 +153,8 @@ canvas { position: fixed; inset: 0; width: 100%; height: 100%; touch-action: non
   .ledger h1 { margin: 0; font-size: 1.1rem; }
   .ledger dl { grid-template-columns: repeat(4, 1fr); }
   .ledger dd { font-size: 1rem; }
+  .box li:has(.next-wave) .toss { display: none; }
+  .box .item { padding-inline: 0.2rem; }
   .lookout, .trim { align-self: stretch; }
   .orders, .box ul { grid-template-columns: 1fr 1fr; }
   .lookout ol { display: flex; }

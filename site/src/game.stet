@@ -8,15 +8,13 @@ import ./night { Night }
 import ./report { Report }
 import ./rules/crowd { ticks_per_second }
 import ./rules/deck { Side }
+import ./rules/ferry { wave }
 import ./rules/habit
 import ./rules/longings { Longing }
 import ./world { World }
 
 // This seed opens with a dog on the left, and a loaf in the box.
 const first_night = 265
-
-// How many extras come aboard for each wave of Charon's hand.
-pub const wave = 5000
 
 // A touch runs from (0, 0) to (1, 1) across the window.
 pub type Order = wave_aboard | cast_off | toss_off(Longing, Side) | touch(Vec2) | new_night

@@ -1,5 +1,5 @@
 import test_tabs { becomes_true, css, wait }
-import ./watching { advice, at_dawn, ledger, look, moored, open_river, stock }
+import ./watching { advice, at_dawn, ledger, look, moored, next_wave, open_river, stock }
 
 data JoinedLate { across: HeadStart }
 
@@ -29,6 +29,28 @@ test "the ferry waits for the last of the queue, and no longer"
   wait(1s)
   expect ledger(tab) == ["0", "33,000", "0", "147,000"] and not tab.is_visible("Cast off")
   expect tab.count(css(".is-coming")) == 1
+}
+
+// The number that each of these begins with.
+fn figures(texts: [Text]) -> List<Int> {
+  texts.map(text => text.cut(' ').0.replace(",", "").to_int() else panic("no number"))
+}
+
+test "the last wave adds to each crowd just what the box showed"
+    with test_tabs, Night = JoinedLate { across: 147_000 } {
+  set_time_limit(80m)
+  tab = open_river()
+  (before, shown) = (figures(tab.texts(css(".item small"))), figures(next_wave(tab)))
+  expect shown.size == 6 and shown.sum() == 3000
+
+  tab.press("w")
+  for delay in [200ms, 1s] {
+    wait(delay)
+    expect figures(tab.texts(css(".item small"))) == List.filled_by(6, i => before[i] + shown[i])
+    expect next_wave(tab).is_empty()
+  }
+
+  expect ledger(tab)[1] == "33,000"
 }
 
 test "dawn comes when the last shade has landed, and waits for Charon to begin another night"

@@ -1,11 +1,10 @@
 // The few figures that the panels show, copied out of the ferry after each tick.
-import ./rules/census { headcounts }
 import ./rules/course { Sight, is_in_range, notice_range }
 import ./rules/ferry { Ferry, Phase }
 import ./rules/habit
 import ./rules/longings { Longing }
 
-// `crowds` and `stock` have an entry for each longing.
+// `crowds`, `next_wave` and `stock` have an entry for each longing.
 pub data Report {
   phase: Phase,
   crossing: Int,
@@ -23,6 +22,7 @@ pub data Report {
   freeboard: Int,
   percent_flooded: Int,
   crowds: List<Size>,
+  next_wave: List<Size>,
   stock: List<Size>,
   sights: List<Sighting>,
 }
@@ -50,7 +50,8 @@ pub fn Report.of(ferry: Ferry) -> Report {
     lean: ferry.lean(),
     freeboard: ferry.freeboard(),
     percent_flooded: ferry.percent_flooded(),
-    crowds: headcounts(ferry.census.aboard),
+    crowds: ferry.crowds(),
+    next_wave: ferry.next_wave(),
     stock: Longing.all.map(longing => ferry.box.count(longing)),
     sights: ferry.sights.map(sight => Sighting {
       sight,
@@ -74,6 +75,8 @@ fn progress_of(ferry: Ferry, sight: Sight) -> Progress {
 }
 
 pub fn Report.crowd(self, longing: Longing) -> Size { @crowds[Int(longing)] }
+
+pub fn Report.in_next_wave(self, longing: Longing) -> Size { @next_wave[Int(longing)] }
 
 pub fn Report.in_box(self, longing: Longing) -> Size { @stock[Int(longing)] }
 

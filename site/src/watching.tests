@@ -123,3 +123,6 @@ fn glow_in(color: TestColor) -> Longing? {
   hue = ((g - b) * 1.732).atan2(2 * r - g - b).to_degrees()
   Longing.all.first_where(longing => (hue - hue_of(longing)).to_radians().cos() > 0.96)
 }
+
+// What the next wave would add, for dogs, bread, rain, gossip, gardens and music.
+pub fn next_wave(tab: BrowserTab) -> List<Text> { tab.texts(css(".next-wave")) }

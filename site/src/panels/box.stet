@@ -13,7 +13,11 @@ pub view LostPropertyBox(report: Report) {
       for longing in Longing.all { <Compartment report={report} longing={longing}/> }
     </ul>
     <small class="hint">
-      "Under way, click the river to toss what you've picked. Press the crowd for a closer look."
+      if report.room > 0 {
+        "Pick an item, and press a sight to plan it. Each + is what the next wave would add."
+      } else {
+        "Under way, click the river to toss what you've picked. Press the crowd for a closer look."
+      }
     </small>
   </section>
 }
@@ -34,6 +38,9 @@ view Compartment(report: Report, longing: Longing) {
         <b>"{words.item_name(longing)} ×{held}"</b>
         <small>"{report.crowd(longing).with_noun("misses", "miss")} {longing.name}"</small>
       </span>
+      if report.room > 0 {
+        <span class="next-wave">"+{report.in_next_wave(longing).with_commas()}"</span>
+      }
     </button>
     <Toss longing={longing} side={:right} can_toss={can_toss}/>
   </li>

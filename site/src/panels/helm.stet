@@ -1,6 +1,7 @@
 // Says what's going on and what to do about it, and has the buttons for loading and casting off.
 import ../game
 import ../report { Report }
+import ../rules/ferry { wave }
 import ./words
 
 pub view Helm(report: Report) {
@@ -16,7 +17,7 @@ pub view Helm(report: Report) {
           if report.room == 0 {
             "That's the lot"
           } else {
-            "Wave {min(report.room, game.wave).with_commas()} more aboard"
+            "Wave {min(report.room, wave).with_commas()} more aboard"
           }
         </button>
         <button

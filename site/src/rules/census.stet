@@ -61,6 +61,11 @@ pub fn headcounts(passengers: [Passenger]) -> List<Size> {
   counts
 }
 
+// The same for shades who aren't aboard.
+pub fn tally(shades: [Shade], longing: Longing) -> Size {
+  shades.count(shade => longing_of(shade) == longing)
+}
+
 // Whether each crowd splits in half by rank, with at most one left over.
 pub spec fn splits_evenly(passengers: [Passenger]) -> Bool {
   every longing: Longing {

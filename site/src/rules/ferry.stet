@@ -1,6 +1,6 @@
 // A night's work: the ferry boards, crosses, lands and comes back, until the queue is gone.
 import random { Rng }
-import ./census { Census, Wader, splits_evenly }
+import ./census { Census, Wader, headcounts, splits_evenly, tally }
 import ./course { Sight, balances, is_in_range, river_width }
 import ./crowd { Lure, Surroundings }
 import ./deck { Side, in_metres, metre }
@@ -13,6 +13,9 @@ import ./plan { counts_on }
 pub const sailing_speed = 2 * metre / 5
 const returning_speed = 5 * metre
 const gangway_flow = 200
+
+// How many extras come aboard for each wave of Charon's hand.
+pub const wave = 5000
 
 // A toss always clears the rail, and never goes out of sight.
 const nearest_throw = 38 * metre
@@ -188,6 +191,25 @@ pub fn Ferry.has_answered(self, sight: Sight) -> Bool {
   claim result == is_tossed_for(@tossed, sight, sight.side.opposite())
 
   @tossed.any(item => item.distance == sight.distance and Side.of(item.x) != sight.side)
+}
+
+// ## The crowds
+
+// How many of those at the head of the queue have been waved on.
+fn Ferry.yet_to_board(self) -> Size {
+  if @phase is :ready | :last_call { @invited - @census.aboard.size } else { 0 }
+}
+
+// The size of each longing's crowd. At the jetty, that includes the extras who have yet to board.
+pub fn Ferry.crowds(self) -> List<Size> {
+  (aboard, coming) = (headcounts(@census.aboard), @census.queuing[..@yet_to_board()])
+  Longing.all.map(longing => aboard[Int(longing)] + tally(coming, longing))
+}
+
+// How many another wave would add to each of them.
+pub fn Ferry.next_wave(self) -> List<Size> {
+  next = @census.queuing[@yet_to_board()..][..min(wave, @room())]
+  Longing.all.map(longing => tally(next, longing))
 }
 
 // ## The plan

@@ -256,3 +256,28 @@ test "the box is enough for loads of all sorts of sizes and mixes" {
   expect ferry.cross(course.notice_range) > 0
   expect (ferry.census.delivered.size, ferry.soakings) == (population, 0)
 }
+
+test "the next wave is exactly those who board, and the crowds count them from when they're waved on" {
+  set_time_limit(2m)
+  (seed, already_across) = each((1, 0), (2, 0), (3, 137_123))
+  var ferry = Ferry(u32(seed), already_across: already_across)
+  while ferry.room() > 0 {
+    (before, shown) = (ferry.crowds(), ferry.next_wave())
+    ferry.wave_aboard(wave)
+    expected = List.filled_by(6, i => before[i] + shown[i])
+    for _ in 0..7 {
+      expect ferry.crowds() == expected
+      ferry.step()
+    }
+  }
+
+  counted = ferry.crowds()
+  expect ferry.next_wave() == List.filled(6, 0) and counted.sum() > ferry.census.aboard.size
+  ferry.cast_off()
+  ferry.run_while(:last_call)
+  expect headcounts(ferry.census.aboard) == counted
+
+  // Under way, whoever has spilled no longer counts.
+  while ferry.spilled == 0 { ferry.step() }
+  expect ferry.crowds() == headcounts(ferry.census.aboard)
+}
