@@ -1,6 +1,7 @@
 // The few figures that the panels show, copied out of the ferry after each tick.
 import ./rules/course { Sight, is_in_range, notice_range }
 import ./rules/ferry { Ferry, Phase }
+import ./rules/forecast { Forecast, Verdict, forecasts, worst }
 import ./rules/habit
 import ./rules/longings { Longing }
 
@@ -30,10 +31,11 @@ pub data Report {
 pub type Progress = ahead | coming | alongside | passed | unreached
 
 // It's answered once anything has been tossed for it off the far side. Only an open sight has an
-// item planned.
-pub data Sighting { sight: Sight, progress: Progress, is_answered: Bool, planned: Longing? }
+// item planned, or a forecast.
+pub data Sighting { sight: Sight, progress: Progress, is_answered: Bool, planned: Longing?, forecast: Forecast? }
 
 pub fn Report.of(ferry: Ferry) -> Report {
+  outlook = forecasts(ferry)
   Report {
     phase: ferry.phase,
     crossing: ferry.crossing,
@@ -53,12 +55,20 @@ pub fn Report.of(ferry: Ferry) -> Report {
     crowds: ferry.crowds(),
     next_wave: ferry.next_wave(),
     stock: Longing.all.map(longing => ferry.box.count(longing)),
-    sights: ferry.sights.map(sight => Sighting {
-      sight,
-      progress: progress_of(ferry, sight),
-      is_answered: ferry.has_answered(sight),
-      planned: ferry.planned_for(sight),
-    }),
+    sights: List.filled_by(
+      outlook.size,
+      turn => sighting_of(ferry, ferry.sights[turn], outlook[turn]),
+    ),
+  }
+}
+
+fn sighting_of(ferry: Ferry, sight: Sight, forecast: Forecast?) -> Sighting {
+  Sighting {
+    sight,
+    progress: progress_of(ferry, sight),
+    is_answered: ferry.has_answered(sight),
+    planned: ferry.planned_for(sight),
+    forecast,
   }
 }
 
@@ -86,3 +96,5 @@ pub fn Report.clearance(self) -> Int { @freeboard - @lean.abs() }
 pub fn Report.current(self) -> Sighting? {
   @sights.first_where(sighting => sighting.progress is :coming | :alongside)
 }
+
+pub fn Report.worst_verdict(self) -> Verdict? { worst(@sights.map(sighting => sighting.forecast)) }

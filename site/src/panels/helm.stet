@@ -50,7 +50,8 @@ fn advice(report: Report) -> Text {
 
 fn advice_on_loading(report: Report) -> Text {
   if report.extras > 0 {
-    "{report.extras.with_commas()} extras. She sits lower, and the box wasn't packed for them."
+    worst = report.worst_verdict() else panic("every sight has a verdict at the jetty")
+    "{report.extras.with_noun("extra", "extras")}. The plan looks {worst.name}."
   } else if report.room > 0 {
     "The box holds enough for the booked load. There's room for {report.room.with_commas()} more, if you like a gamble."
   } else {

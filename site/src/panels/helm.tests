@@ -67,3 +67,18 @@ test "whatever is tossed, the helm advises until something has gone off the far 
     expect ferry.toss_off(remedy, far)
   }
 }
+
+test "with extras, the helm gives the plan's worst verdict until the order to cast off" {
+  var ferry = Ferry(265)
+  ferry.wave_aboard(1)
+  expect advice(Report.of(ferry)) == "1 extra. The plan looks safe."
+  ferry.wave_aboard(29_999)
+  expect advice(Report.of(ferry)) == "30,000 extras. The plan looks wet."
+  for turn, item in [Longing.dogs, Longing.gossip, Longing.rain] {
+    _ = ferry.change_plan(turn, item)
+  }
+
+  expect advice(Report.of(ferry)) == "30,000 extras. The plan looks close."
+  ferry.cast_off()
+  expect advice(Report.of(ferry)) == "Casting off once 30,000 more are aboard."
+}

@@ -193,6 +193,13 @@ pub fn Ferry.has_answered(self, sight: Sight) -> Bool {
   @tossed.any(item => item.distance == sight.distance and Side.of(item.x) != sight.side)
 }
 
+// Whether anything has gone off the sight's own side.
+pub fn Ferry.has_slipped(self, sight: Sight) -> Bool {
+  claim result == is_tossed_for(@tossed, sight, sight.side)
+
+  @tossed.any(item => item.distance == sight.distance and Side.of(item.x) == sight.side)
+}
+
 // ## The crowds
 
 // How many of those at the head of the queue have been waved on.
