@@ -67,7 +67,39 @@ canvas { position: fixed; inset: 0; width: 100%; height: 100%; touch-action: non
 .ledger dd { font-size: 1.15rem; }
 
 .lookout { grid-area: lookout; }
-.lookout li { display: flex; align-items: center; gap: 0.7rem; padding: 0.3rem 0.5rem; border-radius: 0.5rem; transition: 0.4s; }
+.lookout ol { display: grid; gap: 0.15rem; }
+.lookout li { border-radius: 0.5rem; transition: 0.4s; }
+
+/* Each row keeps its height when its plan goes, so that the others don't move under a finger. */
+.lookout button {
+  display: grid;
+  grid-template:
+    "icon name number" auto
+    "icon rush rush" auto
+    "icon plan plan" minmax(1.2rem, auto) / auto 1fr auto;
+  align-items: center;
+  gap: 0 0.5rem;
+  width: 100%;
+  padding: 0.2rem 0.4rem;
+  border-radius: inherit;
+  line-height: 1.2;
+  opacity: 1;
+}
+
+.lookout button:enabled { background: #ffffff0d; cursor: pointer; }
+.lookout button:enabled:hover { background: #ffffff1f; }
+.lookout button:disabled { cursor: default; }
+.lookout kbd { grid-area: number; padding: 0; border: 0; background: none; box-shadow: none; color: var(--faded); font: inherit; font-size: 0.82rem; }
+.lookout svg { grid-area: icon; }
+.lookout b { grid-area: name; }
+.lookout small { grid-area: rush; }
+.plan { grid-area: plan; display: flex; flex-wrap: wrap; justify-content: space-between; column-gap: 0.3rem; font-size: 0.9rem; }
+.planned { color: var(--glow); font-style: italic; }
+.planned.nothing { color: var(--faded); }
+.forecast { color: var(--parchment); }
+.looks-safe { color: #9be8b0; }
+.looks-close { color: #ffdf80; }
+.looks-wet { color: #ff9aa0; }
 .lookout .is-coming, .lookout .is-alongside { box-shadow: inset 0 0 0 1px var(--glow); }
 .lookout .is-alongside { background: color-mix(in srgb, var(--glow) 18%, transparent); }
 .lookout .is-passed, .lookout .is-unreached { opacity: 0.35; }
@@ -99,7 +131,7 @@ canvas { position: fixed; inset: 0; width: 100%; height: 100%; touch-action: non
 .box .toss { flex: 0 0 1.8rem; justify-content: center; background: color-mix(in srgb, var(--glow) 16%, transparent); }
 .box .toss:hover { background: color-mix(in srgb, var(--glow) 35%, transparent); }
 .box .toss:disabled { background: none; opacity: 0.2; cursor: default; }
-.box .gone .item { opacity: 0.45; }
+.box .gone .item > :not(.next-wave) { opacity: 0.45; }
 .box .hint { margin-top: 0.5rem; }
 
 .menu { grid-area: menu; display: flex; align-items: center; gap: 0.7rem; justify-self: end; align-self: end; padding: 0.3rem 0.7rem; white-space: nowrap; }
@@ -139,35 +171,45 @@ canvas { position: fixed; inset: 0; width: 100%; height: 100%; touch-action: non
   .panels {
     grid-template:
       "ledger ledger" auto
-      "lookout trim" auto
-      "menu menu" auto
+      "lookout lookout" auto
+      "trim menu" auto
       "gap gap" 1fr
       "helm helm" auto
-      "box box" auto / 1fr 8.5rem;
+      "box box" auto / 1fr auto;
     gap: 0.3rem;
     padding: 0.3rem;
   }
 
   .panel { padding: 0.35rem 0.5rem; }
-  .panel h2, .lookout b, .lookout span, .trim svg, .box .hint { display: none; }
+  .panel h2, .lookout small span, .trim svg, .box .hint { display: none; }
   .ledger h1 { margin: 0; font-size: 1.1rem; }
   .ledger dl { grid-template-columns: repeat(4, 1fr); }
   .ledger dd { font-size: 1rem; }
   .box li:has(.next-wave) .toss { display: none; }
   .box .item { padding-inline: 0.2rem; }
-  .lookout, .trim { align-self: stretch; }
+  .box .item[aria-pressed="false"] { background: #ffffff0d; }
+  .trim { display: flex; flex-wrap: wrap; align-items: center; justify-content: space-between; align-self: stretch; column-gap: 0.5rem; padding-block: 0; }
   .orders, .box ul { grid-template-columns: 1fr 1fr; }
-  .lookout ol { display: flex; }
-  .lookout li { flex: 1; flex-direction: column; gap: 0; padding: 0.1rem; text-align: center; word-spacing: 100vw; }
+  .lookout { padding: 0.2rem; }
+  .lookout ol { grid-auto-columns: minmax(0, 1fr); grid-auto-flow: column; }
+  .lookout button { grid-template: "number icon ." auto "rush rush rush" auto "plan plan plan" minmax(3.6rem, auto) / 1fr auto 1fr; padding: 0.15rem 0.1rem; text-align: center; }
+  .lookout b { position: absolute; clip-path: inset(50%); }
+  .plan { display: grid; justify-content: center; align-self: start; font-size: min(0.98rem, 3.2vw); }
 }
 
 /* A phone on its side has no height to spare. */
-@media (min-aspect-ratio: 5 / 4) and (max-height: 520px) {
+@media (min-aspect-ratio: 5 / 4) and (max-height: 620px) {
   .panels { gap: 0.3rem; padding: 0.3rem; }
   .panel { padding: 0.35rem 0.6rem; }
   .ledger h1 { margin: 0; font-size: 1.1rem; }
   .ledger dl { grid-template-columns: repeat(4, 1fr); }
   .ledger dd { font-size: 1rem; }
-  .lookout li { padding-block: 0.1rem; }
+  .lookout button { padding-block: 0.1rem; }
   .trim svg { display: none; }
+}
+
+/* There the sights' names make way for the plan, though a screen reader still has them. */
+@media (min-aspect-ratio: 5 / 4) and (max-height: 460px) {
+  .lookout button { grid-template: "icon rush number" auto "icon plan plan" minmax(1.2rem, auto) / auto 1fr auto; column-gap: 0.3rem; padding-inline: 0.2rem; }
+  .lookout b { position: absolute; clip-path: inset(50%); }
 }

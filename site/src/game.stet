@@ -8,7 +8,7 @@ import ./night { Night }
 import ./report { Report }
 import ./rules/crowd { ticks_per_second }
 import ./rules/deck { Side }
-import ./rules/ferry { wave }
+import ./rules/ferry { Ferry, wave }
 import ./rules/habit
 import ./rules/longings { Longing }
 import ./world { World }
@@ -17,7 +17,13 @@ import ./world { World }
 const first_night = 265
 
 // A touch runs from (0, 0) to (1, 1) across the window.
-pub type Order = wave_aboard | cast_off | toss_off(Longing, Side) | touch(Vec2) | new_night
+pub type Order =
+  | wave_aboard
+  | cast_off
+  | plan(turn: Size, item: Longing)
+  | toss_off(Longing, Side)
+  | touch(Vec2)
+  | new_night
 
 pub var has_gpu: Bool? = none
 pub var report: Report? = none
@@ -36,6 +42,9 @@ var orders: List<Order> = []
 pub fn order(take given: Order) {
   if @has_gpu == true { @orders.push(given) }
 }
+
+// Plans what's in hand for a sight, counting from 0.
+pub fn plan(turn: Size) { order(:plan(turn, @in_hand)) }
 
 pub fn press(spot: Vec2) {
   @held = spot
@@ -100,21 +109,23 @@ pub fn play(canvas: HTMLCanvasElement) {
 fn tick(edit world: World) {
   before = world.ferry.next_sight()
   for given in replace(edit @orders, []) {
-    if obey(edit world, given) { @is_habit = false }
+    if not obey(edit world, given) { continue }
+    @is_habit = false
+    if given is :plan(_, _) | :new_night { reach_for_next(world.ferry) }
   }
 
   if @is_habit { follow_habit(edit world) }
   world.step(@held)
-
-  // As each sight comes up, Charon's hand goes to what was packed for it.
-  if world.ferry.next_sight() is some(sight)
-      and before != sight
-      and world.ferry.phase != :returning {
-    @in_hand = sight.remedy
-  }
+  if world.ferry.next_sight() != before { reach_for_next(world.ferry) }
 
   @report = Report.of(world.ferry)
   @remarks = world.chatter.remarks
+}
+
+// Charon's hand goes to the next open sight's item, if it has one.
+fn reach_for_next(ferry: Ferry) {
+  sight = ferry.sights.first_where(sight => ferry.is_open(sight)) else return
+  @in_hand = ferry.planned_for(sight) else return
 }
 
 // Returns false if nothing came of the order.
@@ -125,6 +136,7 @@ fn obey(edit world: World, given: Order) -> Bool {
     :wave_aboard if world.ferry.room() > 0 => world.ferry.wave_aboard(wave)
     :cast_off if world.ferry.phase == :ready => world.ferry.cast_off()
     :wave_aboard | :cast_off => return false
+    :plan(turn, item) => return world.ferry.change_plan(turn, item)
     :new_night => world = another_night()
     :toss_off(longing, side) => return world.ferry.toss_off(longing, side)
     :touch(spot) => return world.touch(@in_hand, spot)

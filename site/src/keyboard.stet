@@ -5,7 +5,14 @@ import ./game
 import ./rules/deck { Side }
 import ./rules/longings { Longing }
 
-pub type Shortcut = wave_aboard | cast_off | toss(Side) | rummage(Int) | spyglass | help
+pub type Shortcut =
+  | wave_aboard
+  | cast_off
+  | toss(Side)
+  | rummage(Int)
+  | plan(Size)
+  | spyglass
+  | help
 
 pub const commands: List<Command<Shortcut>> = [
   Command { id: :wave_aboard, label: "Wave more aboard", keys: "w" },
@@ -14,6 +21,11 @@ pub const commands: List<Command<Shortcut>> = [
   Command { id: :toss(:right), label: "Toss off the right", keys: "right" },
   Command { id: :rummage(-1), label: "Pick up the item above", keys: "up" },
   Command { id: :rummage(1), label: "Pick up the item below", keys: "down" },
+  Command { id: :plan(0), label: "Plan it for sight 1", keys: "1" },
+  Command { id: :plan(1), label: "Plan it for sight 2", keys: "2" },
+  Command { id: :plan(2), label: "Plan it for sight 3", keys: "3" },
+  Command { id: :plan(3), label: "Plan it for sight 4", keys: "4" },
+  Command { id: :plan(4), label: "Plan it for sight 5", keys: "5" },
   Command { id: :spyglass, label: "Hold for a closer look", keys: "s" },
   Command { id: :help, label: "Pause, and show this", keys: "?" },
 ]
@@ -29,6 +41,7 @@ pub fn hear(key: KeyEvent) {
     :toss(side) => game.order(:toss_off(game.in_hand, side))
     :rummage(by) =>
       game.take_in_hand(Longing.all[(Int(game.in_hand) + by).floor_mod(Longing.all.size)])
+    :plan(turn) => game.plan(turn)
     // Under way, the middle of the window is always on the deck, so this never tosses anything.
     :spyglass => game.order(:touch(vec2(0.5, 0.5)))
     :help => game.set_paused(true)

@@ -32,7 +32,13 @@ pub type Progress = ahead | coming | alongside | passed | unreached
 
 // It's answered once anything has been tossed for it off the far side. Only an open sight has an
 // item planned, or a forecast.
-pub data Sighting { sight: Sight, progress: Progress, is_answered: Bool, planned: Longing?, forecast: Forecast? }
+pub data Sighting {
+  sight: Sight,
+  progress: Progress,
+  is_answered: Bool,
+  planned: Longing?,
+  forecast: Forecast?,
+}
 
 pub fn Report.of(ferry: Ferry) -> Report {
   outlook = forecasts(ferry)

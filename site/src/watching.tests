@@ -12,8 +12,9 @@ pub const landing = Framing { astern: -36, span: 170 }
 pub const at_dawn = Framing { astern: -72, span: 250 }
 
 // Drawing is slow in a test, so it's off except while the test looks.
-pub fn open_river() -> BrowserTab {
+pub fn open_river(by_touch: Bool = false) -> BrowserTab {
   tab = open_blank_tab()
+  if by_touch { tab.add_touch_screen() }
   tab.add_gpu()
   tab.resize(800, 500)
   tab.visit("/")
@@ -126,3 +127,17 @@ fn glow_in(color: TestColor) -> Longing? {
 
 // What the next wave would add, for dogs, bread, rain, gossip, gardens and music.
 pub fn next_wave(tab: BrowserTab) -> List<Text> { tab.texts(css(".next-wave")) }
+
+// The item and the forecast of each open sight.
+pub fn planned(tab: BrowserTab) -> List<Text> { tab.texts(css(".planned")) }
+
+pub fn forecasts(tab: BrowserTab) -> List<Text> { tab.texts(css(".forecast")) }
+
+pub fn in_hand(tab: BrowserTab) -> Text {
+  tab.texts(css("[aria-pressed=true] b")).join("").cut_text(" ×").0
+}
+
+// An item in the box, and a sight in the lookout, as targets for a click.
+pub fn item(longing: Longing) -> Text { css(".misses-{longing.name} .item") }
+
+pub fn sight(number: Int) -> Text { css(".lookout li:nth-child({number}) button") }
