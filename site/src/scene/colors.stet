@@ -13,3 +13,5 @@ pub table glow_of(longing: Longing) -> Rgb {
 
 pub const foam = rgb(0.42, 0.62, 0.66)
 pub const lamplight = rgb(1, 0.66, 0.3)
+pub const ash = rgb(0.13, 0.06, 0.022)
+pub const bone = rgb(0.62, 0.52, 0.36)

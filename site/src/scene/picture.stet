@@ -5,6 +5,7 @@ import graphics { Frame, RenderPass, Texture }
 import shading { Rgb, Vec2, black, exp, transparent, vec2 }
 import ./banks
 import ./boat
+import ./charon
 import ./fittings
 import ./flotsam { Flotsam }
 import ./river
@@ -60,7 +61,13 @@ fn Layers.color_at(self, stage: Stage, lens: Spyglass, spot: Vec2) -> Rgb {
     figure = @magnified.sample(on_lens / 2 + 0.5)
   }
 
-  scene = backdrop(stage, at, @glow) * (1 - figure.a) + figure.rgb()
+  crowded = backdrop(stage, at, @glow) * (1 - figure.a) + figure.rgb()
+  scene = if at.x.abs() > ferry_reach {
+    crowded
+  } else {
+    charon.over(crowded, stage, stage.to_deck(at))
+  }
+
   color = if lens.is_raised() { spyglass.framed(scene, on_lens) } else { scene }
   vignette = 1.1 - (spot - 0.5).length_squared()
   (color * vignette).map(developed)
