@@ -186,15 +186,20 @@ canvas { position: fixed; inset: 0; width: 100%; height: 100%; touch-action: non
   .ledger dl { grid-template-columns: repeat(4, 1fr); }
   .ledger dd { font-size: 1rem; }
   .box li:has(.next-wave) .toss { display: none; }
-  .box .item { padding-inline: 0.2rem; }
+  .box li:has(.next-wave) .item { padding-inline: 0.25rem; }
   .box .item[aria-pressed="false"] { background: #ffffff0d; }
   .trim { display: flex; flex-wrap: wrap; align-items: center; justify-content: space-between; align-self: stretch; column-gap: 0.5rem; padding-block: 0; }
   .orders, .box ul { grid-template-columns: 1fr 1fr; }
   .lookout { padding: 0.2rem; }
   .lookout ol { grid-auto-columns: minmax(0, 1fr); grid-auto-flow: column; }
-  .lookout button { grid-template: "number icon ." auto "rush rush rush" auto "plan plan plan" minmax(3.6rem, auto) / 1fr auto 1fr; padding: 0.15rem 0.1rem; text-align: center; }
+  .lookout button { grid-template: "number icon ." auto "rush rush rush" auto "plan plan plan" minmax(2.4rem, auto) / 1fr auto 1fr; padding: 0.15rem 0.1rem; text-align: center; }
   .lookout b { position: absolute; clip-path: inset(50%); }
   .plan { display: grid; justify-content: center; align-self: start; font-size: min(0.98rem, 3.2vw); }
+}
+
+/* On a phone, a long forecast takes two lines. */
+@media (max-aspect-ratio: 5 / 4) and (max-width: 600px) {
+  .lookout button { grid-template-rows: auto auto minmax(3.6rem, auto); }
 }
 
 /* A phone on its side has no height to spare. */

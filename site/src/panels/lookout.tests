@@ -1,4 +1,4 @@
-import test_tabs { BrowserTab, becomes_true, css, wait }
+import test_tabs { BoundingBox, BrowserTab, becomes_true, css, wait }
 import ../watching
 import ../watching {
   advice, forecasts, in_hand, item, ledger, next_wave, open_river, planned, sight, stock,
@@ -142,4 +142,47 @@ test "loaves tossed off the dog's own side leave no telling, and go from the las
   // With nothing planned for the next sight, the hand stays where it is.
   plan(tab, :rain, 4)
   expect planned(tab)[3] == "wet umbrella" and in_hand(tab) == "wet umbrella"
+}
+
+fn is_within(inner: BoundingBox, outer: BoundingBox) -> Bool {
+  outer.x <= inner.x
+    and inner.x + inner.width <= outer.x + outer.width
+    and outer.y <= inner.y
+    and inner.y + inner.height <= outer.y + outer.height
+}
+
+// Each of these has to be whole in its own button, in the same order.
+fn expect_legible(tab: BrowserTab, words: Str, buttons: Str) {
+  (texts, frames) = (tab.bounding_boxes(css(words)), tab.bounding_boxes(css(buttons)))
+  expect texts.size == frames.size >= 5
+  for i, text in texts { expect is_within(text, frames[i]) and text.height >= 11 }
+  expect frames.all(frame => frame.width >= 44 and frame.height >= 24)
+}
+
+test "on a phone, either way up, the plan and the next wave are whole, and no panel covers another" {
+  set_time_limit(80m)
+  tab = open_river()
+  windows = [(320, 568), (390, 800), (667, 375), (844, 390), (800, 470), (1100, 630)]
+
+  // These bring the longest advice, the widest crowds, and the longest plans.
+  for keys in ["1", "w w w w w", "c", "left left left"] {
+    press_keys(tab, keys)
+    if keys == "c" {
+      expect becomes_true(10s, () => not tab.is_visible("Cast off"))
+    }
+
+    for (width, height) in windows {
+      tab.resize(width, height)
+      window = BoundingBox { x: 0, y: 0, width: F64(width), height: F64(height) }
+      panels = tab.bounding_boxes(css(".panel"))
+      for i, panel in panels {
+        expect is_within(panel, window) and not panels[..i].any(other => other.overlaps(panel))
+      }
+
+      for words in [".planned", ".forecast"] { expect_legible(tab, words, ".lookout button") }
+      if keys is "1" | "w w w w w" { expect_legible(tab, ".next-wave", ".item") }
+    }
+  }
+
+  expect planned(tab).count(name => name == nothing) == 2
 }
