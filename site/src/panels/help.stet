@@ -17,6 +17,21 @@ pub view Help() {
       "The box always holds enough for the booked load. Extras bring the rails down and upset the sums. "
       "Anyone who spills wades back to the queue, and if the bilge fills, they all do."
     </p>
+    <p>
+      "The lookout shows the item planned for each sight, which the helm names and habit tosses. "
+      "To change it, pick an item and press the sight, or its number. "
+      "It takes a spare, or else swaps with the last sight that has one. "
+      "If a toss leaves the box short, that last sight goes without."
+    </p>
+    <p>
+      "Each forecast is how much rail the sight should leave: safe from 25 cm, close below that, and wet if it's under. "
+      <strong>"Only “safe” is a promise."</strong>
+      " Leave with every sight safe, toss just the planned items off the far side, each by the time its sight is level with the bow, and nobody spills."
+    </p>
+    <p>
+      "A figure such as +1,500 in the box is how many the next wave would add to that crowd. "
+      "Later waves are a gamble."
+    </p>
     <p>"Press and hold on the crowd to see their faces."</p>
     <div class="wide-only"><shortcuts.Sheet commands={keyboard.commands}/></div>
     <div class="row">
