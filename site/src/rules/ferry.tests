@@ -1,3 +1,4 @@
+import ./forecast { Forecast, forecasts, worst }
 import ./habit
 
 fn Ferry.run_while(edit self, phase: Phase) {
@@ -280,4 +281,87 @@ test "the next wave is exactly those who board, and the crowds count them from w
   // Under way, whoever has spilled no longer counts.
   while ferry.spilled == 0 { ferry.step() }
   expect ferry.crowds() == headcounts(ferry.census.aboard)
+}
+
+// Casts off, and leaves the tossing to habit. Returns how near a rail came to the water.
+fn Ferry.follow_plan(edit self) -> Int {
+  @cast_off()
+  @run_while(:last_call)
+  var clearance = @freeboard()
+  while @phase == :sailing {
+    habit.act(edit self)
+    @step()
+    clearance = min(clearance, @freeboard() - @lean().abs())
+  }
+
+  clearance
+}
+
+// Changes the plan at random until it reads safe, and returns false if it never does.
+fn Ferry.stumble_on_safe_plan(edit self, edit rng: Rng) -> Bool {
+  for _ in 0..400 {
+    unsafe = forecasts(self).find_where(forecast => forecast is not some(:rail(_, :safe))) else return true
+    _ = @change_plan(unsafe, Longing.all[rng.below(Longing.all.size)])
+  }
+
+  false
+}
+
+test "with any number of extras, a plan that reads safe spills nobody" {
+  set_time_limit(20m)
+  (extras, night) = (each(5000, 10_000, 15_000, 20_000, 24_000), each(0..3))
+  var rng = random.new(extras + night)
+  loop {
+    var ferry = Ferry(u32(rng.below(1_000_000)))
+    ferry.ticks = rng.below(20_000)
+    ferry.wave_aboard(extras)
+    if not ferry.stumble_on_safe_plan(edit rng) { continue }
+    expect ferry.follow_plan() > 0
+    expect (ferry.phase, ferry.census.aboard.size, ferry.soakings) == (:landing, booked_load + extras, 0)
+    return
+  }
+}
+
+// A ferry that's leaving with these crowds, to pass two sights. Each has its side and its item.
+fn bound_for(counts: [Size], sights: [(Longing, Side, Longing)], ticks: Int) -> Ferry {
+  var ferry = with_only(counts, 1)
+  ferry.run_while(:boarding)
+  ferry.wave_aboard(booked_load)
+  ferry.cast_off()
+  ferry.run_while(:last_call)
+  ferry.sights = List.filled_by(sights.size, turn => {
+    (longing, side, remedy) = sights[turn]
+    Sight { ..ferry.sights[turn], longing, side, remedy }
+  })
+
+  ferry.box = LostProperty.packed_for(ferry.sights, edit ferry.rng)
+  ferry.choices = ferry.sights.map(sight => some(sight.remedy))
+  ferry.ticks = ticks
+  ferry
+}
+
+// These and the next are the worst lurches that a search found. In each, a crowd is called to the
+// rail again before it has settled.
+test "huge crowds can spill from 25 cm of rail, however well they match, and so don't read safe" {
+  set_time_limit(10m)
+  var ferry = match each(0..2) {
+    0 => bound_for([0, 27_000, 0, 0, 0, 27_000], [(:music, :left, :bread), (:bread, :right, :bread)], 750)
+    else => bound_for([0, 0, 18_000, 18_000, 0, 18_000], [(:gossip, :left, :music), (:rain, :right, :gossip)], 6250)
+  }
+
+  expect forecasts(ferry) == List.filled(2, some(Forecast.rail(25, :close)))
+  expect ferry.follow_plan() < 0 and ferry.spilled > 0
+}
+
+test "the largest crowds that do read safe stay dry, at their worst" {
+  set_time_limit(10m)
+  var ferry = match each(0..4) {
+    0 => bound_for([11_250, 6000, 11_250, 11_250, 3000, 11_250], [(:rain, :left, :dogs), (:gossip, :right, :rain)], 5690)
+    1 => bound_for([7500, 11_250, 11_250, 1500, 11_250, 11_250], [(:rain, :left, :bread), (:bread, :right, :music)], 14_200)
+    2 => bound_for([15_500, 9000, 0, 0, 15_500, 7000], [(:dogs, :left, :gardens), (:gardens, :left, :gardens)], 1030)
+    else => bound_for([0, 14_500, 0, 15_500, 0, 0], [(:gossip, :left, :gossip), (:bread, :left, :gossip)], 19_200)
+  }
+
+  expect worst(forecasts(ferry)) == :safe
+  expect ferry.follow_plan() > 0 and ferry.spilled == 0
 }

@@ -8,6 +8,10 @@ const shades_per_millimetre = 4
 
 const least_safe_centimetres = 25
 
+// On their way to the rails, crowds lurch however well they match. The worst that a search found
+// was a millimetre for every 49 in the larger one. The booked load has the freeboard for any lurch.
+const shades_per_millimetre_of_lurch = 45
+
 // These run from the worst to the best. Only `safe` is a promise.
 pub type Verdict = wet | close | safe
 
@@ -21,16 +25,22 @@ pub fn forecasts(ferry: Ferry) -> List<Forecast?> {
     sight = ferry.sights[turn]
     if not ferry.is_open(sight) { return none }
     if ferry.has_slipped(sight) { return Forecast.no_telling }
-    rail_left(hull.freeboard(crowds.sum(), ferry.bilge), crowds, sight.longing, plan[turn])
+    rail_left(crowds, ferry.bilge, sight.longing, plan[turn])
   })
 }
 
-fn rail_left(freeboard: Int, crowds: [Size], sight: Longing, item: Longing?) -> Forecast {
+fn rail_left(crowds: [Size], bilge: Size, sight: Longing, item: Longing?) -> Forecast {
+  (load, crowd) = (crowds.sum(), crowds[Int(sight)])
   counterweight = if item is some(longing) { crowds[Int(longing)] } else { 0 }
-  difference = (crowds[Int(sight)] - counterweight).abs()
-  centimetres = (freeboard - difference / shades_per_millimetre).floor_div(10)
+  millimetres = hull.freeboard(load, bilge) - (crowd - counterweight).abs() / shades_per_millimetre
+  centimetres = millimetres.floor_div(10)
   if centimetres < 0 { return :rail(centimetres, :wet) }
-  :rail(centimetres, if centimetres >= least_safe_centimetres { :safe } else { :close })
+  may_lurch = load > hull.booked_load
+    and max(crowd, counterweight) > millimetres * shades_per_millimetre_of_lurch
+  :rail(
+    centimetres,
+    if centimetres >= least_safe_centimetres and not may_lurch { :safe } else { :close },
+  )
 }
 
 // It's none if no sight has a verdict.

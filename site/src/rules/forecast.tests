@@ -4,22 +4,31 @@ fn centimetres(ferry: Ferry) -> List<Int?> {
   forecasts(ferry).map(forecast => if forecast is some(:rail(left, _)) { some(left) } else { none })
 }
 
+// With 50,400 aboard, a level deck has 300 mm.
 test "the verdict turns at 25 cm and at 0, and only a whole four shades count" {
-  (freeboard, bread, expected) = each(
-    (300, 5203, Forecast.rail(25, :safe)),
-    (300, 5204, Forecast.rail(24, :close)),
-    (300, 4796, Forecast.rail(24, :close)),
-    (300, 6203, Forecast.rail(0, :close)),
-    (300, 6204, Forecast.rail(-1, :wet)),
-    (167, 4000, Forecast.rail(-9, :wet)),
+  (load, bread, expected) = each(
+    (50_400, 5203, Forecast.rail(25, :safe)),
+    (50_400, 5204, Forecast.rail(24, :close)),
+    (50_400, 4796, Forecast.rail(24, :close)),
+    (50_400, 6203, Forecast.rail(0, :close)),
+    (50_400, 6204, Forecast.rail(-1, :wet)),
+    (60_000, 4000, Forecast.rail(-9, :wet)),
   )
-  expect rail_left(freeboard, [5000, bread, 0, 0, 0, 0], :dogs, :bread) == expected
+  expect rail_left([5000, bread, 25_000, load - 30_000 - bread, 0, 0], 0, :dogs, :bread) == expected
 }
 
 test "a crowd's own item leaves the deck level, and with nothing planned the whole crowd counts" {
-  expect rail_left(584, [5000, 1, 0, 0, 0, 0], :dogs, :dogs) == :rail(58, :safe)
-  expect rail_left(584, [5000, 1, 0, 0, 0, 0], :dogs, none) == :rail(-67, :wet)
-  expect rail_left(584, [5000, 1, 0, 0, 0, 0], :rain, none) == :rail(58, :safe)
+  crowds: List<Size> = [5000, 25_000, 0, 0, 0, 0]
+  expect rail_left(crowds, 0, :dogs, :dogs) == :rail(58, :safe)
+  expect rail_left(crowds, 0, :dogs, none) == :rail(-67, :wet)
+  expect rail_left(crowds, 0, :rain, none) == :rail(58, :safe)
+}
+
+test "with extras aboard, a crowd that could lurch further than the rail is no better than close" {
+  expect rail_left([13_500, 18_450, 18_450, 0, 0, 0], 0, :dogs, :dogs) == :rail(30, :safe)
+  expect rail_left([13_501, 18_450, 18_449, 0, 0, 0], 0, :dogs, :dogs) == :rail(30, :close)
+  expect rail_left([13_500, 13_501, 23_399, 0, 0, 0], 0, :dogs, :bread) == :rail(30, :close)
+  expect rail_left([30_000, 0, 0, 0, 0, 0], 0, :dogs, :dogs) == :rail(58, :safe)
 }
 
 test "the forecasts count the extras as soon as they're waved on, and follow the plan" {
