@@ -1,9 +1,10 @@
-// Why the course's tolerance is enough for the hull. These proofs are about crowds that have
-// reached their rails. That the passengers walk there, and keep the ferry dry on the way, is only
-// tested.
-import ./census { Passenger, headcount, splits_evenly }
+// Why the course's tolerance, and a safe forecast, are enough for the hull. These proofs are about
+// crowds that have reached their rails. That the passengers walk there, and keep the ferry dry on
+// the way, is only tested.
+import ./census { Passenger, headcount, headcounts, splits_evenly }
 import ./course { balances }
 import ./deck { Across, metre }
+import ./forecast
 import ./hull
 import ./longings { Longing, longing_of }
 
@@ -34,6 +35,30 @@ pub proof fn balanced_load_stays_dry(
   claim hull.lean(booked).abs() < hull.freeboard(booked.size, 0)
 
   sum_of_places(booked, sight, item, reach)
+}
+
+// The same goes for any load with a dry bilge that reads safe, though it has half the leeway.
+pub proof fn safe_load_stays_dry(
+  aboard: [Passenger],
+  sight: Longing,
+  item: Longing,
+  reach: Across,
+) {
+  require aboard.size <= hull.full_load and splits_evenly(aboard)
+  require forecast.rail_left(headcounts(aboard), 0, sight, item) is :rail(_, :safe)
+  require aboard
+      .sum(passenger => passenger.stance.x - place_of(passenger, sight, item, reach))
+      .abs()
+    <= leeway / 2 * aboard.size
+  claim hull.lean(aboard).abs() < hull.freeboard(aboard.size, 0)
+
+  sum_of_places(aboard, sight, item, reach)
+  census.all_are_counted(aboard, [])
+  prove headcounts(aboard).sum() == aboard.size
+  spec widest = 4 * (hull.freeboard(aboard.size, 0) - 250) + 3
+  prove (headcount(aboard, sight) - headcount(aboard, item)).abs() <= widest
+  prove aboard.sum(passenger => place_of(passenger, sight, item, reach)).abs()
+    <= widest * deck.half_beam
 }
 
 proof fn sum_of_places(booked: [Passenger], sight: Longing, item: Longing, reach: Across) {

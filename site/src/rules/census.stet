@@ -66,6 +66,24 @@ pub fn tally(shades: [Shade], longing: Longing) -> Size {
   shades.count(shade => longing_of(shade) == longing)
 }
 
+// Everyone has just one of the six longings.
+pub proof fn all_are_counted(passengers: [Passenger], shades: [Shade]) {
+  claim headcount(passengers, :dogs)
+      + headcount(passengers, :bread)
+      + headcount(passengers, :rain)
+      + headcount(passengers, :gossip)
+      + headcount(passengers, :gardens)
+      + headcount(passengers, :music)
+    == passengers.size
+  claim tally(shades, :dogs)
+      + tally(shades, :bread)
+      + tally(shades, :rain)
+      + tally(shades, :gossip)
+      + tally(shades, :gardens)
+      + tally(shades, :music)
+    == shades.size
+}
+
 // Whether each crowd splits in half by rank, with at most one left over.
 pub spec fn splits_evenly(passengers: [Passenger]) -> Bool {
   every longing: Longing {
@@ -83,6 +101,10 @@ pub fn Census.board(edit self, count: Size, place: pure fn(Shade) -> Stance) {
   claim identical(@aboard[..old @aboard.size], (old @aboard)[..])
   claim @wading == old @wading and @delivered == old @delivered
   claim if splits_evenly(old @aboard) { splits_evenly(@aboard) }
+  claim every longing: Longing {
+    headcount(@aboard, longing)
+      == headcount(old @aboard, longing) + tally((old @queuing)[..count], longing)
+  }
 
   var ranks = headcounts(@aboard)
   for shade in @queuing[..count] {
@@ -103,6 +125,9 @@ pub fn Census.walk(edit self, step: pure fn(Shade, u32, edit Stance)) {
   claim identical(self, Census { ..old self, aboard: @aboard })
   claim @aboard.map(passenger => passenger.shade) == (old @aboard).map(passenger => passenger.shade)
   claim if splits_evenly(old @aboard) { splits_evenly(@aboard) }
+  claim every longing: Longing {
+    headcount(@aboard, longing) == headcount(old @aboard, longing)
+  }
 
   for edit passenger in @aboard { step(passenger.shade, passenger.rank, edit passenger.stance) }
 }

@@ -1,13 +1,13 @@
 // A night's work: the ferry boards, crosses, lands and comes back, until the queue is gone.
 import random { Rng }
-import ./census { Census, Wader, headcounts, splits_evenly, tally }
+import ./census { Census, Wader, headcount, headcounts, splits_evenly, tally }
 import ./course { Sight, balances, is_in_range, river_width }
 import ./crowd { Lure, Surroundings }
 import ./deck { Side, in_metres, metre }
 import ./hull { booked_load, full_load }
 import ./longings { Longing, population }
 import ./lost_property { LostProperty }
-import ./plan { counts_on }
+import ./plan { counts_on, is_covered, is_last_with }
 
 // These are all for one tick.
 pub const sailing_speed = 2 * metre / 5
@@ -127,7 +127,9 @@ pub type Ferry {
   }
   // The plan never counts on more of an item than the box holds.
   claim @choices.size == @sights.size
-  claim every longing: Longing { counts_on(@plan(), longing) <= @box.count(longing) }
+  claim if @phase is :ready | :last_call | :sailing {
+    is_covered(still_open(@choices, @sights, @tossed, @distance), @box)
+  }
 
 // How many shades begin the night on the far bank. Only tests ask for any.
 pub type HeadStart = Int where 0 <= it < population
@@ -135,6 +137,7 @@ pub type HeadStart = Int where 0 <= it < population
 // The night begins with the first booked load already aboard.
 pub fn Ferry.new(seed: u32, already_across: HeadStart = 0) -> Ferry {
   claim result.phase == :ready and result.census.delivered.size == already_across
+  claim result.is_planned_as_packed()
 
   var census = Census(seed)
   census.board(already_across, crowd.embarking)
@@ -209,12 +212,19 @@ fn Ferry.yet_to_board(self) -> Size {
 
 // The size of each longing's crowd. At the jetty, that includes the extras who have yet to board.
 pub fn Ferry.crowds(self) -> List<Size> {
+  claim result.size == Longing.all.size
+  claim every longing: Longing { result[Int(longing)] == @crowd(longing) }
+  claim result.sum() == (if @phase is :ready | :last_call { @invited } else { @census.aboard.size })
+
   (aboard, coming) = (headcounts(@census.aboard), @census.queuing[..@yet_to_board()])
+  proof census.all_are_counted(@census.aboard, coming)
   Longing.all.map(longing => aboard[Int(longing)] + tally(coming, longing))
 }
 
 // How many another wave would add to each of them.
 pub fn Ferry.next_wave(self) -> List<Size> {
+  claim result.size == Longing.all.size
+
   next = @census.queuing[@yet_to_board()..][..min(wave, @room())]
   Longing.all.map(longing => tally(next, longing))
 }
@@ -223,6 +233,10 @@ pub fn Ferry.next_wave(self) -> List<Size> {
 
 // A sight is open until it's answered or gone, or the crossing ends.
 pub fn Ferry.is_open(self, sight: Sight) -> Bool {
+  claim if @phase is :ready | :last_call and @sights.has(sight) { result }
+  claim if @phase is not :ready | :last_call | :sailing { not result }
+  claim if @phase == :sailing { result != is_closed(sight, @tossed, @distance) }
+
   @phase is :ready | :last_call | :sailing
     and sight.distance + course.notice_range >= @distance
     and not @has_answered(sight)
@@ -230,17 +244,59 @@ pub fn Ferry.is_open(self, sight: Sight) -> Bool {
 
 // The item that's planned for each sight. One that isn't open has none.
 pub fn Ferry.plan(self) -> List<Longing?> {
+  claim result.size == @sights.size
+  claim every turn, sight in @sights {
+    result[turn] == if @is_open(sight) { @choices[turn] } else { none }
+  }
+
+  claim if @phase is :ready | :last_call | :sailing {
+    result == still_open(@choices, @sights, @tossed, @distance)
+  }
+
+  claim is_covered(result, @box)
+
   List.filled_by(@sights.size, turn => if @is_open(@sights[turn]) { @choices[turn] } else { none })
 }
 
-pub fn Ferry.planned_for(self, sight: Sight) -> Longing? { @plan()[try @sights.find(sight)] }
+pub fn Ferry.planned_for(self, sight: Sight) -> Longing? {
+  claim every turn, listed in @sights {
+    if listed == sight { result == @plan()[turn] }
+  }
+
+  @plan()[try @sights.find(sight)]
+}
 
 // Plans an item for a sight, counting from 0. Returns false if that changes nothing.
 pub fn Ferry.change_plan(edit self, turn: Size, longing: Longing) -> Bool {
+  spec was = old @plan()
+  claim result
+    == (turn < @sights.size
+      and (old self).is_open(@sights[turn])
+      and @box.count(longing) > 0
+      and was[turn] != longing)
+  claim identical(self, if result { Ferry { ..old self, choices: @choices } } else { old self })
+  claim result == (@plan() != was)
+
+  // The sight gets the item. Without a spare, the last sight that had one gets the old item.
+  spec has_spare = counts_on(was, longing) < (old @box).count(longing)
+  claim if result {
+    every other, item in @plan() {
+      item
+        == if other == turn {
+          some(longing)
+        } else if not has_spare and is_last_with(was, other, longing) {
+          was[turn]
+        } else {
+          was[other]
+        }
+    }
+  }
+
   sight = @sights.get(turn) else return false
   held = @box.count(longing)
   if not @is_open(sight) or held == 0 or @choices[turn] == longing { return false }
   @choices = plan.with_item(@plan(), turn, longing, held)
+  proof plan.asks_no_more(@choices, still_open(@choices, @sights, @tossed, @distance))
   true
 }
 
@@ -260,6 +316,13 @@ pub fn Ferry.wave_aboard(edit self, count: Size) {
   claim @invited == old @invited + min(count, old @room())
   claim identical(self, Ferry { ..old self, invited: @invited })
 
+  // A wave adds to each crowd just what was shown for it.
+  claim every longing: Longing {
+    if count == wave {
+      @crowd(longing) == (old self).crowd(longing) + (old @next_wave())[Int(longing)]
+    }
+  }
+
   @invited += min(count, @room())
 }
 
@@ -267,6 +330,7 @@ pub fn Ferry.wave_aboard(edit self, count: Size) {
 pub fn Ferry.cast_off(edit self) {
   claim if old @phase == :ready { @phase is :last_call | :sailing } else { @phase == old @phase }
   claim identical(self, Ferry { ..old self, phase: @phase })
+  claim every longing: Longing { @crowd(longing) == (old self).crowd(longing) }
 
   if @phase != :ready { return }
   @phase = if @census.aboard.size < @invited { :last_call } else { :sailing }
@@ -292,6 +356,13 @@ pub fn Ferry.toss(edit self, longing: Longing, x: Int, ahead: Int) -> Bool {
       and if @next_sight() is some(sight) { item.distance == sight.distance }
   }
 
+  claim if result { is_cut_back_fairly(old self, self, longing) } else { identical(self, old self) }
+
+  // Answering a sight with its planned item never costs another sight its own.
+  claim every turn, sight in @sights {
+    if (old @plan())[turn] == longing and not @is_open(sight) { keeps_plan(old self, self) }
+  }
+
   if @phase != :sailing or @box.count(longing) == 0 { return false }
   splash = @distance + ahead.clamp(-farthest_throw, farthest_throw)
   thrown = Item {
@@ -303,8 +374,12 @@ pub fn Ferry.toss(edit self, longing: Longing, x: Int, ahead: Int) -> Bool {
   }
 
   proof answers_one_sight(@sights, @tossed, thrown)
+  spec was = @plan()
   @tossed.push(thrown)
+  proof plan.asks_no_more(was, still_open(@choices, @sights, @tossed, @distance))
+  prove @plan() == still_open(old @choices, @sights, @tossed, @distance)
   @choices = plan.cut_back(@plan(), longing, @box.count(longing) - 1)
+  proof plan.asks_no_more(@choices, still_open(@choices, @sights, @tossed, @distance))
   @box.take_out(longing)
 }
 
@@ -312,6 +387,12 @@ pub fn Ferry.toss_off(edit self, longing: Longing, side: Side) -> Bool {
   claim result == (old @phase == :sailing and old @box.count(longing) > 0)
   claim if result {
     @tossed.last() is some(item) and item.longing == longing and Side.of(item.x) == side
+  }
+
+  claim if old @next_sight() is some(next)
+      and (old self).planned_for(next) == longing
+      and side != next.side {
+    keeps_plan(old self, self)
   }
 
   @toss(longing, side.sign * 41 * metre, (@next_sight()?.distance else @distance) - @distance)
@@ -369,6 +450,15 @@ pub fn Ferry.step(edit self) {
     identical(@box, old @box) and @sights == old @sights and @tossed == old @tossed
   }
 
+  // The plan begins as packed, and no tick changes it for a sight that's still open.
+  claim if old @phase == :boarding and @phase == :ready { @is_planned_as_packed() }
+  claim if old @phase is not :boarding | :returning { @choices == old @choices }
+
+  // Those who board are those who were counted.
+  claim if old @phase is :ready | :last_call {
+    every longing: Longing { @crowd(longing) == (old self).crowd(longing) }
+  }
+
   // Each wader who hasn't just fallen in is at least ten centimetres nearer to the queue.
   claim every index, wader in @census.wading {
     index >= @census.wading.size - (@soakings - old @soakings) or any was in old @census.wading {
@@ -395,6 +485,10 @@ pub fn Ferry.step(edit self) {
   // The waders put on a spurt when there's a ferry to catch.
   haste = if @phase is :returning | :boarding | :ready | :last_call { 6 } else { 1 }
   @census.wade(wader => u16((100 + Int(wader.shade % 97) * 2) * haste))
+
+  prove if @phase is :ready | :last_call {
+    every longing: Longing { @crowd(longing) == (old self).crowd(longing) }
+  }
 
   match @phase {
     :boarding => @board_the_booked()
@@ -443,6 +537,7 @@ fn Ferry.admit(edit self) {
   proved require @phase is :boarding | :ready | :last_call
   claim if old @phase != :boarding {
     @census.aboard.size == min(old @census.aboard.size + gangway_flow, @invited)
+      and every longing: Longing { @crowd(longing) == (old self).crowd(longing) }
   }
 
   waiting = min(@invited - @census.aboard.size, @census.queuing.size)
@@ -474,8 +569,13 @@ fn Ferry.close_booking(edit self) {
 fn Ferry.sail(edit self) {
   proved require @phase == :sailing
   claim is_shipping_fair(old self, self) and is_spilling_fair(old self, self)
+  claim old @distance <= @distance <= old @distance + sailing_speed
+  claim if @phase == :sailing { @distance > old @distance }
+  claim @soakings + @census.aboard.size == old (@soakings + @census.aboard.size)
 
+  spec was = @plan()
   @distance += eased(sailing_speed, @distance, river_width(@sights) - @distance)
+  proof plan.asks_no_more(was, still_open(@choices, @sights, @tossed, @distance))
   @farthest = @distance
   @ship_water()
   if @phase == :sailing and @distance >= river_width(@sights) { @phase = :landing }
@@ -591,6 +691,55 @@ fn Ferry.open_booking(edit self) {
   (@phase, @invited, @booked) = (:boarding, booked_load, 0)
   (@sights, @choices, @tossed, @box) = ([], [], [], LostProperty.empty())
   (@farthest, @bilge, @spilled) = (0, 0, 0)
+}
+
+// ## What the claims say of the crowds and the plan
+
+pub spec fn Ferry.crowd(self, longing: Longing) -> Int {
+  headcount(@census.aboard, longing) + tally(@census.queuing[..@yet_to_board()], longing)
+}
+
+// The choices for the sights that are neither gone nor answered.
+spec fn still_open(
+  choices: [Longing?],
+  sights: [Sight],
+  tossed: [Item],
+  distance: Int,
+) -> [Longing?] {
+  require choices.size == sights.size
+  claim result.size == sights.size
+  claim every turn, sight in sights {
+    result[turn] == if is_closed(sight, tossed, distance) { none } else { choices[turn] }
+  }
+
+  range_list(0, sights.size)
+    .map(turn => if is_closed(sights[turn], tossed, distance) { none } else { choices[turn] })
+}
+
+spec fn is_closed(sight: Sight, tossed: [Item], distance: Int) -> Bool {
+  is_tossed_for(tossed, sight, sight.side.opposite())
+    or sight.distance < distance - course.notice_range
+}
+
+pub spec fn Ferry.is_planned_as_packed(self) -> Bool {
+  every turn, sight in @sights { @plan()[turn] == sight.remedy }
+}
+
+// Whether each sight that's still open has the item that it had.
+pub spec fn keeps_plan(before: Ferry, after: Ferry) -> Bool {
+  after.sights == before.sights and every turn, sight in after.sights {
+    if after.is_open(sight) { after.choices[turn] == before.choices[turn] }
+  }
+}
+
+// After a toss, a sight that's still open loses its item just if the box is short of that kind, and
+// it's the last to count on one.
+spec fn is_cut_back_fairly(before: Ferry, after: Ferry, longing: Longing) -> Bool {
+  kept = still_open(before.choices, after.sights, after.tossed, after.distance)
+  is_short = counts_on(kept, longing) > after.box.count(longing)
+  every turn, item in after.plan() {
+    item == if is_short and is_last_with(kept, turn, longing) { none } else { kept[turn] }
+  }
 }
 
 // ## What the claims say of the box and the sights

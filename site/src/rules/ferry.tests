@@ -300,7 +300,8 @@ fn Ferry.follow_plan(edit self) -> Int {
 // Changes the plan at random until it reads safe, and returns false if it never does.
 fn Ferry.stumble_on_safe_plan(edit self, edit rng: Rng) -> Bool {
   for _ in 0..400 {
-    unsafe = forecasts(self).find_where(forecast => forecast is not some(:rail(_, :safe))) else return true
+    unsafe =
+      forecasts(self).find_where(forecast => forecast is not some(:rail(_, :safe))) else return true
     _ = @change_plan(unsafe, Longing.all[rng.below(Longing.all.size)])
   }
 
@@ -317,7 +318,8 @@ test "with any number of extras, a plan that reads safe spills nobody" {
     ferry.wave_aboard(extras)
     if not ferry.stumble_on_safe_plan(edit rng) { continue }
     expect ferry.follow_plan() > 0
-    expect (ferry.phase, ferry.census.aboard.size, ferry.soakings) == (:landing, booked_load + extras, 0)
+    expect (ferry.phase, ferry.census.aboard.size, ferry.soakings)
+      == (:landing, booked_load + extras, 0)
     return
   }
 }
@@ -345,8 +347,16 @@ fn bound_for(counts: [Size], sights: [(Longing, Side, Longing)], ticks: Int) -> 
 test "huge crowds can spill from 25 cm of rail, however well they match, and so don't read safe" {
   set_time_limit(10m)
   var ferry = match each(0..2) {
-    0 => bound_for([0, 27_000, 0, 0, 0, 27_000], [(:music, :left, :bread), (:bread, :right, :bread)], 750)
-    else => bound_for([0, 0, 18_000, 18_000, 0, 18_000], [(:gossip, :left, :music), (:rain, :right, :gossip)], 6250)
+    0 => bound_for(
+      [0, 27_000, 0, 0, 0, 27_000],
+      [(:music, :left, :bread), (:bread, :right, :bread)],
+      750,
+    )
+    else => bound_for(
+      [0, 0, 18_000, 18_000, 0, 18_000],
+      [(:gossip, :left, :music), (:rain, :right, :gossip)],
+      6250,
+    )
   }
 
   expect forecasts(ferry) == List.filled(2, some(Forecast.rail(25, :close)))
@@ -356,10 +366,26 @@ test "huge crowds can spill from 25 cm of rail, however well they match, and so 
 test "the largest crowds that do read safe stay dry, at their worst" {
   set_time_limit(10m)
   var ferry = match each(0..4) {
-    0 => bound_for([11_250, 6000, 11_250, 11_250, 3000, 11_250], [(:rain, :left, :dogs), (:gossip, :right, :rain)], 5690)
-    1 => bound_for([7500, 11_250, 11_250, 1500, 11_250, 11_250], [(:rain, :left, :bread), (:bread, :right, :music)], 14_200)
-    2 => bound_for([15_500, 9000, 0, 0, 15_500, 7000], [(:dogs, :left, :gardens), (:gardens, :left, :gardens)], 1030)
-    else => bound_for([0, 14_500, 0, 15_500, 0, 0], [(:gossip, :left, :gossip), (:bread, :left, :gossip)], 19_200)
+    0 => bound_for(
+      [11_250, 6000, 11_250, 11_250, 3000, 11_250],
+      [(:rain, :left, :dogs), (:gossip, :right, :rain)],
+      5690,
+    )
+    1 => bound_for(
+      [7500, 11_250, 11_250, 1500, 11_250, 11_250],
+      [(:rain, :left, :bread), (:bread, :right, :music)],
+      14_200,
+    )
+    2 => bound_for(
+      [15_500, 9000, 0, 0, 15_500, 7000],
+      [(:dogs, :left, :gardens), (:gardens, :left, :gardens)],
+      1030,
+    )
+    else => bound_for(
+      [0, 14_500, 0, 15_500, 0, 0],
+      [(:gossip, :left, :gossip), (:bread, :left, :gossip)],
+      19_200,
+    )
   }
 
   expect worst(forecasts(ferry)) == :safe

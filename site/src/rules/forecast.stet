@@ -1,5 +1,5 @@
 // How much rail each open sight should leave, if its planned item goes off the far side.
-import ./ferry { Ferry }
+import ./ferry { Ferry, is_tossed_for }
 import ./hull
 import ./longings { Longing }
 
@@ -20,6 +20,26 @@ pub type Forecast = no_telling | rail(centimetres: Int, verdict: Verdict)
 
 // There's an entry for each sight, which is none unless it's open.
 pub fn forecasts(ferry: Ferry) -> List<Forecast?> {
+  claim result.size == ferry.sights.size
+  claim every turn, sight in ferry.sights {
+    match result[turn] {
+      none => not ferry.is_open(sight)
+      some(:no_telling) => ferry.is_open(sight) and is_tossed_for(ferry.tossed, sight, sight.side)
+      some(:rail(centimetres, verdict)) => ferry.is_open(sight)
+        and not is_tossed_for(ferry.tossed, sight, sight.side)
+        and is_fair(ferry, sight.longing, ferry.plan()[turn], centimetres, verdict)
+    }
+  }
+
+  // While the booked load is all aboard and dry, a sight that has its packed item reads safe.
+  claim if ferry.invited == ferry.booked and ferry.spilled == 0 and ferry.bilge == 0 {
+    every turn, sight in ferry.sights {
+      if ferry.plan()[turn] == sight.remedy and not is_tossed_for(ferry.tossed, sight, sight.side) {
+        result[turn] is some(:rail(_, :safe))
+      }
+    }
+  }
+
   (crowds, plan) = (ferry.crowds(), ferry.plan())
   List.filled_by(ferry.sights.size, turn => {
     sight = ferry.sights[turn]
@@ -29,7 +49,7 @@ pub fn forecasts(ferry: Ferry) -> List<Forecast?> {
   })
 }
 
-fn rail_left(crowds: [Size], bilge: Size, sight: Longing, item: Longing?) -> Forecast {
+pub fn rail_left(crowds: [Size], bilge: Size, sight: Longing, item: Longing?) -> Forecast {
   (load, crowd) = (crowds.sum(), crowds[Int(sight)])
   counterweight = if item is some(longing) { crowds[Int(longing)] } else { 0 }
   millimetres = hull.freeboard(load, bilge) - (crowd - counterweight).abs() / shades_per_millimetre
@@ -45,7 +65,33 @@ fn rail_left(crowds: [Size], bilge: Size, sight: Longing, item: Longing?) -> For
 
 // It's none if no sight has a verdict.
 pub fn worst(of: [Forecast?]) -> Verdict? {
+  claim every forecast in of {
+    if forecast is some(:rail(_, verdict)) { result is some(least) and Int(least) <= Int(verdict) }
+  }
+
+  claim if result is some(least) {
+    of.any(forecast => forecast is some(:rail(_, verdict)) and verdict == least)
+  }
+
   Verdict.all.first_where(
     verdict => of.any(forecast => forecast is some(:rail(_, given)) and given == verdict)
   )
+}
+
+// The forecast in README.md's words, and with its figures.
+spec fn is_fair(
+  ferry: Ferry,
+  sight: Longing,
+  item: Longing?,
+  centimetres: Int,
+  verdict: Verdict,
+) -> Bool {
+  load = if ferry.phase == :sailing { ferry.census.aboard.size } else { ferry.invited }
+  (crowd, other) =
+    (ferry.crowd(sight), if item is some(longing) { ferry.crowd(longing) } else { 0 })
+  millimetres = hull.freeboard(load, ferry.bilge) - (crowd - other).abs() / 4
+  is_steady = load <= 30_000 or (crowd <= 45 * millimetres and other <= 45 * millimetres)
+  10 * centimetres <= millimetres < 10 * centimetres + 10
+    and (verdict == :wet) == (centimetres < 0)
+    and (verdict == :safe) == (centimetres >= 25 and is_steady)
 }

@@ -1,7 +1,7 @@
 // What Charon does when nobody tells him otherwise. He has been at this for a very long time.
 import ./crowd { ticks_per_second }
 import ./deck { Side }
-import ./ferry { Ferry, is_as_packed, is_tossed_for, sailing_speed }
+import ./ferry { Ferry, is_as_packed, is_tossed_for, keeps_plan, sailing_speed }
 
 // He tosses on the last tick before a sight draws level with the bow.
 const usual_lead = deck.half_length + sailing_speed
@@ -25,6 +25,9 @@ pub fn act(edit ferry: Ferry) {
     is_tossed_for(ferry.tossed, next, next.side.opposite())
       or next.distance - ferry.distance > deck.half_length + sailing_speed
   }
+
+  // He never changes the plan, nor costs a later sight its item.
+  claim keeps_plan(old ferry, ferry)
 
   // He neither cancels an order to cast off, nor waves anyone on after it.
   claim if old ferry.phase == :last_call { identical(ferry, old ferry) }
@@ -50,6 +53,7 @@ pub fn seconds_left(ferry: Ferry) -> Int {
 // Tosses what's planned for the next sight off the far side, once it's within `lead`.
 pub fn answer_sight(edit ferry: Ferry, lead: Int = usual_lead) {
   claim if old ferry.phase == :sailing { tosses_when_due(old ferry, ferry, lead) }
+  claim keeps_plan(old ferry, ferry)
   claim if is_in_order(old ferry) { is_as_packed(ferry.tossed, ferry.sights) }
   claim if ferry.phase == :sailing
       and ferry.next_sight() is some(next)
