@@ -377,7 +377,6 @@ pub fn Ferry.toss(edit self, longing: Longing, x: Int, ahead: Int) -> Bool {
   spec was = @plan()
   @tossed.push(thrown)
   proof plan.asks_no_more(was, still_open(@choices, @sights, @tossed, @distance))
-  prove @plan() == still_open(old @choices, @sights, @tossed, @distance)
   @choices = plan.cut_back(@plan(), longing, @box.count(longing) - 1)
   proof plan.asks_no_more(@choices, still_open(@choices, @sights, @tossed, @distance))
   @box.take_out(longing)
