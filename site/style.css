@@ -80,6 +80,7 @@ canvas { position: fixed; inset: 0; width: 100%; height: 100%; touch-action: non
   align-items: center;
   gap: 0 0.5rem;
   width: 100%;
+  height: 100%;
   padding: 0.2rem 0.4rem;
   border-radius: inherit;
   line-height: 1.2;
@@ -159,8 +160,11 @@ canvas { position: fixed; inset: 0; width: 100%; height: 100%; touch-action: non
 
 @starting-style { .bubble { opacity: 0; } }
 
-.help { width: 36rem; }
-.help :is(p, .row) { margin-block: 0.7rem; }
+.help { width: 36rem; padding-bottom: 0; }
+.help p { margin-block: 0.7rem; }
+
+/* The first button takes the focus, which would otherwise scroll the help to its end. */
+.help .row { position: sticky; bottom: 0; padding-block: 0.7rem 1.2rem; background: inherit; }
 
 .no-gpu { position: fixed; inset: 40% 1rem auto; text-align: center; }
 
@@ -200,6 +204,12 @@ canvas { position: fixed; inset: 0; width: 100%; height: 100%; touch-action: non
 /* On a phone, a long forecast takes two lines. */
 @media (max-aspect-ratio: 5 / 4) and (max-width: 600px) {
   .lookout button { grid-template-rows: auto auto minmax(3.6rem, auto); }
+}
+
+/* The narrowest has only just room for the box's two columns. */
+@media (max-width: 350px) {
+  .box .toss { flex-basis: 1.5rem; }
+  .box .item { gap: 0.2rem; padding-inline: 0.1rem; }
 }
 
 /* A phone on its side has no height to spare. */

@@ -25,6 +25,7 @@ pub view Help() {
     </p>
     <p>
       "Each forecast is how much rail the sight should leave: safe from 25 cm, close below that, and wet if it's under. "
+      "With extras aboard, a huge crowd lurches, and needs more rail to be safe. "
       <strong>"Only “safe” is a promise."</strong>
       " Leave with every sight safe, toss just the planned items off the far side, each by the time its sight is level with the bow, and nobody spills."
     </p>

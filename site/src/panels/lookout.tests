@@ -179,10 +179,24 @@ test "on a phone, either way up, the plan and the next wave are whole, and no pa
         expect is_within(panel, window) and not panels[..i].any(other => other.overlaps(panel))
       }
 
+      box = tab.bounding_box(css(".box"))
+      expect tab.bounding_boxes(css(".box button")).all(button => is_within(button, box))
       for words in [".planned", ".forecast"] { expect_legible(tab, words, ".lookout button") }
       if keys is "1" | "w w w w w" { expect_legible(tab, ".next-wave", ".item") }
     }
   }
 
   expect planned(tab).count(name => name == nothing) == 2
+}
+
+test "the help says that only safe is a promise, and can be left again on a small phone" {
+  set_time_limit(80m)
+  tab = open_river(by_touch: true)
+  tab.resize(320, 568)
+  tab.tap("Help")
+  expect tab.is_visible("Only “safe” is a promise.")
+  expect tab.bounding_box(css(".help h2")).y > 0
+  expect not tab.overflows_horizontally(css(".help"))
+  tab.tap("Back to work")
+  expect not tab.is_visible("Standing orders")
 }

@@ -69,6 +69,18 @@ fn pixel_at(stage: Stage, at: Vec2) -> BoundingBox {
   BoundingBox { x: F64(pixel.x), y: F64(pixel.y), width: 1, height: 1 }
 }
 
+fn expect_whole_sights(tab: BrowserTab, ferry: Ferry, width: Int, height: Int) {
+  stage = stage_in(tab, ferry, width, height)
+  panels = tab.bounding_boxes(css(".panel"))
+  for thing in Side.all.flat_map(side => all_on(side, ferry, stage)) {
+    expect thing.radius / stage.pixel > 5
+    for at in thing.outline() {
+      expect (stage.to_window(at) - 0.5).max_abs_component() < 0.5
+      expect not panels.any(panel => panel.overlaps(pixel_at(stage, at)))
+    }
+  }
+}
+
 test "at the jetty, in a window of any shape, each sight is whole and clear of the panels"
     with test_tabs {
   set_time_limit(80m)
@@ -79,15 +91,16 @@ test "at the jetty, in a window of any shape, each sight is whole and clear of t
     for height in [600, 800, 1000, 1400] { windows.push((width, height)) }
   }
 
-  for (width, height) in windows {
-    stage = stage_in(tab, ferry, width, height)
-    panels = tab.bounding_boxes(css(".panel"))
-    for thing in Side.all.flat_map(side => all_on(side, ferry, stage)) {
-      expect thing.radius / stage.pixel > 5
-      for at in thing.outline() {
-        expect (stage.to_window(at) - 0.5).max_abs_component() < 0.5
-        expect not panels.any(panel => panel.overlaps(pixel_at(stage, at)))
-      }
+  for (width, height) in windows { expect_whole_sights(tab, ferry, width, height) }
+}
+
+test "on a phone, the sights stay whole while the forecasts and the advice change" with test_tabs {
+  set_time_limit(80m)
+  (tab, ferry) = (open_river(), Ferry(265))
+  for keys in ["w w w", "down down 2", "w w w c"] {
+    for key in keys.split(' ') { tab.press(key) }
+    for (width, height) in [(320, 568), (390, 800)] {
+      expect_whole_sights(tab, ferry, width, height)
     }
   }
 }
