@@ -10,7 +10,7 @@ test "however a crossing ends, a sight is gone just when it has been in range, a
     (20_500, 0, 127),
     (20_000, 0, 167),
     (20_000, 1, 327),
-    (15_000, 4, 583),
+    (15_000, 4, 584),
     (0, 5, 650),
   )
 
