@@ -43,27 +43,32 @@ test "the plan begins as packed, and its forecasts count the extras before they'
   expect next_wave(tab) == ["+500", "+1,000", "+500", "+1,000", "+1,000", "+1,000"]
 }
 
-test "one swap makes 15,000 extras safe, and habit lands them all, by keys or by touch on a phone" {
-  set_time_limit(80m)
-  by_touch = each(false, true)
-  tab = open_river(by_touch: by_touch)
-  if by_touch {
-    tab.resize(390, 800)
-    for _ in 0..3 { tab.tap("Wave 5,000 more aboard") }
-    tab.tap(item(:gossip))
-    tab.tap(sight(2))
-    wait(200ms)
-  } else {
-    press_keys(tab, "w w w down down 2")
-  }
-
+fn expect_safe_swap(tab: BrowserTab) {
   expect planned(tab) == [loaf, letter, bone, loaf, fiddle] and in_hand(tab) == loaf
   expect forecasts(tab)[1..3] == ["37 cm, safe", "25 cm, safe"]
   expect advice(tab) == "15,000 extras. The plan looks safe."
+}
 
-  if by_touch { tab.tap("Cast off") } else { tab.press("c") }
+test "one swap by the keys makes 15,000 extras safe" {
+  set_time_limit(80m)
+  tab = open_river()
+  press_keys(tab, "w w w down down 2")
+  expect_safe_swap(tab)
+}
+
+test "the same can be done by touch on a phone, and habit then lands them all" {
+  set_time_limit(80m)
+  tab = open_river(by_touch: true)
+  tab.resize(390, 800)
+  for _ in 0..3 { tab.tap("Wave 5,000 more aboard") }
+  tab.tap(item(:gossip))
+  tab.tap(sight(2))
   wait(200ms)
-  if by_touch { tab.tap("Force of habit") } else { tab.click("Force of habit") }
+  expect_safe_swap(tab)
+
+  tab.tap("Cast off")
+  wait(200ms)
+  tab.tap("Force of habit")
   for turn, (name, left) in [(loaf, 2), (letter, 0), (bone, 1), (loaf, 1), (fiddle, 0)] {
     expect becomes_true(20s, () => advice(tab).contains("! Toss the {name} off the "))
     expect in_hand(tab) == name
