@@ -560,7 +560,7 @@ fn Ferry.close_booking(edit self) {
   @booked = @census.aboard.size
   @invited = @booked
   @sights = course.chart(@census.aboard, edit @rng)
-  @box = LostProperty.packed_for(@sights, edit @rng)
+  @box.pack_for(@sights, edit @rng)
   @choices = @sights.map(sight => some(sight.remedy))
   @phase = :ready
 }

@@ -336,7 +336,8 @@ fn bound_for(counts: [Size], sights: [(Longing, Side, Longing)], ticks: Int) -> 
     Sight { ..ferry.sights[turn], longing, side, remedy }
   })
 
-  ferry.box = LostProperty.packed_for(ferry.sights, edit ferry.rng)
+  ferry.box = LostProperty.empty()
+  ferry.box.pack_for(ferry.sights, edit ferry.rng)
   ferry.choices = ferry.sights.map(sight => some(sight.remedy))
   ferry.ticks = ticks
   ferry
