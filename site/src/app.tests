@@ -220,13 +220,13 @@ test "left alone, the ferry crosses by habit, lands its passengers, and loads ag
   wait(1s)
   expect advice(tab) == "The booked load is coming aboard. Mind the gap."
   expect 0 < count(tab, 1) < 30_000 and count(tab, 0) + count(tab, 1) == 150_000
-  expect tab.is_visible("The mist is lifting…") and stock(tab) == 0
+  expect tab.is_visible("The mist is lifting…") and stock(tab) == 3
   expect not tab.is_visible("Cast off")
 
   wait(5s)
   expect ledger(tab) == ["120,000", "30,000", "0", "30,000"]
   expect tab.is_visible("Drifting ahead on crossing 2") and tab.count(css(".is-ahead")) == 5
-  expect stock(tab) == 8
+  expect stock(tab) == 11
 
   // Charon has in his hand what was packed for the new first sight.
   tab.click("Cast off")
@@ -260,7 +260,7 @@ test "a full ferry that's left to itself is swamped, and comes back dry for anot
 
   expect becomes_true(20s, () => tab.is_visible("Cast off"))
   expect count(tab, 1) == 30_000 and count(tab, 0) + count(tab, 2) == 150_000
-  expect tab.is_visible("Drifting ahead on crossing 2") and stock(tab) == 8
+  expect tab.is_visible("Drifting ahead on crossing 2") and stock(tab) == 12
   expect tab.is_visible("Bilge 0% full") and not tab.has_text(css(".helm"), "overboard")
   afloat = look(tab, moored)
   expect afloat.is_timber(-31, 0) and afloat.is_timber(31, 0)

@@ -34,7 +34,7 @@ pub fn advice(tab: BrowserTab) -> Text { tab.texts(css(".helm p")).join("") }
 
 // How many items the box shows, of all kinds together.
 pub fn stock(tab: BrowserTab) -> Int {
-  tab.texts(css(".box b")).sum(label => label[label.size - 1..].to_int() else panic("no count"))
+  tab.texts(css(".box b")).sum(label => label.cut_text(" ×").1?.to_int() else panic("no count"))
 }
 
 // Works a control as someone with no mouse would.

@@ -86,7 +86,7 @@ pub type Ferry {
   claim every method {
     @spilled - old @spilled == @soakings - old @soakings or @phase == :boarding
   }
-  // Each crossing starts from the near bank, with nothing left over from the last.
+  // Each crossing starts from the near bank, with a dry bilge and nothing tossed.
   claim if @phase is :boarding | :ready | :last_call {
     @distance == 0 and @bilge == 0 and @spilled == 0 and @tossed.is_empty()
   }
@@ -688,7 +688,7 @@ fn Ferry.open_booking(edit self) {
 
   @crossing += 1
   (@phase, @invited, @booked) = (:boarding, booked_load, 0)
-  (@sights, @choices, @tossed, @box) = ([], [], [], LostProperty.empty())
+  (@sights, @choices, @tossed) = ([], [], [])
   (@farthest, @bilge, @spilled) = (0, 0, 0)
 }
 

@@ -118,6 +118,33 @@ test "a full ferry that's left to itself is swamped, and everyone wades back to 
   expect (ferry.census.queuing.size, ferry.census.aboard.size) == (150_000, 30_000)
 }
 
+// How many bones, loaves, umbrellas, letters, daisies and fiddles the box has.
+fn Ferry.stock(self) -> List<Size> { Longing.all.map(longing => @box.count(longing)) }
+
+test "what isn't tossed stays in the box, landed or swamped, and can't be used until it's packed again" {
+  set_time_limit(5m)
+  (extras, ending, kept, packed) = each(
+    (0, Phase.landing, [1, 1, 1, 0, 0, 0], 11),
+    (30_000, Phase.swamped, [2, 3, 1, 1, 0, 1], 12),
+  )
+  var ferry = under_way(265, extras)
+  while ferry.phase == :sailing {
+    if extras == 0 { habit.answer_sight(edit ferry) }
+    ferry.step()
+  }
+
+  expect ferry.phase == ending
+  while ferry.phase != :ready {
+    expect not ferry.toss_off(:rain, :left) and not ferry.change_plan(0, :rain)
+    expect ferry.stock() == kept
+    ferry.step()
+  }
+
+  expect ferry.box.size() == packed
+  for kind, count in ferry.stock() { expect count >= kept[kind] }
+  expect ferry.plan() == ferry.sights.map(sight => some(sight.remedy))
+}
+
 // A booked load under way. Each group has a size and stands at one x, and the rest are on the keel.
 fn with_groups(groups: [(Size, Int)]) -> Ferry {
   var census = Census(1)
@@ -322,6 +349,21 @@ test "with any number of extras, a plan that reads safe spills nobody" {
       == (:landing, booked_load + extras, 0)
     return
   }
+}
+
+// Only a box with things kept in it can call on one crowd for sight after sight.
+test "a safe plan with a loaf for every sight spills nobody" {
+  set_time_limit(10m)
+  (seed, extras) = each((265, 0), (564_493, 9600))
+  var ferry = Ferry(u32(seed))
+  ferry.box = LostProperty.empty()
+  ferry.box.pack_for(ferry.sights.map(sight => Sight { ..sight, remedy: :bread }), edit ferry.rng)
+  ferry.box.pack_for(ferry.sights, edit ferry.rng)
+  ferry.wave_aboard(extras)
+  for turn in 0..5 { _ = ferry.change_plan(turn, :bread) }
+  expect ferry.plan() == List.filled(5, some(Longing.bread)) and worst(forecasts(ferry)) == :safe
+  expect ferry.follow_plan() > 0
+  expect (ferry.phase, ferry.soakings) == (:landing, 0)
 }
 
 // A ferry that's leaving with these crowds, to pass two sights. Each has its side and its item.
