@@ -1,9 +1,9 @@
 import test_tabs { becomes_true, css, wait }
 import ./watching { advice, at_dawn, ledger, look, moored, next_wave, open_river, stock }
 
-data JoinedLate { across: HeadStart }
+pub data JoinedLate { across: HeadStart }
 
-JoinedLate is Night {
+pub JoinedLate is Night {
   fn already_across(self) -> HeadStart { @across }
 }
 

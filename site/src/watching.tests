@@ -32,9 +32,18 @@ pub fn count(tab: BrowserTab, place: Size) -> Int {
 
 pub fn advice(tab: BrowserTab) -> Text { tab.texts(css(".helm p")).join("") }
 
+// How many bones, loaves, umbrellas, letters, daisies and fiddles the box shows.
+pub fn contents(tab: BrowserTab) -> List<Int> {
+  tab.texts(css(".box b")).map(label => label.cut_text(" ×").1?.to_int() else panic("no count"))
+}
+
 // How many items the box shows, of all kinds together.
-pub fn stock(tab: BrowserTab) -> Int {
-  tab.texts(css(".box b")).sum(label => label.cut_text(" ×").1?.to_int() else panic("no count"))
+pub fn stock(tab: BrowserTab) -> Int { contents(tab).sum() }
+
+// Presses these keys, and waits for the next frame.
+pub fn press_keys(tab: BrowserTab, keys: Str) {
+  for key in keys.split(' ') { tab.press(key) }
+  wait(200ms)
 }
 
 // Works a control as someone with no mouse would.
@@ -141,3 +150,9 @@ pub fn in_hand(tab: BrowserTab) -> Text {
 pub fn item(longing: Longing) -> Text { css(".misses-{longing.name} .item") }
 
 pub fn sight(number: Int) -> Text { css(".lookout li:nth-child({number}) button") }
+
+pub fn plan(tab: BrowserTab, longing: Longing, number: Int) {
+  tab.click(item(longing))
+  tab.click(sight(number))
+  wait(200ms)
+}

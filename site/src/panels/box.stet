@@ -4,11 +4,12 @@ import ../game
 import ../report { Report }
 import ../rules/deck { Side }
 import ../rules/longings { Longing }
+import ../rules/lost_property { capacity }
 import ./words
 
 pub view LostPropertyBox(report: Report) {
   <section class="panel box">
-    <h2>"Lost property"</h2>
+    <h2>"Lost property, {report.stock.sum()} of {capacity}"</h2>
     <ul>
       for longing in Longing.all { <Compartment report={report} longing={longing}/> }
     </ul>

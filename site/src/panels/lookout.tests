@@ -1,7 +1,7 @@
 import test_tabs { BoundingBox, BrowserTab, becomes_true, css, wait }
 import ../watching
 import ../watching {
-  advice, forecasts, in_hand, item, ledger, next_wave, open_river, planned, sight, stock,
+  advice, forecasts, in_hand, item, ledger, next_wave, open_river, plan, planned, press_keys, sight, stock,
   tab_to_and_press,
 }
 
@@ -12,18 +12,6 @@ const loaf = "warm loaf"
 const letter = "private letter"
 const fiddle = "old fiddle"
 const nothing = "Nothing planned"
-
-// Presses these keys, and waits for the next frame.
-fn press_keys(tab: BrowserTab, keys: Str) {
-  for key in keys.split(' ') { tab.press(key) }
-  wait(200ms)
-}
-
-fn plan(tab: BrowserTab, longing: Longing, number: Int) {
-  tab.click(item(longing))
-  tab.click(sight(number))
-  wait(200ms)
-}
 
 test "the plan begins as packed, and its forecasts count the extras before they're aboard" {
   set_time_limit(80m)
