@@ -18,6 +18,12 @@ pub view Help() {
       "Anyone who spills wades back to the queue, and if the bilge fills, they all do."
     </p>
     <p>
+      <strong>"What you don't toss stays in the box,"</strong>
+      " landed or swamped, until the night ends. Each booking is packed on top, and there's room for twelve things. "
+      "What doesn't fit is left on the jetty for good, beginning with the three new spares. "
+      "Something you kept only goes if the booked load needs its place."
+    </p>
+    <p>
       "The lookout shows the item planned for each sight, which the helm names and habit tosses. "
       "To change it, pick an item and press the sight, or its number. "
       "It takes a spare, or else swaps with the last sight that has one. "
