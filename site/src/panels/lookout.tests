@@ -1,8 +1,8 @@
 import test_tabs { BoundingBox, BrowserTab, becomes_true, css, wait }
 import ../watching
 import ../watching {
-  advice, forecasts, in_hand, item, ledger, next_wave, open_river, plan, planned, press_keys, sight, stock,
-  tab_to_and_press,
+  advice, forecasts, in_hand, item, ledger, next_wave, open_river, plan, planned, press_keys, sight,
+  stock, tab_to_and_press,
 }
 
 with test_tabs

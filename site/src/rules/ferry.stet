@@ -6,7 +6,7 @@ import ./crowd { Lure, Surroundings }
 import ./deck { Side, in_metres, metre }
 import ./hull { booked_load, full_load }
 import ./longings { Longing, population }
-import ./lost_property { LostProperty }
+import ./lost_property { LostProperty, is_packed_fairly }
 import ./plan { counts_on, is_covered, is_last_with }
 
 // These are all for one tick.
@@ -125,6 +125,15 @@ pub type Ferry {
   claim if @phase == :sailing and is_as_packed(@tossed, @sights) {
     @box.answers(untried(@sights, @tossed))
   }
+  // The box is packed on top of what was kept, as the booking closes. Until the next packing, only
+  // a toss takes anything out of it, and nothing is added.
+  claim every method {
+    if old @phase == :boarding and @phase == :ready {
+      is_packed_fairly(old @box, @box, @sights)
+    } else {
+      identical(@box, old @box) or is_one_toss(old self, self)
+    }
+  }
   // The plan never counts on more of an item than the box holds.
   claim @choices.size == @sights.size
   claim if @phase is :ready | :last_call | :sailing {
@@ -138,6 +147,7 @@ pub type HeadStart = Int where 0 <= it < population
 pub fn Ferry.new(seed: u32, already_across: HeadStart = 0) -> Ferry {
   claim result.phase == :ready and result.census.delivered.size == already_across
   claim result.is_planned_as_packed()
+  claim is_packed_fairly(LostProperty.empty(), result.box, result.sights)
 
   var census = Census(seed)
   census.board(already_across, crowd.embarking)
@@ -444,9 +454,12 @@ pub fn Ferry.step(edit self) {
   claim @soakings - old @soakings
     == (if may_spill { old @census.aboard.size - @census.aboard.size } else { 0 })
 
-  // From when the box is packed until the ferry turns back, only a toss changes it.
+  // No tick changes the box, except the one that packs it.
+  claim if old @phase != :boarding or @phase == :boarding { identical(@box, old @box) }
+
+  // From when the box is packed until the ferry turns back, no tick changes what's afloat.
   claim if old @phase is not :boarding | :returning {
-    identical(@box, old @box) and @sights == old @sights and @tossed == old @tossed
+    @sights == old @sights and @tossed == old @tossed
   }
 
   // The plan begins as packed, and no tick changes it for a sight that's still open.
@@ -742,6 +755,17 @@ spec fn is_cut_back_fairly(before: Ferry, after: Ferry, longing: Longing) -> Boo
 }
 
 // ## What the claims say of the box and the sights
+
+// Whether one more item is in the river, and the box has lost just that.
+spec fn is_one_toss(before: Ferry, after: Ferry) -> Bool {
+  before.phase == :sailing
+    and after.tossed.size == before.tossed.size + 1
+    and after.tossed.last() is some(item)
+    and every longing: Longing {
+      after.box.count(longing)
+        == before.box.count(longing) - (if longing == item.longing { 1 } else { 0 })
+    }
+}
 
 // Whether each item was tossed for the sight that it was packed for, and no sight got two.
 pub spec fn is_as_packed(tossed: [Item], sights: [Sight]) -> Bool {
