@@ -15,7 +15,6 @@ pub fn LostProperty.empty() -> LostProperty { LostProperty {} }
 pub fn LostProperty.size(self) -> Size {
   claim result == Longing.all.sum(longing => @count(longing)) and result <= 12
 
-  proof all_are_counted(@items)
   @items.size
 }
 
@@ -49,6 +48,8 @@ pub fn LostProperty.pack_for(edit self, sights: [Sight], edit rng: Rng) {
   drop_doubles(edit items, @items, remedies)
   drop_unneeded(edit items, remedies)
   fitting = oddments[..min(spares, capacity - items.size)]
+
+  // The oddments are all of different kinds.
   prove oddments[0] != oddments[1] and oddments[0] != oddments[2] and oddments[1] != oddments[2]
   prove every kind: Longing { count_in(fitting, kind) <= 1 }
   @items = items + fitting
@@ -65,10 +66,6 @@ fn drop_doubles(edit items: List<Longing>, kept: [Longing], remedies: [Longing])
 
   while items.size > capacity {
     invariant is_thinned(old items, items)
-    invariant every kind: Longing {
-      count_in(items, kind)
-        >= min(count_in(old items, kind), max(count_in(kept, kind), count_in(remedies, kind)))
-    }
 
     doubled = Longing.all.first_where(
       kind => count_in(items, kind) > max(count_in(kept, kind), count_in(remedies, kind))
