@@ -29,3 +29,37 @@ Each input is on the night that the page opens with.
 - **The promise at its edges, likewise:** 167 booked loads with two or three huge crowds stayed dry by at least 22 cm. So did 120 loads of 50,000 to 54,000, with the largest crowds that read safe, by at least 10 cm.
 
 I had no real GPU or phone.
+
+## 2027-01-08, a second look, at 7fb7443
+
+Each input is on the night that the page opens with, in a window of 1280×800 unless it says otherwise. The code hasn't changed since the review above.
+
+### Bugs
+
+**1. Your hand doesn't go to the planned item as the first sight comes up.**
+
+- *Input:* at the jetty, pick the fiddle and press the basket, which has it already. Cast off. Each time that the helm says to toss, press the arrow key for the side that it names.
+- *Right answer:* the loaf is in hand once the helm says "A paddling dog on the left! Toss the warm loaf off the right." README.md and the ticket "Let me plan the crossing" both say that the hand goes to the planned item "as each sight comes up". It does for the other four sights. The same keys, with nothing picked at the jetty, spill nobody.
+- *What it did:* the fiddle stayed in hand, so the right arrow tossed that. The basket then read "Nothing planned", and 2,562 of the booked load went overboard, on a plan that was safe at every sight.
+  - Pick the daisy and press the dog instead, as in that ticket's case 5. The hand stays on "potted daisy ×0", the right arrow does nothing, and 2,058 go overboard at the dog.
+
+**2. A press on a face in the spyglass throws lost property away.**
+
+- *Input:* let habit cast off, and 22 seconds after the page opens, click the crowd near the left rail, at (470, 420). The spyglass opens, full of faces, and stays up after the click. Half a second later, click inside it at (405, 395).
+- *Right answer:* nothing is tossed, and habit keeps the oar. The box says "click the river to toss" and "Press the crowd for a closer look", and what's drawn there is the crowd.
+- *What it did:* a loaf went off the left, which is the dog's own side, and habit was switched off. Left alone from there, 6,999 of the booked load went overboard.
+  - By touch at 390×800, four seconds after casting off, a tap at (110, 400) and then one at (60, 400) lose the loaf too.
+  - So does one click on the ferry's skull figurehead, at (636, 95), four seconds after casting off.
+
+### For the owner to decide
+
+1. **A double click on "Back to work" tosses an item.** Cast off, open Help three seconds later, and double-click that button. The first click closes Help, and the second lands on the river behind it. A loaf goes off the left, and the dog reads "No telling". The second click of a double click on "Begin another night" is ignored. Should this one be?
+
+### What I tried, and found sound
+
+- **A whole night on the page,** which no test plays, left to habit in Chromium with the drawing off. It reached dawn in ten minutes, with the same five crossings and 4,940 soakings as the rules built as a native program. The script's memory didn't grow.
+- **47 nights left to habit,** with the rules alone. All reached dawn in five or six crossings, and no booked load without extras spilled anyone.
+- **"Safe" outside its promise,** likewise. On first crossings with random extras, and plans changed at the jetty and under way, 590 sights read safe as their item was tossed. All stayed dry by at least 12 cm, though 123 of them came after a spill.
+- **On the page:** a click outside Help, Caps Lock, Ctrl+C, a digit that needs Shift, and whether every control is in reach in 21 windows, at the jetty and under way. The only one with a control out of reach was 683×330, which is the bug in the review above.
+
+I had no real GPU or phone.
