@@ -1,5 +1,5 @@
 // Helpers for tests that open the page and look in its picture.
-import test_tabs { BrowserTab, TestColor, css, open_blank_tab, wait }
+import test_tabs { BrowserTab, TestColor, becomes_true, css, open_blank_tab, wait }
 import ./rules/longings { Longing }
 
 // The picture is centred `astern` metres behind the middle of the ferry, and is `span` metres high.
@@ -24,6 +24,12 @@ pub fn open_river(by_touch: Bool = false) -> BrowserTab {
   tab
 }
 
+pub fn open_wide() -> BrowserTab {
+  tab = open_river()
+  tab.resize(1280, 800)
+  tab
+}
+
 pub fn ledger(tab: BrowserTab) -> List<Text> { tab.texts(css(".ledger dd")) }
 
 pub fn count(tab: BrowserTab, place: Size) -> Int {
@@ -31,6 +37,12 @@ pub fn count(tab: BrowserTab, place: Size) -> Int {
 }
 
 pub fn advice(tab: BrowserTab) -> Text { tab.texts(css(".helm p")).join("") }
+
+pub fn wait_for(tab: BrowserTab, advised: Str) {
+  expect becomes_true(2m, () => advice(tab).starts_with(advised))
+}
+
+pub fn heading(tab: BrowserTab) -> Text { tab.texts(css(".box h2")).join("") }
 
 // How many bones, loaves, umbrellas, letters, daisies and fiddles the box shows.
 pub fn contents(tab: BrowserTab) -> List<Int> {

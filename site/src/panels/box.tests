@@ -1,7 +1,8 @@
 import test_tabs { BrowserTab, becomes_true, css, wait }
 import ../night { JoinedLate, Night }
 import ../watching {
-  advice, contents, forecasts, ledger, open_river, plan, planned, press_keys, stock,
+  contents, forecasts, heading, ledger, open_river, open_wide, plan, planned, press_keys, stock,
+  wait_for,
 }
 
 with test_tabs
@@ -10,18 +11,6 @@ const loaf = "warm loaf"
 const umbrella = "wet umbrella"
 const daisy = "potted daisy"
 const fiddle = "old fiddle"
-
-fn open_wide() -> BrowserTab {
-  tab = open_river()
-  tab.resize(1280, 800)
-  tab
-}
-
-fn heading(tab: BrowserTab) -> Text { tab.texts(css(".box h2")).join("") }
-
-fn wait_for(tab: BrowserTab, advised: Str) {
-  expect becomes_true(2m, () => advice(tab).starts_with(advised))
-}
 
 fn wait_for_booking(tab: BrowserTab) { expect becomes_true(1m, () => tab.is_visible("Cast off")) }
 

@@ -1,0 +1,56 @@
+import test_tabs { becomes_true, wait }
+import ./watching
+import ./watching { advice, item, ledger, open_wide, press_keys, wait_for }
+
+with test_tabs
+
+const bone = "chewed bone"
+const loaf = "warm loaf"
+const umbrella = "wet umbrella"
+const letter = "private letter"
+const fiddle = "old fiddle"
+
+// ## Charon's hand
+
+test "with the fiddle picked at the jetty, the arrows still toss what the helm names, and all land" {
+  set_time_limit(80m)
+  tab = open_wide()
+  tab.click(item(:music))
+  press_keys(tab, "5 c")
+  for (name, side, left) in [
+    (loaf, "right", 2),
+    (bone, "left", 1),
+    (letter, "left", 0),
+    (loaf, "left", 1),
+    (fiddle, "right", 0),
+  ] {
+    expect becomes_true(20s, () => advice(tab).ends_with("! Toss the {name} off the {side}."))
+    expect watching.in_hand(tab) == name
+    press_keys(tab, side)
+    expect tab.is_visible("{name} ×{left}")
+  }
+
+  wait_for(tab, "Back for the next lot.")
+  expect ledger(tab) == ["150,000", "0", "0", "30,000"]
+}
+
+test "the hand goes to the first sight's item when the last extra is aboard, and not at the order" {
+  set_time_limit(80m)
+  tab = open_wide()
+  press_keys(tab, "w w w")
+  watching.plan(tab, :dogs, 1)
+  tab.click(item(:rain))
+  press_keys(tab, "c")
+  expect advice(tab).starts_with("Casting off once ")
+  while advice(tab).starts_with("Casting off once ") {
+    expect watching.in_hand(tab) == umbrella
+    wait(200ms)
+  }
+
+  expect advice(tab) == "A paddling dog on the left! Toss the chewed bone off the right."
+  expect watching.in_hand(tab) == bone
+
+  tab.click(item(:music))
+  wait(2s)
+  expect watching.in_hand(tab) == fiddle
+}
