@@ -107,6 +107,9 @@ pub fn play(canvas: HTMLCanvasElement) {
 }
 
 fn tick(edit world: World) {
+  // Only a pick can put the hand at odds with the helm.
+  claim if (old world.ferry).agrees_with(old @in_hand) { world.ferry.agrees_with(@in_hand) }
+
   before = world.ferry.next_sight()
   for given in replace(edit @orders, []) {
     if not obey(edit world, given) { continue }

@@ -744,6 +744,12 @@ pub spec fn keeps_plan(before: Ferry, after: Ferry) -> Bool {
   }
 }
 
+// Whether an item is the one that's planned for the next sight, if the ferry is under way and that
+// has one. That's when the helm says to toss it.
+pub spec fn Ferry.agrees_with(self, item: Longing) -> Bool {
+  if @phase == :sailing and @next_sight() is some(next) { (@planned_for(next) else item) == item }
+}
+
 // After a toss, a sight that's still open loses its item just if the box is short of that kind, and
 // it's the last to count on one.
 spec fn is_cut_back_fairly(before: Ferry, after: Ferry, longing: Longing) -> Bool {
