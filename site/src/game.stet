@@ -6,9 +6,10 @@ import shading { Vec2, vec2 }
 import ./chatter { Remark }
 import ./night { Night }
 import ./report { Report }
+import ./rules/course { Sight }
 import ./rules/crowd { ticks_per_second }
 import ./rules/deck { Side }
-import ./rules/ferry { Ferry, wave }
+import ./rules/ferry { Ferry, asks_nothing_new, wave }
 import ./rules/habit
 import ./rules/longings { Longing }
 import ./world { World }
@@ -20,6 +21,7 @@ const first_night = 265
 pub type Order =
   | wave_aboard
   | cast_off
+  | pick(Longing)
   | plan(turn: Size, item: Longing)
   | toss_off(Longing, Side)
   | touch(Vec2)
@@ -57,7 +59,12 @@ pub fn drag(spot: Vec2) {
 
 pub fn let_go() { @held = none }
 
-pub fn take_in_hand(longing: Longing) { @in_hand = longing }
+// A pick shows at once. It also takes its turn among the orders, or else one that was given just
+// before it would move the hand afterwards.
+pub fn take_in_hand(longing: Longing) {
+  @in_hand = longing
+  order(:pick(longing))
+}
 
 pub fn set_paused(is_on: Bool) { @is_paused = is_on }
 
@@ -107,26 +114,42 @@ pub fn play(canvas: HTMLCanvasElement) {
 }
 
 fn tick(edit world: World) {
-  // Only a pick can put the hand at odds with the helm.
-  claim if (old world.ferry).agrees_with(old @in_hand) { world.ferry.agrees_with(@in_hand) }
-
-  before = world.ferry.next_sight()
-  for given in replace(edit @orders, []) {
-    if not obey(edit world, given) { continue }
-    @is_habit = false
-    if given is :plan(_, _) | :new_night { reach_for_next(world.ferry) }
-  }
-
-  if @is_habit { follow_habit(edit world) }
-  world.step(@held)
-  if world.ferry.next_sight() != before { reach_for_next(world.ferry) }
-
+  for given in replace(edit @orders, []) { carry_out(edit world, given) }
+  move_on(edit world)
   @report = Report.of(world.ferry)
   @remarks = world.chatter.remarks
 }
 
+fn carry_out(edit world: World, given: Order) {
+  // Only a pick can put the hand at odds with the helm.
+  claim if (old world.ferry).agrees_with(old @in_hand) and given is not :pick(_) {
+    world.ferry.agrees_with(@in_hand)
+  }
+
+  before = coming_up(world.ferry)
+  if not obey(edit world, given) { return }
+  @is_habit = false
+  if given is :plan(_, _) | :new_night or coming_up(world.ferry) != before {
+    reach_for_next(world.ferry)
+  }
+}
+
+fn move_on(edit world: World) {
+  claim if (old world.ferry).agrees_with(old @in_hand) { world.ferry.agrees_with(@in_hand) }
+
+  before = coming_up(world.ferry)
+  if @is_habit { follow_habit(edit world) }
+  world.step(@held)
+  if coming_up(world.ferry) != before { reach_for_next(world.ferry) }
+}
+
+// The first sight comes into view as the booking closes, and comes up again as the ferry leaves.
+fn coming_up(ferry: Ferry) -> (Sight?, Bool) { (ferry.next_sight(), ferry.phase == :sailing) }
+
 // Charon's hand goes to the next open sight's item, if it has one.
 fn reach_for_next(ferry: Ferry) {
+  claim ferry.agrees_with(@in_hand)
+
   sight = ferry.sights.first_where(sight => ferry.is_open(sight)) else return
   @in_hand = ferry.planned_for(sight) else return
 }
@@ -134,11 +157,17 @@ fn reach_for_next(ferry: Ferry) {
 // Returns false if nothing came of the order.
 fn obey(edit world: World, given: Order) -> Bool {
   claim result == (given is :new_night or not identical(world.ferry, old world.ferry))
+  claim if given is not :plan(_, _) | :new_night { asks_nothing_new(old world.ferry, world.ferry) }
+  claim if given is not :pick(_) { @in_hand == old @in_hand }
 
   match given {
     :wave_aboard if world.ferry.room() > 0 => world.ferry.wave_aboard(wave)
     :cast_off if world.ferry.phase == :ready => world.ferry.cast_off()
     :wave_aboard | :cast_off => return false
+    :pick(longing) => {
+      @in_hand = longing
+      return false
+    }
     :plan(turn, item) => return world.ferry.change_plan(turn, item)
     :new_night => world = another_night()
     :toss_off(longing, side) => return world.ferry.toss_off(longing, side)
@@ -149,6 +178,11 @@ fn obey(edit world: World, given: Order) -> Bool {
 }
 
 fn follow_habit(edit world: World) {
+  claim asks_nothing_new(old world.ferry, world.ferry)
+  claim if old world.ferry.phase == :sailing {
+    coming_up(world.ferry) == coming_up(old world.ferry)
+  }
+
   habit.act(edit world.ferry)
   if world.ferry.phase == :dawn and habit.seconds_left(world.ferry) == 0 { world = another_night() }
 }

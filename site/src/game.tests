@@ -1,6 +1,6 @@
 import test_tabs { becomes_true, wait }
 import ./watching
-import ./watching { advice, item, ledger, open_wide, press_keys, wait_for }
+import ./watching { advice, item, ledger, open_river, open_wide, press_keys, wait_for }
 
 with test_tabs
 
@@ -53,4 +53,23 @@ test "the hand goes to the first sight's item when the last extra is aboard, and
   tab.click(item(:music))
   wait(2s)
   expect watching.in_hand(tab) == fiddle
+}
+
+test "whatever was picked at the jetty, and whoever casts off, the loaf is in hand as the ferry leaves" {
+  set_time_limit(80m)
+  (picks, is_by_habit) = each(("down down down", false), ("up up", true))
+  tab = open_river()
+  press_keys(tab, picks)
+  expect watching.in_hand(tab) == if is_by_habit { fiddle } else { "potted daisy" }
+  if not is_by_habit { tab.press("c") }
+  wait_for(tab, "A paddling dog")
+  expect watching.in_hand(tab) == loaf and tab.is_checked("Force of habit") == is_by_habit
+}
+
+test "picks and orders that come within one tick move the hand in their own order" {
+  set_time_limit(80m)
+  (keys, name) = each(("down c", loaf), ("c down", umbrella), ("up 1 down down", umbrella))
+  tab = open_river()
+  press_keys(tab, keys)
+  expect watching.in_hand(tab) == name
 }

@@ -4,7 +4,7 @@ import graphics
 import shading { Vec2, vec2 }
 import ./chatter { Chatter }
 import ./rules/deck { metre }
-import ./rules/ferry { Ferry, HeadStart }
+import ./rules/ferry { Ferry, HeadStart, asks_nothing_new }
 import ./scene/banks
 import ./scene/boat
 import ./scene/flotsam
@@ -33,6 +33,8 @@ pub fn World.new(seed: u32, already_across: HeadStart = 0) -> World {
 
 // `held` is where the pointer is, if it's down.
 pub fn World.step(edit self, held: Vec2?) {
+  claim asks_nothing_new(old @ferry, @ferry)
+
   @spyglass.step(held)
   @ferry.step()
   @viewpoint.follow(@ferry)

@@ -367,6 +367,7 @@ pub fn Ferry.toss(edit self, longing: Longing, x: Int, ahead: Int) -> Bool {
   }
 
   claim if result { is_cut_back_fairly(old self, self, longing) } else { identical(self, old self) }
+  claim asks_nothing_new(old self, self)
 
   // Answering a sight with its planned item never costs another sight its own.
   claim every turn, sight in @sights {
@@ -748,6 +749,15 @@ pub spec fn keeps_plan(before: Ferry, after: Ferry) -> Bool {
 // has one. That's when the helm says to toss it.
 pub spec fn Ferry.agrees_with(self, item: Longing) -> Bool {
   if @phase == :sailing and @next_sight() is some(next) { (@planned_for(next) else item) == item }
+}
+
+// Whether no other item has come to be planned for the next sight, while it has stayed the next.
+pub spec fn asks_nothing_new(before: Ferry, after: Ferry) -> Bool {
+  if before.phase == :sailing and after.next_sight() == before.next_sight() {
+    every item: Longing {
+      if before.agrees_with(item) { after.agrees_with(item) }
+    }
+  }
 }
 
 // After a toss, a sight that's still open loses its item just if the box is short of that kind, and
