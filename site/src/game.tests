@@ -1,6 +1,9 @@
 import test_tabs { becomes_true, wait }
 import ./watching
-import ./watching { advice, item, ledger, open_river, open_wide, press_keys, wait_for }
+import ./watching {
+  Framing, advice, click_at, heading, item, ledger, look, open_river, open_wide, planned,
+  press_keys, stock, tap_at, under_way, wait_for,
+}
 
 with test_tabs
 
@@ -72,4 +75,56 @@ test "picks and orders that come within one tick move the hand in their own orde
   tab = open_river()
   press_keys(tab, keys)
   expect watching.in_hand(tab) == name
+}
+
+// ## Presses on the picture
+
+test "a click on the figurehead or in the spyglass only moves the spyglass, and leaves habit on" {
+  set_time_limit(80m)
+  tab = open_wide()
+  wait_for(tab, "A paddling dog")
+  wait(4s)
+  click_at(tab, 470, 420)
+  wait(500ms)
+  click_at(tab, 405, 395)
+  wait(200ms)
+  expect heading(tab) == "Lost property, 8 of 12" and tab.is_checked("Force of habit")
+  expect look(tab, Framing { ..under_way, width: 1280, height: 800 }).has_spyglass_at(405, 395)
+
+  click_at(tab, 636, 95)
+  wait(200ms)
+  expect heading(tab) == "Lost property, 8 of 12" and tab.is_checked("Force of habit")
+}
+
+test "on a phone, a tap in the spyglass tosses nothing" {
+  set_time_limit(80m)
+  tab = open_river(by_touch: true)
+  tab.resize(390, 800)
+  press_keys(tab, "c")
+  tab.tap("Force of habit")
+  wait(4s)
+  for across in [110.0, 60] {
+    tap_at(tab, across, 400)
+    wait(500ms)
+  }
+
+  expect stock(tab) == 8 and tab.is_checked("Force of habit")
+}
+
+test "the river takes a toss beside the spyglass, and where the spyglass was once it has closed" {
+  set_time_limit(80m)
+  (delay, across, down, advised) = each(
+    (500ms, 950.0, 420.0, "A paddling dog on the left. Keep an eye on the rail."),
+    (3s, 405.0, 395.0, "A paddling dog on the left! Toss the warm loaf off the right."),
+  )
+
+  tab = open_wide()
+  press_keys(tab, "c")
+  wait(4s)
+  click_at(tab, 470, 420)
+  wait(delay)
+  click_at(tab, across, down)
+  wait(200ms)
+  expect tab.is_visible("warm loaf ×2") and advice(tab) == advised
+  expect tab.is_visible("No telling") == (across < 640)
 }

@@ -90,6 +90,18 @@ pub fn press(tab: BrowserTab, framing: Framing, x: F64, y: F64) {
   tab.pointer_down()
 }
 
+// These two press a pixel of the window, whatever is there.
+pub fn click_at(tab: BrowserTab, across: F64, down: F64) {
+  tab.point_at(css("html"), across, down)
+  tab.pointer_down()
+  tab.pointer_up()
+}
+
+pub fn tap_at(tab: BrowserTab, across: F64, down: F64) {
+  tab.finger_down(css("html"), across, down)
+  tab.finger_up()
+}
+
 pub fn Picture.color(self, x: F64, y: F64) -> TestColor {
   (across, down) = @framing.on_screen(x, y)
   @tab.color_at(css("canvas"), across, down)
@@ -105,12 +117,19 @@ pub fn Picture.is_timber(self, x: F64, y: F64) -> Bool {
   color.r > color.g >= color.b and color.r > 25
 }
 
-// Whether the spyglass's brass rim runs across the deck, as it does when it's in mid-window.
-pub fn Picture.has_spyglass_in_middle(self) -> Bool {
+// Whether the top of the spyglass's brass rim is drawn where it would be for this pixel.
+pub fn Picture.has_spyglass_at(self, across: F64, down: F64) -> Bool {
+  metres = @framing.span / @framing.height
+  x = (across - @framing.width / 2) * metres
+  y = (down - @framing.height / 2) * metres + @framing.astern
   radius = @framing.span * 0.19
   [-0.6, -0.4, -0.2, 0, 0.2, 0.4, 0.6].all(
-    angle => @is_timber(angle.sin() * radius, @framing.astern - angle.cos() * radius)
+    angle => @is_timber(x + angle.sin() * radius, y - angle.cos() * radius)
   )
+}
+
+pub fn Picture.has_spyglass_in_middle(self) -> Bool {
+  @has_spyglass_at(@framing.width / 2, @framing.height / 2)
 }
 
 // The longings that glow at 25 points in a square.
