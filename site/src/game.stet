@@ -129,6 +129,9 @@ fn carry_out(edit world: World, given: Order) {
   before = coming_up(world.ferry)
   if not obey(edit world, given) { return }
   @is_habit = false
+
+  // A press that tosses doesn't drag the spyglass over the river, where it would take the next.
+  if given is :touch(_) { let_go() }
   if given is :plan(_, _) | :new_night or coming_up(world.ferry) != before {
     reach_for_next(world.ferry)
   }

@@ -128,3 +128,17 @@ test "the river takes a toss beside the spyglass, and where the spyglass was onc
   expect tab.is_visible("warm loaf ×2") and advice(tab) == advised
   expect tab.is_visible("No telling") == (across < 640)
 }
+
+test "a slow click on the river doesn't bring the spyglass there, so the next one tosses too" {
+  set_time_limit(80m)
+  tab = open_river()
+  press_keys(tab, "c")
+  wait(4s)
+  for x in [-20.0, 45, 45] {
+    watching.press(tab, under_way, x, 0)
+    wait(400ms)
+    tab.pointer_up()
+  }
+
+  expect tab.is_visible("warm loaf ×1")
+}

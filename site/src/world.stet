@@ -7,6 +7,8 @@ import ./rules/deck { metre }
 import ./rules/ferry { Ferry, HeadStart, asks_nothing_new }
 import ./scene/banks
 import ./scene/boat
+import ./scene/charon
+import ./scene/fittings
 import ./scene/flotsam
 import ./scene/picture
 import ./scene/shades { Shades }
@@ -48,10 +50,15 @@ pub fn World.touch(edit self, longing: Longing, spot: Vec2) -> Bool {
   stage = @stage()
   at = stage.from_window(spot)
   (x, ahead) = ((at.x * metre).to_int_clamped(), (-at.y * metre).to_int_clamped())
-  is_river = not boat.covers(stage, at) and not banks.covers(stage, at)
-  if is_river and @ferry.toss(longing, x, ahead) { return true }
+  if @shows_river(stage, at) and @ferry.toss(longing, x, ahead) { return true }
   @spyglass.raise(spot)
   false
+}
+
+fn World.shows_river(self, stage: Stage, at: Vec2) -> Bool {
+  place = stage.to_deck(at)
+  is_ferry = boat.covers(stage, at) or fittings.covers(stage, place) or charon.covers(stage, place)
+  not is_ferry and not banks.covers(stage, at) and not @spyglass.covers(stage, at)
 }
 
 pub fn World.forget_gpu(edit self) { @shades = none }

@@ -1,7 +1,5 @@
 import shading { Rgb, black, rgb }
 import ./rules/deck { Side }
-import ./scene/charon
-import ./scene/fittings
 
 fn under_way(pixels: Vec2, already_across: HeadStart = 0) -> World {
   var world = World(265, already_across: already_across)
@@ -82,7 +80,8 @@ fn ferry_over(water: Rgb, stage: Stage, at: Vec2) -> Rgb {
   charon.over(fittings.over(hull, stage, stage.to_deck(at)), stage, stage.to_deck(at))
 }
 
-// What the shaders draw at a place. At a blurred edge, or in the lantern's glow, it's `unclear`.
+// What the shaders draw at a place. Right on an edge, in the lantern's glow or on a bank, it's
+// `unclear`.
 type Drawn = ferry_or_lens | river | unclear
 
 fn drawn_at(stage: Stage, lens: Spyglass, at: Vec2) -> Drawn {
@@ -91,11 +90,12 @@ fn drawn_at(stage: Stage, lens: Spyglass, at: Vec2) -> Drawn {
     return :ferry_or_lens
   }
 
-  // The river that slops over a low rail is still the river, so it's left out.
-  dry = Stage { ..stage, freeboard: 99 }
+  // The river that slops over a low rail is still the river, so it's left out. Edges are drawn
+  // sharp, since two blurred ones that meet would hide the water just outside both.
+  dry = Stage { ..stage, freeboard: 99, pixel: 0.001 }
   showing = (ferry_over(rgb(1, 1, 1), dry, at) - ferry_over(black, dry, at)).g
   flame = fittings.over(black, stage, stage.to_deck(at)).r
-  if showing < 0.4 or flame > 1 { return :ferry_or_lens }
+  if showing < 0.1 or flame > 1 { return :ferry_or_lens }
   is_by_rim = lens.is_raised() and on_lens.length() < 1.05
   if showing < 0.99 or flame > 0.3 or is_by_rim or banks.covers(stage, at) {
     :unclear
@@ -129,4 +129,11 @@ test "a press never tosses where the ferry or the spyglass is drawn, and always 
       }
     }
   }
+}
+
+test "two fingers that land on the spyglass together toss nothing, though the first moves it" {
+  var world = under_way(vec2(800, 500))
+  expect not world.press(vec2(-24, 0))
+  for _ in 0..10 { world.step(none) }
+  expect not world.press(vec2(-8, 0)) and not world.press(vec2(-40, 0))
 }

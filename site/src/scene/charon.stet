@@ -18,14 +18,22 @@ const moonlight = rgb(0.42, 0.45, 0.6)
 pub fn over(below: Rgb, stage: Stage, place: Vec2) -> Rgb {
   at = place - feet
   if at.length() > reach { return below }
-  pull = sin(stage.time * 1.4) * stage.way
-  swing = shading.mix(-1.15, -0.6, stage.way) + pull * 0.3
-
-  // He sways from the ankles with each stroke.
-  body = at + vec2(at.y * (0.06 - pull * 0.05), 0)
+  body = swayed(stage, at)
   robed = face(cloaked(below, stage, body, cloak(body, stage.time)), stage, body - vec2(0, -10))
-  rowing(robed, stage, at, swing).mix(below, stage.sunk * 0.85)
+  rowing(robed, stage, at).mix(below, stage.sunk * 0.85)
 }
+
+// Whether `over` draws anything at a place.
+pub fn covers(stage: Stage, place: Vec2) -> Bool {
+  at = place - feet
+  Rowing { oar, sleeves, hands, .. } = rowing_at(stage, at)
+  min(min(cloak(swayed(stage, at), stage.time), oar), min(sleeves, hands)) < 0
+}
+
+fn pull(stage: Stage) -> F32 { sin(stage.time * 1.4) * stage.way }
+
+// He sways from the ankles with each stroke.
+fn swayed(stage: Stage, at: Vec2) -> Vec2 { at + vec2(at.y * (0.06 - pull(stage) * 0.05), 0) }
 
 // The robe flares to a ragged hem, and the hood comes to a point.
 fn cloak(at: Vec2, time: F32) -> F32 {
@@ -51,7 +59,11 @@ fn face(below: Rgb, stage: Stage, at: Vec2) -> Rgb {
     .mix(lamplight * 4, stage.inside(eyes))
 }
 
-fn rowing(below: Rgb, stage: Stage, at: Vec2, swing: F32) -> Rgb {
+// A place as it's measured along the oar, and how far it is outside each of three shapes.
+data Rowing { along: Vec2, oar: F32, sleeves: F32, hands: F32 }
+
+fn rowing_at(stage: Stage, at: Vec2) -> Rowing {
+  swing = shading.mix(-1.15, -0.6, stage.way) + pull(stage) * 0.3
   along = turned(at - grip, swing)
   oar = merged(
     stroke(along, vec2(0, -4.2), vec2(0, 13), 0.35),
@@ -63,6 +75,11 @@ fn rowing(below: Rgb, stage: Stage, at: Vec2, swing: F32) -> Rgb {
     stroke(at, vec2(1.9, -7), grip - vec2(0.4, 0.5), 0.75),
   )
   hands = min((at - grip).length(), (at - upper_grip).length()) - 0.55
+  Rowing { along, oar, sleeves, hands }
+}
+
+fn rowing(below: Rgb, stage: Stage, at: Vec2) -> Rgb {
+  Rowing { along, oar, sleeves, hands } = rowing_at(stage, at)
   cloaked(below, stage, at, sleeves)
     .mix(ash * (1.2 - oar * 0.6 + noise(along * vec2(4, 0.3)) * 0.5), stage.inside(oar))
     .mix(bone, stage.inside(hands))

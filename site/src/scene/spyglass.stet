@@ -8,12 +8,21 @@ const field: F32 = 4.4
 // It stays up for this long after the pointer lets go, so that a tap is enough to use it.
 const lingering_ticks = 30
 
-// `spot` is in the window, and `opening` goes from 0 to 1 as it's raised.
-pub type Spyglass { spot: Vec2 = Vec2.zero(), opening: F32 = 0, ticks_left: u32 = 0 }
+// How far the brass reaches to each side of the lens's edge, as a share of its radius.
+const rim: F32 = 0.04
+
+// `spot` is where it's drawn in the window, and it goes to `aim` at the next tick. `opening` goes
+// from 0 to 1 as it's raised.
+pub type Spyglass {
+  spot: Vec2 = Vec2.zero(),
+  aim: Vec2 = Vec2.zero(),
+  opening: F32 = 0,
+  ticks_left: u32 = 0,
+}
 
 pub fn Spyglass.new() -> Spyglass { Spyglass {} }
 
-pub fn Spyglass.raise(edit self, spot: Vec2) { (@spot, @ticks_left) = (spot, lingering_ticks) }
+pub fn Spyglass.raise(edit self, spot: Vec2) { (@aim, @ticks_left) = (spot, lingering_ticks) }
 
 // `held` is where the pointer is, if it's down.
 pub fn Spyglass.step(edit self, held: Vec2?) {
@@ -21,6 +30,7 @@ pub fn Spyglass.step(edit self, held: Vec2?) {
     if held is some(spot) { @raise(spot) } else { @ticks_left -= 1 }
   }
 
+  @spot = @aim
   @opening = mix(@opening, if @ticks_left > 0 { 1 } else { 0 }, 0.5)
 }
 
@@ -44,9 +54,14 @@ pub fn Spyglass.on_lens(self, stage: Stage, at: Vec2) -> Vec2 {
   (at - stage.from_window(@spot)) / (stage.span * 0.19 * max(@opening, 0.01))
 }
 
+// Whether the lens or its rim is drawn at a place in the scene.
+pub fn Spyglass.covers(self, stage: Stage, at: Vec2) -> Bool {
+  @is_raised() and @on_lens(stage, at).length() < 1 + rim
+}
+
 // Adds the brass rim, and its shadow.
 pub fn framed(scene: Rgb, on_lens: Vec2) -> Rgb {
   from_rim = abs(on_lens.length() - 1)
   brass = rgb(0.5, 0.28, 0.07) * (1.1 - from_rim * 24) * (1 - on_lens.y * 0.6)
-  (scene * smoothstep(-0.05, 0.22, from_rim)).mix(brass, smoothstep(0.04, 0.032, from_rim))
+  (scene * smoothstep(-0.05, 0.22, from_rim)).mix(brass, smoothstep(rim, 0.032, from_rim))
 }
