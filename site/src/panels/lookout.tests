@@ -1,8 +1,8 @@
 import test_tabs { BoundingBox, BrowserTab, becomes_true, css, wait }
 import ../watching
 import ../watching {
-  advice, forecasts, in_hand, item, ledger, next_wave, open_river, plan, planned, press_keys, sight,
-  stock, tab_to_and_press,
+  advice, expect_legible, forecasts, in_hand, is_within, item, ledger, next_wave, open_river, plan,
+  planned, press_keys, sight, stock, tab_to_and_press,
 }
 
 with test_tabs
@@ -135,21 +135,6 @@ test "loaves tossed off the dog's own side leave no telling, and go from the las
   // With nothing planned for the next sight, the hand stays where it is.
   plan(tab, :rain, 4)
   expect planned(tab)[3] == "wet umbrella" and in_hand(tab) == "wet umbrella"
-}
-
-fn is_within(inner: BoundingBox, outer: BoundingBox) -> Bool {
-  outer.x <= inner.x
-    and inner.x + inner.width <= outer.x + outer.width
-    and outer.y <= inner.y
-    and inner.y + inner.height <= outer.y + outer.height
-}
-
-// Each of these has to be whole in its own button, in the same order.
-fn expect_legible(tab: BrowserTab, words: Str, buttons: Str) {
-  (texts, frames) = (tab.bounding_boxes(css(words)), tab.bounding_boxes(css(buttons)))
-  expect texts.size == frames.size >= 5
-  for i, text in texts { expect is_within(text, frames[i]) and text.height >= 11 }
-  expect frames.all(frame => frame.width >= 44 and frame.height >= 24)
 }
 
 test "on a phone, either way up, the plan and the next wave are whole, and no panel covers another" {
