@@ -87,6 +87,7 @@ test "at the jetty, in a window of any shape, each sight is whole and clear of t
   (tab, ferry) = (open_river(), Ferry(265))
   tab.click("Force of habit")
   var windows: List<(Int, Int)> = [(1024, 768), (1280, 1024), (320, 568), (667, 375), (800, 390)]
+  windows.extend([(568, 320), (667, 331), (683, 330), (844, 340), (568, 455), (568, 531)])
   for width in [390, 600, 760, 1000, 1280, 1920] {
     for height in [600, 800, 1000, 1400] { windows.push((width, height)) }
   }
@@ -99,7 +100,7 @@ test "on a phone, the sights stay whole while the forecasts and the advice chang
   (tab, ferry) = (open_river(), Ferry(265))
   for keys in ["w w w", "down down 2", "w w w c"] {
     for key in keys.split(' ') { tab.press(key) }
-    for (width, height) in [(320, 568), (390, 800)] {
+    for (width, height) in [(320, 568), (390, 800), (568, 320)] {
       expect_whole_sights(tab, ferry, width, height)
     }
   }
@@ -128,7 +129,7 @@ test "at the jetty, nobody's remark covers a sight, whichever side it's on" with
   set_time_limit(80m)
   (tab, ferry) = (open_river(), Ferry(265))
   tab.click("Force of habit")
-  (width, height) = each((390, 800), (1024, 768))
+  (width, height) = each((390, 800), (1024, 768), (568, 320))
   stage = stage_in(tab, ferry, width, height)
   outlines =
     Side.all.flat_map(side => all_on(side, ferry, stage)).flat_map(thing => thing.outline())
