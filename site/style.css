@@ -168,9 +168,10 @@ canvas { position: fixed; inset: 0; width: 100%; height: 100%; touch-action: non
 
 .no-gpu { position: fixed; inset: 40% 1rem auto; text-align: center; }
 
-/* In a tall window, the panels become strips above and below the ferry. */
-@media (max-aspect-ratio: 5 / 4) {
-  html { font-size: clamp(12px, 1.5vh, 20px); }
+/* In a tall window, the panels become strips above and below the ferry. In a small square one,
+   those would leave no room for the sights, so the panels stay at the sides if they fit. */
+@media (max-aspect-ratio: 5 / 4) and (min-height: 531px), (max-aspect-ratio: 5 / 4) and (max-width: 567px) {
+  html { font-size: clamp(12px, min(1.5vh, 3.3vw), 20px); }
 
   .panels {
     grid-template:
@@ -199,11 +200,11 @@ canvas { position: fixed; inset: 0; width: 100%; height: 100%; touch-action: non
   .lookout button { grid-template: "number icon ." auto "rush rush rush" auto "plan plan plan" minmax(2.4rem, auto) / 1fr auto 1fr; padding: 0.15rem 0.1rem; text-align: center; }
   .lookout b { position: absolute; clip-path: inset(50%); }
   .plan { display: grid; justify-content: center; align-self: start; font-size: min(0.98rem, 3.2vw); }
-}
 
-/* On a phone, a long forecast takes two lines. */
-@media (max-aspect-ratio: 5 / 4) and (max-width: 600px) {
-  .lookout button { grid-template-rows: auto auto minmax(3.6rem, auto); }
+  /* On a phone, a long forecast takes two lines. */
+  @media (max-width: 600px) {
+    .lookout button { grid-template-rows: auto auto minmax(3.6rem, auto); }
+  }
 }
 
 /* The narrowest has only just room for the box's two columns. */
@@ -213,7 +214,7 @@ canvas { position: fixed; inset: 0; width: 100%; height: 100%; touch-action: non
 }
 
 /* A phone on its side has no height to spare. */
-@media (min-aspect-ratio: 5 / 4) and (max-height: 620px) {
+@media (min-aspect-ratio: 5 / 4) and (max-height: 620px), (min-width: 568px) and (max-height: 530px) {
   .panels { gap: 0.3rem; padding: 0.3rem; }
   .panel { padding: 0.35rem 0.6rem; }
   .ledger h1 { margin: 0; font-size: 1.1rem; }
@@ -224,7 +225,38 @@ canvas { position: fixed; inset: 0; width: 100%; height: 100%; touch-action: non
 }
 
 /* There the sights' names make way for the plan, though a screen reader still has them. */
-@media (min-aspect-ratio: 5 / 4) and (max-height: 460px) {
+@media (min-aspect-ratio: 5 / 4) and (max-height: 460px), (min-width: 568px) and (max-height: 460px) {
   .lookout button { grid-template: "icon rush number" auto "icon plan plan" minmax(1.2rem, auto) / auto 1fr auto; column-gap: 0.3rem; padding-inline: 0.2rem; }
   .lookout b { position: absolute; clip-path: inset(50%); }
+}
+
+/* Lower still, the lookout and the helm need a whole side to themselves. They share one cell, so
+   that the helm stays at the foot of the window however much it has to say. */
+@media (min-aspect-ratio: 5 / 4) and (max-height: 400px) {
+  .panels {
+    grid-template:
+      "lookout gap ledger" auto
+      "lookout gap trim" auto
+      "lookout gap box" minmax(0, 1fr)
+      "lookout gap menu" auto / 17.5rem 1fr 17.5rem;
+    line-height: 1.15;
+  }
+
+  .panel { padding-block: 0.25rem; }
+  .panel h2 { margin-bottom: 0.2rem; }
+  .helm { grid-area: lookout; gap: 0.25rem; }
+  .helm p { font-size: 1rem; }
+  .helm button { height: auto; min-height: 2.5rem; padding-block: 0; }
+  .trim { display: flex; align-items: baseline; justify-content: space-between; }
+  .box .item { padding-block: 0.15rem; }
+}
+
+@media (min-aspect-ratio: 5 / 4) and (max-height: 360px) {
+  .box .hint { display: none; }
+}
+
+/* The ferry is so small at the jetty that a remark above its stern could reach the first sight. */
+@media (min-width: 568px) and (max-width: 660px) and (max-height: 620px), (max-height: 360px) {
+  main:has(.orders) .bubble { translate: calc(-1 * var(--tail)) 0.9rem; }
+  main:has(.orders) .bubble::after { top: auto; bottom: 100%; }
 }
