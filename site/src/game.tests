@@ -1,4 +1,5 @@
-import test_tabs { becomes_true, wait }
+import test_tabs { BrowserTab, becomes_true, css, wait }
+import ./night { JoinedLate }
 import ./watching
 import ./watching {
   Framing, advice, click_at, heading, item, ledger, look, open_river, open_wide, planned,
@@ -141,4 +142,54 @@ test "a slow click on the river doesn't bring the spyglass there, so the next on
   }
 
   expect tab.is_visible("warm loaf ×1")
+}
+
+// ## Habit's countdown
+
+fn countdown(tab: BrowserTab) -> Text { tab.texts(css(".helm small")).join("") }
+
+test "habit that's switched on late at the jetty counts from 18, and takes its extras three seconds in" {
+  set_time_limit(80m)
+  tab = open_river()
+  press_keys(tab, "c")
+  tab.click("Force of habit")
+  wait_for(tab, "Nothing ahead now but the far bank.")
+  tab.click("Force of habit")
+  wait_for(tab, "The box holds enough")
+  wait(20s)
+  tab.click("Force of habit")
+  expect countdown(tab) == "Casting off by habit in 18 s"
+
+  wait(2s)
+  tab.click("Force of habit")
+  wait(2s)
+  expect advice(tab).starts_with("The box holds enough") and ledger(tab)[1] == "30,000"
+  expect watching.forecasts(tab)
+    == ["58 cm, safe", "33 cm, safe", "33 cm, safe", "33 cm, safe", "33 cm, safe"]
+
+  tab.click("Force of habit")
+  expect countdown(tab) == "Casting off by habit in 18 s"
+  wait(2800ms)
+  expect advice(tab).starts_with("The box holds enough")
+  wait(600ms)
+  expect advice(tab).starts_with("10,000 extras.")
+  wait(14400ms)
+  expect countdown(tab) == "Casting off by habit in 1 s"
+  wait(600ms)
+  expect advice(tab).starts_with("A paddling dog") and ledger(tab)[1] == "40,000"
+}
+
+test "habit that's switched on late at dawn leaves the verdict up for 25 seconds"
+    with Night = JoinedLate { across: 179_999 } {
+  set_time_limit(80m)
+  tab = open_river()
+  press_keys(tab, "c")
+  wait_for(tab, "Everyone is across")
+  wait(26s)
+  tab.click("Force of habit")
+  expect countdown(tab) == "Another night falls in 25 s"
+  wait(24800ms)
+  expect advice(tab).starts_with("Everyone is across")
+  wait(600ms)
+  expect ledger(tab) == ["150,000", "30,000", "0", "0"]
 }
