@@ -193,3 +193,36 @@ test "habit that's switched on late at dawn leaves the verdict up for 25 seconds
   wait(600ms)
   expect ledger(tab) == ["150,000", "30,000", "0", "0"]
 }
+
+// Watches habit until it has acted, and returns each figure that it showed.
+fn watch_countdown(tab: BrowserTab, words: Str) -> List<Int> {
+  var shown = List<Int>()
+  while countdown(tab).strip_prefix(words) is some(rest) {
+    seconds = rest.cut(' ').0.to_int() else panic("the countdown has a number")
+    if seconds > 0 and shown.last() != seconds { shown.push(seconds) }
+    wait(400ms)
+  }
+
+  shown
+}
+
+// Habit is on at first, and its switch is pressed after each of these waits, the last time to on.
+test "however it's been switched, habit shows its whole countdown, at the jetty and at dawn"
+    with Night = JoinedLate { across: 179_999 } {
+  set_time_limit(80m)
+  waits: List<Duration> = each([0s, 30s], [17s, 0s], [4s, 1s, 9s, 600ms])
+  tab = open_river()
+  for (begins, words, seconds) in [
+    ("That's the last of the queue", "Casting off by habit in ", 18),
+    ("Everyone is across", "Another night falls in ", 25),
+  ] {
+    wait_for(tab, begins)
+    for delay in waits {
+      wait(delay)
+      tab.click("Force of habit")
+    }
+
+    expect watch_countdown(tab, words) == List.filled_by(seconds, gone => seconds - gone)
+    expect not advice(tab).starts_with(begins)
+  }
+}
