@@ -10,7 +10,7 @@ import ./rules/course { Sight }
 import ./rules/crowd { ticks_per_second }
 import ./rules/deck { Side }
 import ./rules/ferry { Ferry, asks_nothing_new, wave }
-import ./rules/habit
+import ./rules/habit { Habit }
 import ./rules/longings { Longing }
 import ./world { World }
 
@@ -34,7 +34,7 @@ pub var is_paused = false
 pub var in_hand = Longing.bread
 
 // The ferry runs itself until an order is carried out.
-pub var is_habit = true
+pub var at_oar: Habit? = Habit()
 var held: Vec2? = none
 var covered = Vec2.zero()
 var orders: List<Order> = []
@@ -68,7 +68,9 @@ pub fn take_in_hand(longing: Longing) {
 
 pub fn set_paused(is_on: Bool) { @is_paused = is_on }
 
-pub fn set_habit(is_on: Bool) { @is_habit = is_on }
+pub fn set_habit(is_on: Bool) {
+  @at_oar = if is_on { some(Habit()) } else { none }
+}
 
 // Keeps track of how much of the window the panels take, from the gap that they leave.
 pub fn watch_gap(gap: HTMLElement) {
@@ -128,7 +130,7 @@ fn carry_out(edit world: World, given: Order) {
 
   before = coming_up(world.ferry)
   if not obey(edit world, given) { return }
-  @is_habit = false
+  @at_oar = none
 
   // A press that tosses doesn't drag the spyglass over the river, where it would take the next.
   if given is :touch(_) { let_go() }
@@ -141,7 +143,7 @@ fn move_on(edit world: World) {
   claim if (old world.ferry).agrees_with(old @in_hand) { world.ferry.agrees_with(@in_hand) }
 
   before = coming_up(world.ferry)
-  if @is_habit { follow_habit(edit world) }
+  follow_habit(edit world)
   world.step(@held)
   if coming_up(world.ferry) != before { reach_for_next(world.ferry) }
 }
@@ -186,8 +188,9 @@ fn follow_habit(edit world: World) {
     coming_up(world.ferry) == coming_up(old world.ferry)
   }
 
-  habit.act(edit world.ferry)
-  if world.ferry.phase == :dawn and habit.seconds_left(world.ferry) == 0 { world = another_night() }
+  var acting = @at_oar else return
+  if acting.act(edit world.ferry) { world = another_night() }
+  @at_oar = acting
 }
 
 fn another_night() -> World { World(u32(Random.below(1_000_000))) }

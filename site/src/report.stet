@@ -2,7 +2,6 @@
 import ./rules/course { Sight, is_in_range, notice_range }
 import ./rules/ferry { Ferry, Phase }
 import ./rules/forecast { Forecast, Verdict, forecasts, worst }
-import ./rules/habit
 import ./rules/longings { Longing }
 
 // `crowds`, `next_wave` and `stock` have an entry for each longing.
@@ -18,7 +17,6 @@ pub data Report {
   room: Int,
   spilled: Int,
   soakings: Int,
-  seconds_left: Int,
   lean: Int,
   freeboard: Int,
   percent_flooded: Int,
@@ -54,7 +52,6 @@ pub fn Report.of(ferry: Ferry) -> Report {
     room: ferry.room(),
     spilled: ferry.spilled,
     soakings: ferry.soakings,
-    seconds_left: habit.seconds_left(ferry),
     lean: ferry.lean(),
     freeboard: ferry.freeboard(),
     percent_flooded: ferry.percent_flooded(),

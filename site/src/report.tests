@@ -1,4 +1,5 @@
 import ./rules/deck { metre }
+import ./rules/habit
 
 // Each crossing has so many extras, answers so many sights, and ends so many metres out. The first
 // five end in a swamping: at a sight, between two, as one comes in range, midway, and after the

@@ -1,7 +1,8 @@
 // Says what's going on and what to do about it, and has the buttons for loading and casting off.
 import ../game
 import ../report { Report }
-import ../rules/ferry { wave }
+import ../rules/ferry { Phase, wave }
+import ../rules/habit { Habit }
 import ./words
 
 pub view Helm(report: Report) {
@@ -10,7 +11,7 @@ pub view Helm(report: Report) {
     if report.spilled > 0 {
       <small>"{report.spilled.with_commas()} overboard on this crossing"</small>
     }
-    if game.is_habit { <small>{describe_habit(report)}</small> }
+    if game.at_oar is some(at_oar) { <small>{describe_habit(at_oar, report.phase)}</small> }
     if report.phase is :ready | :last_call {
       <div class="orders">
         <button disabled={report.room == 0} on.click={game.order(:wave_aboard)}>
@@ -75,10 +76,10 @@ fn advice_under_way(report: Report) -> Text {
   "{warning}! Toss the {words.item_name(item)} off the {sight.side.opposite().name}."
 }
 
-fn describe_habit(report: Report) -> Text {
-  match report.phase {
-    :ready => "Casting off by habit in {report.seconds_left} s"
-    :dawn => "Another night falls in {report.seconds_left} s"
+fn describe_habit(at_oar: Habit, phase: Phase) -> Text {
+  match phase {
+    :ready => "Casting off by habit in {at_oar.seconds_left(phase)} s"
+    :dawn => "Another night falls in {at_oar.seconds_left(phase)} s"
     else => "Habit has the oar. Toss something, or switch it off, to take over."
   }
 }

@@ -7,7 +7,7 @@ pub view Menu() {
       <input
         type="checkbox"
         role="switch"
-        checked={game.is_habit}
+        checked={game.at_oar is not none}
         on.change={game.set_habit(checked)}
       />
       "Force of habit"

@@ -40,9 +40,8 @@ table leads_to(from: Phase, to: Phase) -> Bool {
 pub data Item { longing: Longing, x: Int, splash: Int, distance: Int, tossed_at: Int }
 
 // `invited` counts the booked load and the extras, whether or not they've come aboard yet.
-// `farthest` and `spilled` are for this crossing, and `soakings` for the whole night. `ticks_idle`
-// is how long the ferry has been waiting for Charon. `choices` has an item for each sight, which
-// only counts while that sight is open.
+// `farthest` and `spilled` are for this crossing, and `soakings` for the whole night. `choices` has
+// an item for each sight, which only counts while that sight is open.
 pub type Ferry {
   pub readonly census: Census,
   pub readonly phase: Phase = :boarding,
@@ -58,7 +57,6 @@ pub type Ferry {
   pub readonly spilled: Size = 0,
   pub readonly soakings: Size = 0,
   pub readonly ticks: Int = 0,
-  pub readonly ticks_idle: Int = 0,
   choices: List<Longing?> = [],
   rng: Rng,
 }
@@ -488,7 +486,6 @@ pub fn Ferry.step(edit self) {
   }
 
   @ticks += 1
-  @ticks_idle = if @phase is :ready | :dawn { @ticks_idle + 1 } else { 0 }
   crowd.step(edit @census, Surroundings {
     ticks: @ticks,
     lures: @lures(),

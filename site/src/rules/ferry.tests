@@ -314,9 +314,9 @@ test "the next wave is exactly those who board, and the crowds count them from w
 fn Ferry.follow_plan(edit self) -> Int {
   @cast_off()
   @run_while(:last_call)
-  var clearance = @freeboard()
+  var clearance = @freeboard(), at_oar = habit.Habit()
   while @phase == :sailing {
-    habit.act(edit self)
+    _ = at_oar.act(edit self)
     @step()
     clearance = min(clearance, @freeboard() - @lean().abs())
   }

@@ -1,7 +1,7 @@
 // What Charon does when nobody tells him otherwise. He has been at this for a very long time.
 import ./crowd { ticks_per_second }
 import ./deck { Side }
-import ./ferry { Ferry, is_as_packed, is_tossed_for, keeps_plan, sailing_speed }
+import ./ferry { Ferry, Phase, is_as_packed, is_tossed_for, keeps_plan, sailing_speed }
 
 // He tosses on the last tick before a sight draws level with the bow.
 const usual_lead = deck.half_length + sailing_speed
@@ -9,8 +9,30 @@ const usual_lead = deck.half_length + sailing_speed
 const seconds_at_jetty = 18
 const seconds_at_dawn = 25
 
-// Call this before each tick.
-pub fn act(edit ferry: Ferry) {
+// Habit, from when it's switched on until it's switched off. `ticks_waited` is how much of its
+// countdown has gone by, so time that passes while it's off can't count.
+pub type Habit { pub readonly ticks_waited: Size }
+
+pub fn Habit.new() -> Habit {
+  claim result.ticks_waited == 0
+
+  Habit { ticks_waited: 0 }
+}
+
+// Call this before each tick. Returns true when it's time to begin another night.
+pub fn Habit.act(edit self, edit ferry: Ferry) -> Bool {
+  // He counts a tick at a time, and begins again for each wait.
+  spec waited = old @ticks_waited
+  claim @ticks_waited == if ferry.phase is :ready | :dawn and not result { waited + 1 } else { 0 }
+
+  // He waits out the whole countdown, and changes nothing in its first three seconds.
+  claim result == (old ferry.phase == :dawn and waited >= 25 * ticks_per_second)
+  claim (ferry.phase != old ferry.phase)
+    == (old ferry.phase == :ready and waited >= 18 * ticks_per_second)
+  claim if old ferry.phase != :sailing and waited < 3 * ticks_per_second {
+    identical(ferry, old ferry)
+  }
+
   claim if old ferry.phase == :sailing {
     tosses_when_due(old ferry, ferry, deck.half_length + sailing_speed)
   }
@@ -33,21 +55,26 @@ pub fn act(edit ferry: Ferry) {
   claim if old ferry.phase == :last_call { identical(ferry, old ferry) }
 
   if ferry.phase == :sailing { answer_sight(edit ferry) }
-  if ferry.phase != :ready { return }
+  seconds = @seconds_left(ferry.phase)
+  if ferry.phase == :ready { prepare_to_leave(edit ferry, seconds) }
 
-  // He starts the night with only the booked load, and grows bolder with each crossing.
+  is_night_over = ferry.phase == :dawn and seconds == 0
+  is_waiting = ferry.phase is :ready | :dawn and not is_night_over
+  @ticks_waited = if is_waiting { @ticks_waited + 1 } else { 0 }
+  is_night_over
+}
+
+// He starts the night with only the booked load, and grows bolder with each crossing.
+fn prepare_to_leave(edit ferry: Ferry, seconds_left: Int) {
   wanted = ferry.booked + (ferry.crossing - 1) * 10_000
-  if seconds_left(ferry) < 16 and wanted > ferry.invited {
-    ferry.wave_aboard(wanted - ferry.invited)
-  }
-
-  if seconds_left(ferry) == 0 { ferry.cast_off() }
+  if seconds_left < 16 and wanted > ferry.invited { ferry.wave_aboard(wanted - ferry.invited) }
+  if seconds_left == 0 { ferry.cast_off() }
 }
 
 // How long it is until he casts off, or begins another night.
-pub fn seconds_left(ferry: Ferry) -> Int {
-  patience = if ferry.phase == :dawn { seconds_at_dawn } else { seconds_at_jetty }
-  max(patience - ferry.ticks_idle / ticks_per_second, 0)
+pub fn Habit.seconds_left(self, phase: Phase) -> Int {
+  patience = if phase == :dawn { seconds_at_dawn } else { seconds_at_jetty }
+  max(patience - @ticks_waited / ticks_per_second, 0)
 }
 
 // Tosses what's planned for the next sight off the far side, once it's within `lead`.

@@ -3,10 +3,10 @@ import ./longings { population }
 
 test "left to habit, Charon has every shade across by dawn, though some of them get wet" {
   set_time_limit(20m)
-  var ferry = Ferry(265), extras = List<Int>()
+  var ferry = Ferry(265), habit = Habit(), extras = List<Int>()
   while ferry.phase != :dawn {
     was_ready = ferry.phase == :ready
-    act(edit ferry)
+    _ = habit.act(edit ferry)
     if was_ready and ferry.phase == :sailing {
       extras.push(ferry.census.aboard.size - ferry.booked)
     }
@@ -19,20 +19,22 @@ test "left to habit, Charon has every shade across by dawn, though some of them 
   expect ferry.census.delivered.sorted() == List.filled_by(population, ticket => u32(ticket))
 }
 
-test "habit that takes over late waits for the extras it waves on, but adds none to Charon's" {
+test "habit at the end of its count waits for the extras it waves on, but adds none to Charon's" {
   set_time_limit(5m)
-  var ferry = Ferry(265)
+  var ferry = Ferry(265), habit = Habit()
   ferry.cast_off()
-  while ferry.phase != :ready or seconds_left(ferry) > 0 {
+  while ferry.phase != :ready {
     answer_sight(edit ferry)
     ferry.step()
   }
 
+  // He has only just time left to wave them on.
+  habit.ticks_waited = seconds_at_jetty * ticks_per_second
   (has_cast_off, load) = each((false, 40_000), (true, 35_000))
   ferry.wave_aboard(5000)
   if has_cast_off { ferry.cast_off() }
   while ferry.phase != :sailing {
-    act(edit ferry)
+    _ = habit.act(edit ferry)
     ferry.step()
   }
 
@@ -43,17 +45,17 @@ test "habit that takes over late waits for the extras it waves on, but adds none
 test "after a slip, habit tosses the loaf at its usual time, or at once if that has passed" {
   set_time_limit(2m)
   (taken_over_at, tossed_at) = each((0, 35_600), (60 * metre, 60 * metre))
-  var ferry = Ferry(265)
+  var ferry = Ferry(265), habit = Habit()
   ferry.cast_off()
   expect ferry.toss_off(:rain, :left)
   while ferry.distance < tossed_at {
-    if ferry.distance >= taken_over_at { act(edit ferry) }
+    if ferry.distance >= taken_over_at { _ = habit.act(edit ferry) }
     ferry.step()
   }
 
   expect ferry.tossed.size == 1
   for _ in 0..3 {
-    act(edit ferry)
+    _ = habit.act(edit ferry)
     expect ferry.tossed[1..].map(item => (item.longing, Side.of(item.x))) == [(:bread, :right)]
     ferry.step()
   }
@@ -61,10 +63,10 @@ test "after a slip, habit tosses the loaf at its usual time, or at once if that 
 
 test "habit has answered each sight by the time it's level with the bow, and no more than a tick sooner" {
   set_time_limit(2m)
-  var ferry = Ferry(265)
+  var ferry = Ferry(265), habit = Habit()
   ferry.cast_off()
   while ferry.phase == :sailing {
-    act(edit ferry)
+    _ = habit.act(edit ferry)
     ferry.step()
     for sight in ferry.sights {
       expect ferry.has_answered(sight) == (sight.distance - ferry.distance <= 44 * metre)
@@ -74,7 +76,7 @@ test "habit has answered each sight by the time it's level with the bow, and no 
 
 test "habit tosses what's planned, and nothing for a sight that has lost its item" {
   set_time_limit(2m)
-  var ferry = Ferry(265)
+  var ferry = Ferry(265), habit = Habit()
   expect ferry.change_plan(0, :rain)
   ferry.cast_off()
   expect ferry.toss_off(:music, :right)
@@ -82,7 +84,7 @@ test "habit tosses what's planned, and nothing for a sight that has lost its ite
   // That answered the dog and freed the umbrella, but the basket's fiddle is gone.
   expect ferry.change_plan(1, :rain)
   while ferry.phase == :sailing {
-    act(edit ferry)
+    _ = habit.act(edit ferry)
     ferry.step()
   }
 
