@@ -1,5 +1,6 @@
-import test_tabs { wait }
-import ../watching { advice, click_at, forecasts, open_wide, press_keys }
+import test_tabs { BrowserTab, css, wait }
+import ../watching
+import ../watching { advice, click_at, forecasts, open_river, open_wide, press_keys, tap_at }
 
 with test_tabs
 
@@ -28,4 +29,68 @@ test "a double click on Back to work tosses nothing, but a later click or a key 
   tab.click("Back to work")
   press_keys(tab, "right")
   expect tab.is_visible("warm loaf ×1")
+}
+
+fn press_on(tab: BrowserTab, target: Str, by_touch: Bool) {
+  box = tab.bounding_box(target)
+  (across, down) = (box.x + box.width / 2, box.y + box.height / 2)
+  if by_touch { tap_at(tab, across, down) } else { click_at(tab, across, down) }
+}
+
+// All that a press on the panels could change.
+fn settings(tab: BrowserTab) -> (Text, Text, Bool, Bool) {
+  is_habit = tab.is_checked("Force of habit")
+  (advice(tab), watching.in_hand(tab), is_habit, tab.is_visible("Standing orders"))
+}
+
+test "however a press closes Help, no control takes another for half a second, and then it does" {
+  set_time_limit(80m)
+  by_touch = each(false, true)
+  tab = open_river(by_touch: by_touch)
+
+  // With no button, the mouse is pressed outside Help, over the habit switch.
+  for closer in ["Back to work", "", "Start a new night"] {
+    tab.hover(css(".menu input"))
+    tab.press("?")
+    if closer.is_empty() {
+      tab.pointer_down()
+      tab.pointer_up()
+    } else if by_touch {
+      tab.tap(closer)
+    } else {
+      tab.click(closer)
+    }
+
+    wait(200ms)
+    before = settings(tab)
+    expect not tab.is_visible("Standing orders")
+    for target in [
+      css(".menu input"), "Cast off", watching.item(:music), watching.item(:rain), "Help",
+    ] {
+      press_on(tab, target, by_touch)
+    }
+
+    wait(400ms)
+    expect settings(tab) == before
+    press_on(tab, css(".menu input"), by_touch)
+    expect tab.is_checked("Force of habit") != before.2
+  }
+}
+
+test "a click works at once after a key closes Help, and a key works a button at once after a click does" {
+  set_time_limit(80m)
+  tab = open_river()
+  for key in ["escape", "enter"] {
+    tab.click("Help")
+    tab.press(key)
+    was_habit = tab.is_checked("Force of habit")
+    tab.click("Force of habit")
+    expect tab.is_checked("Force of habit") != was_habit
+  }
+
+  tab.click("Help")
+  tab.click("Back to work")
+  tab.press_in("Wave 5,000 more aboard", "enter")
+  wait(200ms)
+  expect advice(tab).starts_with("5,000 extras.")
 }
