@@ -12,11 +12,12 @@ import ./panels/ledger { Ledger }
 import ./panels/lookout { Lookout }
 import ./panels/menu { Menu }
 import ./panels/trim { Trim }
+import ./stray_clicks
 
 with Night = FromDusk {}
 
 view Page() {
-  <main class="dark" on.keydown={keyboard.hear(event)}>
+  <main class="dark" on.keydown={keyboard.hear(event)} on.mount={stray_clicks.watch(element)}>
     <canvas
       role="img"
       aria-label="Charon's ferry from above, packed with shades that glow in six colours."

@@ -3,9 +3,10 @@ import widgets/dialog { Dialog }
 import widgets/shortcuts
 import ../game
 import ../keyboard
+import ../stray_clicks
 
 pub view Help() {
-  <Dialog class="help" aria-label="Standing orders" on.close={game.set_paused(false)}>
+  <Dialog class="help" aria-label="Standing orders" on.close={close()}>
     <h2>"Standing orders"</h2>
     <p>"You are Charon. Get the whole queue over the Styx in as few crossings as you dare."</p>
     <p>
@@ -42,15 +43,20 @@ pub view Help() {
     <p>"Press and hold on the crowd to see their faces."</p>
     <div class="wide-only"><shortcuts.Sheet commands={keyboard.commands}/></div>
     <div class="row">
-      <button class="primary" on.click={game.set_paused(false)}>"Back to work"</button>
+      <button class="primary" on.click={close()}>"Back to work"</button>
       <button
         on.click={
           game.order(:new_night)
-          game.set_paused(false)
+          close()
         }
       >
         "Start a new night"
       </button>
     </div>
   </Dialog>
+}
+
+fn close() {
+  game.set_paused(false)
+  stray_clicks.ignore_for_a_moment()
 }
