@@ -47,7 +47,7 @@ fn pick_speaker(ferry: Ferry, stage: Stage, edit rng: Rng) -> Speaker? {
   if ferry.census.wading.last() is some(wader) and wader.ticks_wet < ticks_per_second {
     surfaced = shades.wader(stage, Wader { ..wader, ticks_wet: ticks_per_second })
     Speaker { shade: wader.shade, at: surfaced.at + vec2(0, 14), mood: :soaked }
-  } else if ferry.phase is :ready | :last_call and rng.chance(0.4) {
+  } else if ferry.phase.is_at_jetty() and rng.chance(0.4) {
     index = rng.below(2500)
     shade = try ferry.census.queuing.get(index)
     Speaker { shade, at: shades.queuer(stage, shade, F32(index)).at, mood: :queuing }
@@ -62,7 +62,7 @@ fn pick_speaker(ferry: Ferry, stage: Stage, edit rng: Rng) -> Speaker? {
 
 // At the jetty, a bubble from anywhere but the stern could cover one of the sights.
 fn pick_passenger(ferry: Ferry, edit rng: Rng) -> Passenger? {
-  if ferry.phase is not :ready | :last_call { return rng.choice(ferry.census.aboard) }
+  if not ferry.phase.is_at_jetty() { return rng.choice(ferry.census.aboard) }
   rng.choice(ferry.census.aboard.filter(passenger => passenger.stance.y > 20 * metre))
 }
 

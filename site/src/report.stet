@@ -1,8 +1,9 @@
 // The few figures that the panels show, copied out of the ferry after each tick.
 import ./rules/course { Sight, is_in_range, notice_range }
-import ./rules/ferry { Ferry, Phase }
+import ./rules/ferry { Ferry }
 import ./rules/forecast { Forecast, Verdict, forecasts, worst }
 import ./rules/longings { Longing }
+import ./rules/phase { Phase }
 
 // `crowds`, `next_wave` and `stock` have an entry for each longing.
 pub data Report {
@@ -76,7 +77,7 @@ fn sighting_of(ferry: Ferry, sight: Sight, forecast: Forecast?) -> Sighting {
 }
 
 fn progress_of(ferry: Ferry, sight: Sight) -> Progress {
-  if ferry.phase is :ready | :last_call { return :ahead }
+  if ferry.phase.is_at_jetty() { return :ahead }
   if ferry.phase != :sailing {
     return if sight.distance - ferry.farthest > notice_range { :unreached } else { :passed }
   }

@@ -1,8 +1,9 @@
 // Says what's going on and what to do about it, and has the buttons for loading and casting off.
 import ../game
 import ../report { Report }
-import ../rules/ferry { Phase, wave }
+import ../rules/ferry { wave }
 import ../rules/habit { Habit }
+import ../rules/phase { Phase }
 import ./words
 
 pub view Helm(report: Report) {
@@ -12,7 +13,7 @@ pub view Helm(report: Report) {
       <small>"{report.spilled.with_commas()} overboard on this crossing"</small>
     }
     if game.at_oar is some(at_oar) { <small>{describe_habit(at_oar, report.phase)}</small> }
-    if report.phase is :ready | :last_call {
+    if report.phase.is_at_jetty() {
       <div class="orders">
         <button disabled={report.room == 0} on.click={game.order(:wave_aboard)}>
           if report.room == 0 {

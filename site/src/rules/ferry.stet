@@ -7,6 +7,7 @@ import ./deck { Side, in_metres, metre }
 import ./hull { booked_load, full_load }
 import ./longings { Longing, population }
 import ./lost_property { LostProperty, is_packed_fairly }
+import ./phase { Phase, leads_to }
 import ./plan { counts_on, is_covered, is_last_with }
 
 // These are all for one tick.
@@ -20,20 +21,6 @@ pub const wave = 5000
 // A toss always clears the rail, and never goes out of sight.
 const nearest_throw = 38 * metre
 const farthest_throw = 52 * metre
-
-// While it's `ready`, the booked load is aboard and extras can be waved on. At `last_call`, Charon
-// has given the order to cast off, and some of them have yet to board.
-pub type Phase = boarding | ready | last_call | sailing | landing | swamped | returning | dawn
-
-table leads_to(from: Phase, to: Phase) -> Bool {
-  :boarding            | :ready                 => true
-  :ready               | :last_call or :sailing => true
-  :last_call           | :sailing               => true
-  :sailing             | :landing or :swamped   => true
-  :landing or :swamped | :returning             => true
-  :returning           | :boarding or :dawn     => true
-  _                    | _                      => false
-}
 
 // A piece of lost property that has been tossed in the river. Wherever it splashes, the current
 // brings it level with the next sight, so that the two drift out of view together.
@@ -90,18 +77,18 @@ pub type Ferry {
   }
   // The booked load is thirty thousand, or else everyone who has yet to cross, and the ferry never
   // sails without them.
-  claim if @phase is :ready | :last_call | :sailing {
+  claim if @phase.has_plan() {
     @booked == min(booked_load, population - @census.delivered.size)
       and @booked <= @census.aboard.size + @spilled
   }
   // Every extra who has been waved on is either aboard or in the queue.
-  claim if @phase is :ready | :last_call { @invited <= @census.aboard.size + @census.queuing.size }
+  claim if @phase.is_at_jetty() { @invited <= @census.aboard.size + @census.queuing.size }
   // The ferry sails with all of them and nobody else, and only waits while one is missing.
   claim if @phase == :sailing { @census.aboard.size + @spilled == @invited }
   claim if @phase == :last_call { @census.aboard.size < @invited }
   // Whenever the ferry could cast off, the box has an item for each sight that balances it for the
   // booked load.
-  claim if @phase is :ready | :last_call {
+  claim if @phase.is_at_jetty() {
     @booked <= @census.aboard.size and @box.answers(@sights) and every sight in @sights {
       balances(@census.aboard[..@booked], sight.longing, sight.remedy)
     }
@@ -118,7 +105,7 @@ pub type Ferry {
   }
   // No two of the ferry's sights are ever in range together.
   claim course.is_well_spaced(@sights)
-  claim if @phase is :ready | :last_call | :sailing { @sights.size >= 2 }
+  claim if @phase.has_plan() { @sights.size >= 2 }
   // Whoever tosses only what was packed still has an item for each sight that has had none.
   claim if @phase == :sailing and is_as_packed(@tossed, @sights) {
     @box.answers(untried(@sights, @tossed))
@@ -134,7 +121,7 @@ pub type Ferry {
   }
   // The plan never counts on more of an item than the box holds.
   claim @choices.size == @sights.size
-  claim if @phase is :ready | :last_call | :sailing {
+  claim if @phase.has_plan() {
     is_covered(still_open(@choices, @sights, @tossed, @distance), @box)
   }
 
@@ -215,14 +202,14 @@ pub fn Ferry.has_slipped(self, sight: Sight) -> Bool {
 
 // How many of those at the head of the queue have been waved on.
 fn Ferry.yet_to_board(self) -> Size {
-  if @phase is :ready | :last_call { @invited - @census.aboard.size } else { 0 }
+  if @phase.is_at_jetty() { @invited - @census.aboard.size } else { 0 }
 }
 
 // The size of each longing's crowd. At the jetty, that includes the extras who have yet to board.
 pub fn Ferry.crowds(self) -> List<Size> {
   claim result.size == Longing.all.size
   claim every longing: Longing { result[Int(longing)] == @crowd(longing) }
-  claim result.sum() == (if @phase is :ready | :last_call { @invited } else { @census.aboard.size })
+  claim result.sum() == (if @phase.is_at_jetty() { @invited } else { @census.aboard.size })
 
   (aboard, coming) = (headcounts(@census.aboard), @census.queuing[..@yet_to_board()])
   proof census.all_are_counted(@census.aboard, coming)
@@ -241,11 +228,11 @@ pub fn Ferry.next_wave(self) -> List<Size> {
 
 // A sight is open until it's answered or gone, or the crossing ends.
 pub fn Ferry.is_open(self, sight: Sight) -> Bool {
-  claim if @phase is :ready | :last_call and @sights.has(sight) { result }
-  claim if @phase is not :ready | :last_call | :sailing { not result }
+  claim if @phase.is_at_jetty() and @sights.has(sight) { result }
+  claim if not @phase.has_plan() { not result }
   claim if @phase == :sailing { result != is_closed(sight, @tossed, @distance) }
 
-  @phase is :ready | :last_call | :sailing
+  @phase.has_plan()
     and sight.distance + course.notice_range >= @distance
     and not @has_answered(sight)
 }
@@ -257,9 +244,7 @@ pub fn Ferry.plan(self) -> List<Longing?> {
     result[turn] == if @is_open(sight) { @choices[turn] } else { none }
   }
 
-  claim if @phase is :ready | :last_call | :sailing {
-    result == still_open(@choices, @sights, @tossed, @distance)
-  }
+  claim if @phase.has_plan() { result == still_open(@choices, @sights, @tossed, @distance) }
 
   claim is_covered(result, @box)
 
@@ -426,7 +411,7 @@ pub fn Ferry.step(edit self) {
   }
 
   claim if old @phase is :last_call | :sailing { @invited == old @invited }
-  claim if old @phase is :ready | :last_call {
+  claim if old @phase.is_at_jetty() {
     @census.aboard.size == min(old @census.aboard.size + gangway_flow, @invited)
   }
 
@@ -466,7 +451,7 @@ pub fn Ferry.step(edit self) {
   claim if old @phase is not :boarding | :returning { @choices == old @choices }
 
   // Those who board are those who were counted.
-  claim if old @phase is :ready | :last_call {
+  claim if old @phase.is_at_jetty() {
     every longing: Longing { @crowd(longing) == (old self).crowd(longing) }
   }
 
@@ -496,7 +481,7 @@ pub fn Ferry.step(edit self) {
   haste = if @phase is :returning | :boarding | :ready | :last_call { 6 } else { 1 }
   @census.wade(wader => u16((100 + Int(wader.shade % 97) * 2) * haste))
 
-  prove if @phase is :ready | :last_call {
+  prove if @phase.is_at_jetty() {
     every longing: Longing { @crowd(longing) == (old self).crowd(longing) }
   }
 

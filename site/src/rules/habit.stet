@@ -1,7 +1,8 @@
 // What Charon does when nobody tells him otherwise. He has been at this for a very long time.
 import ./crowd { ticks_per_second }
 import ./deck { Side }
-import ./ferry { Ferry, Phase, is_as_packed, is_tossed_for, keeps_plan, sailing_speed }
+import ./ferry { Ferry, is_as_packed, is_tossed_for, keeps_plan, sailing_speed }
+import ./phase { Phase }
 
 // He tosses on the last tick before a sight draws level with the bow.
 const usual_lead = deck.half_length + sailing_speed

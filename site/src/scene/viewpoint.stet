@@ -3,7 +3,8 @@ import shading { Vec2, mix, vec2 }
 import ../rules/course { river_width }
 import ../rules/crowd { ticks_per_second }
 import ../rules/deck { in_metres }
-import ../rules/ferry { Ferry, Phase }
+import ../rules/ferry { Ferry }
+import ../rules/phase { Phase }
 import ./flotsam { foreseen_reach }
 import ./stage { Stage }
 
@@ -39,7 +40,7 @@ fn stage_of(ferry: Ferry) -> Stage {
     way: if ferry.phase is :sailing | :returning { 1 } else { 0 },
     sunk: if ferry.phase == :swamped { 1 } else { 0 },
     hush: if ferry.lures().is_empty() { 0 } else { 1 },
-    peering: if ferry.phase is :ready | :last_call { 1 } else { 0 },
+    peering: if ferry.phase.is_at_jetty() { 1 } else { 0 },
     unloading: if ferry.phase == :landing { 1 } else { 0 },
   }
 }
