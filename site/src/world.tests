@@ -23,8 +23,8 @@ fn World.expect_no_toss(edit self, at: Vec2) {
 fn World.tossed_by(self, at: Vec2) -> Side? {
   var tried = copy self
   if not tried.press(at) { return none }
-  [item] = tried.ferry.tossed else panic("a press tosses one item")
-  Side.of(item.x)
+  [toss] = tried.ferry.tossed else panic("a press tosses one item")
+  Side.of(toss.x)
 }
 
 test "a press on the crowd at the bow of a leaning ferry raises the spyglass, and tosses nothing" {

@@ -28,7 +28,7 @@ view Compartment(report: Report, longing: Longing) {
   can_toss = held > 0 and report.phase == :sailing
 
   <li class="misses-{longing.name}" class.gone={held == 0}>
-    <Toss longing={longing} side={:left} can_toss={can_toss}/>
+    <TossButton longing={longing} side={:left} can_toss={can_toss}/>
     <button
       class="plain item"
       aria-pressed={game.in_hand == longing}
@@ -43,11 +43,11 @@ view Compartment(report: Report, longing: Longing) {
         <span class="next-wave">"+{report.in_next_wave(longing).with_commas()}"</span>
       }
     </button>
-    <Toss longing={longing} side={:right} can_toss={can_toss}/>
+    <TossButton longing={longing} side={:right} can_toss={can_toss}/>
   </li>
 }
 
-view Toss(longing: Longing, side: Side, can_toss: Bool) {
+view TossButton(longing: Longing, side: Side, can_toss: Bool) {
   <button
     class="plain toss"
     aria-label="Toss the {words.item_name(longing)} {side.name}"

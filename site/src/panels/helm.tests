@@ -27,7 +27,7 @@ test "whatever is tossed, the helm advises until something has gone off the far 
   set_time_limit(5m)
   var ferry = Ferry(265)
   ferry.cast_off()
-  for (near, far, remedy, warning, order) in [
+  for (near, far, packed, warning, order) in [
     (
       Side.left,
       Side.right,
@@ -43,12 +43,12 @@ test "whatever is tossed, the helm advises until something has gone off the far 
       "Toss the chewed bone off the left.",
     ),
   ] {
-    while ferry.next_sight()?.remedy != remedy { ferry.step() }
+    while ferry.next_sight()?.packed != packed { ferry.step() }
     for slip in Longing.all {
       var slipped = copy ferry
       while slipped.toss_off(slip, near) {
         expect advice(Report.of(slipped))
-          == if slipped.box.count(remedy) > 0 {
+          == if slipped.box.count(packed) > 0 {
             "{warning}! {order}"
           } else {
             "{warning}, and nothing is planned for it!"
@@ -64,7 +64,7 @@ test "whatever is tossed, the helm advises until something has gone off the far 
     }
 
     // An answer to this sight is no answer to the next.
-    expect ferry.toss_off(remedy, far)
+    expect ferry.toss_off(packed, far)
   }
 }
 

@@ -13,8 +13,8 @@ const sight_spacing = 114 * metre
 // Two crowds at opposite rails keep the booked load dry if they differ by no more than this.
 pub const tolerance = 1000
 
-// `remedy` is the kind of lost property that's packed to answer this sight.
-pub data Sight { longing: Longing, side: Side, distance: Int, remedy: Longing }
+// `packed` is the item that goes in the box to answer this sight.
+pub data Sight { longing: Longing, side: Side, distance: Int, packed: Longing }
 
 pub fn Sight.x(self) -> Int { @side.sign * 43 * metre }
 
@@ -24,7 +24,7 @@ pub spec fn balances(booked: [Passenger], sight: Longing, item: Longing) -> Bool
   item == sight or -tolerance <= headcount(booked, item) - headcount(booked, sight) <= tolerance
 }
 
-fn remedy_for(sight: Longing, booked: [Passenger], edit rng: Rng) -> Longing {
+fn item_to_pack(sight: Longing, booked: [Passenger], edit rng: Rng) -> Longing {
   claim balances(booked, sight, result)
 
   crowd = headcount(booked, sight)
@@ -48,9 +48,9 @@ pub spec fn is_well_spaced(sights: [Sight]) -> Bool {
 // A full booking passes five sights. The last stragglers of the night are let off with two.
 pub fn chart(booked: [Passenger], edit rng: Rng) -> List<Sight> {
   claim 2 <= result.size <= 5
-  claim every sight in result { balances(booked, sight.longing, sight.remedy) }
+  claim every sight in result { balances(booked, sight.longing, sight.packed) }
 
-  // No two sights are ever in range together, so each remedy has a crowd that's free to answer it.
+  // No two sights are ever in range together, so each packed item has a crowd that's free to come.
   claim is_well_spaced(result)
 
   var order: List<Longing> = Longing.all
@@ -61,7 +61,7 @@ pub fn chart(booked: [Passenger], edit rng: Rng) -> List<Sight> {
       longing: order[i],
       side: if rng.chance(0.5) { :left } else { :right },
       distance: first_sight + i * sight_spacing,
-      remedy: remedy_for(order[i], booked, edit rng),
+      packed: item_to_pack(order[i], booked, edit rng),
     })
   }
 

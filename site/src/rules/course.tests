@@ -17,12 +17,12 @@ fn booking(counts: [Size]) -> List<Passenger> {
 
 test "a sight is answered by another crowd of about its size" {
   var rng = random.new(each(0..6))
-  expect remedy_for(:dogs, booking([5000, 6000, 6001, 3999, 0, 9000]), edit rng) == :bread
+  expect item_to_pack(:dogs, booking([5000, 6000, 6001, 3999, 0, 9000]), edit rng) == :bread
 }
 
 test "a crowd that has no match is split in two" {
   var rng = random.new(1)
-  expect remedy_for(:music, booking([5000, 6000, 6001, 3999, 0, 9000]), edit rng) == :music
+  expect item_to_pack(:music, booking([5000, 6000, 6001, 3999, 0, 9000]), edit rng) == :music
 }
 
 test "a full booking passes five different sights, and leaves them all behind before it lands" {

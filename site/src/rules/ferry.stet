@@ -24,10 +24,10 @@ const farthest_throw = 52 * metre
 
 // A piece of lost property that has been tossed in the river. Wherever it splashes, the current
 // brings it level with the next sight, so that the two drift out of view together.
-pub data Item { longing: Longing, x: Int, splash: Int, distance: Int, tossed_at: Int }
+pub data Toss { longing: Longing, x: Int, splash: Int, distance: Int, tossed_at: Int }
 
 // `invited` counts the booked load and the extras, whether or not they've come aboard yet.
-// `farthest` and `spilled` are for this crossing, and `soakings` for the whole night. `choices` has
+// `farthest` and `spilled` are for this crossing, and `soakings` for the whole night. `planned` has
 // an item for each sight, which only counts while that sight is open.
 pub type Ferry {
   pub readonly census: Census,
@@ -37,14 +37,14 @@ pub type Ferry {
   pub readonly invited: Size = booked_load,
   pub readonly sights: List<Sight> = [],
   pub readonly box: LostProperty = LostProperty.empty(),
-  pub readonly tossed: List<Item> = [],
+  pub readonly tossed: List<Toss> = [],
   pub readonly distance: Int = 0,
   pub readonly farthest: Int = 0,
   pub readonly bilge: Size = 0,
   pub readonly spilled: Size = 0,
   pub readonly soakings: Size = 0,
   pub readonly ticks: Int = 0,
-  choices: List<Longing?> = [],
+  planned: List<Longing?> = [],
   rng: Rng,
 }
   claim @census.aboard.size <= @invited <= full_load
@@ -90,13 +90,13 @@ pub type Ferry {
   // booked load.
   claim if @phase.is_at_jetty() {
     @booked <= @census.aboard.size and @box.answers(@sights) and every sight in @sights {
-      balances(@census.aboard[..@booked], sight.longing, sight.remedy)
+      balances(@census.aboard[..@booked], sight.longing, sight.packed)
     }
   }
   // They go on balancing under way, for as long as nobody has spilled.
   claim if @phase == :sailing and @spilled == 0 {
     every sight in @sights {
-      balances(@census.aboard[..@booked], sight.longing, sight.remedy)
+      balances(@census.aboard[..@booked], sight.longing, sight.packed)
     }
   }
   // So do the two halves of a crowd that's split by an item of its own kind.
@@ -120,9 +120,9 @@ pub type Ferry {
     }
   }
   // The plan never counts on more of an item than the box holds.
-  claim @choices.size == @sights.size
+  claim @planned.size == @sights.size
   claim if @phase.has_plan() {
-    is_covered(still_open(@choices, @sights, @tossed, @distance), @box)
+    is_covered(still_open(@planned, @sights, @tossed, @distance), @box)
   }
 
 // How many shades begin the night on the far bank. Only tests ask for any.
@@ -188,14 +188,14 @@ pub fn Ferry.next_sight(self) -> Sight? {
 pub fn Ferry.has_answered(self, sight: Sight) -> Bool {
   claim result == is_tossed_for(@tossed, sight, sight.side.opposite())
 
-  @tossed.any(item => item.distance == sight.distance and Side.of(item.x) != sight.side)
+  @tossed.any(toss => toss.distance == sight.distance and Side.of(toss.x) != sight.side)
 }
 
 // Whether anything has gone off the sight's own side.
 pub fn Ferry.has_slipped(self, sight: Sight) -> Bool {
   claim result == is_tossed_for(@tossed, sight, sight.side)
 
-  @tossed.any(item => item.distance == sight.distance and Side.of(item.x) == sight.side)
+  @tossed.any(toss => toss.distance == sight.distance and Side.of(toss.x) == sight.side)
 }
 
 // ## The crowds
@@ -241,14 +241,14 @@ pub fn Ferry.is_open(self, sight: Sight) -> Bool {
 pub fn Ferry.plan(self) -> List<Longing?> {
   claim result.size == @sights.size
   claim every turn, sight in @sights {
-    result[turn] == if @is_open(sight) { @choices[turn] } else { none }
+    result[turn] == if @is_open(sight) { @planned[turn] } else { none }
   }
 
-  claim if @phase.has_plan() { result == still_open(@choices, @sights, @tossed, @distance) }
+  claim if @phase.has_plan() { result == still_open(@planned, @sights, @tossed, @distance) }
 
   claim is_covered(result, @box)
 
-  List.filled_by(@sights.size, turn => if @is_open(@sights[turn]) { @choices[turn] } else { none })
+  List.filled_by(@sights.size, turn => if @is_open(@sights[turn]) { @planned[turn] } else { none })
 }
 
 pub fn Ferry.planned_for(self, sight: Sight) -> Longing? {
@@ -267,7 +267,7 @@ pub fn Ferry.change_plan(edit self, turn: Size, longing: Longing) -> Bool {
       and (old self).is_open(@sights[turn])
       and @box.count(longing) > 0
       and was[turn] != longing)
-  claim identical(self, if result { Ferry { ..old self, choices: @choices } } else { old self })
+  claim identical(self, if result { Ferry { ..old self, planned: @planned } } else { old self })
   claim result == (@plan() != was)
 
   // The sight gets the item. Without a spare, the last sight that had one gets the old item.
@@ -287,9 +287,9 @@ pub fn Ferry.change_plan(edit self, turn: Size, longing: Longing) -> Bool {
 
   sight = @sights.get(turn) else return false
   held = @box.count(longing)
-  if not @is_open(sight) or held == 0 or @choices[turn] == longing { return false }
-  @choices = plan.with_item(@plan(), turn, longing, held)
-  proof plan.asks_no_more(@choices, still_open(@choices, @sights, @tossed, @distance))
+  if not @is_open(sight) or held == 0 or @planned[turn] == longing { return false }
+  @planned = plan.with_item(@plan(), turn, longing, held)
+  proof plan.asks_no_more(@planned, still_open(@planned, @sights, @tossed, @distance))
   true
 }
 
@@ -334,7 +334,7 @@ pub fn Ferry.cast_off(edit self) {
 pub fn Ferry.toss(edit self, longing: Longing, x: Int, ahead: Int) -> Bool {
   claim result == (old @phase == :sailing and old @box.count(longing) > 0)
   claim @box.count(longing) == old @box.count(longing) - (if result { 1 } else { 0 })
-  claim identical(self, Ferry { ..old self, box: @box, tossed: @tossed, choices: @choices })
+  claim identical(self, Ferry { ..old self, box: @box, tossed: @tossed, planned: @planned })
   claim every other: Longing {
     other == longing or @box.count(other) == (old @box).count(other)
   }
@@ -342,11 +342,11 @@ pub fn Ferry.toss(edit self, longing: Longing, x: Int, ahead: Int) -> Bool {
   // What leaves the box lands on the side that it was thrown to, level with the next sight.
   claim @tossed.size == old @tossed.size + (if result { 1 } else { 0 })
   claim (old @tossed).is_prefix_of(@tossed)
-  claim if result and @tossed.last() is some(item) {
-    item.longing == longing
-      and Side.of(item.x) == Side.of(x)
-      and item.x.abs() > deck.half_beam
-      and if @next_sight() is some(sight) { item.distance == sight.distance }
+  claim if result and @tossed.last() is some(toss) {
+    toss.longing == longing
+      and Side.of(toss.x) == Side.of(x)
+      and toss.x.abs() > deck.half_beam
+      and if @next_sight() is some(sight) { toss.distance == sight.distance }
   }
 
   claim if result { is_cut_back_fairly(old self, self, longing) } else { identical(self, old self) }
@@ -359,7 +359,7 @@ pub fn Ferry.toss(edit self, longing: Longing, x: Int, ahead: Int) -> Bool {
 
   if @phase != :sailing or @box.count(longing) == 0 { return false }
   splash = @distance + ahead.clamp(-farthest_throw, farthest_throw)
-  thrown = Item {
+  thrown = Toss {
     longing,
     x: Side.of(x).sign * x.abs().clamp(nearest_throw, farthest_throw),
     splash,
@@ -370,16 +370,16 @@ pub fn Ferry.toss(edit self, longing: Longing, x: Int, ahead: Int) -> Bool {
   proof answers_one_sight(@sights, @tossed, thrown)
   spec was = @plan()
   @tossed.push(thrown)
-  proof plan.asks_no_more(was, still_open(@choices, @sights, @tossed, @distance))
-  @choices = plan.cut_back(@plan(), longing, @box.count(longing) - 1)
-  proof plan.asks_no_more(@choices, still_open(@choices, @sights, @tossed, @distance))
+  proof plan.asks_no_more(was, still_open(@planned, @sights, @tossed, @distance))
+  @planned = plan.cut_back(@plan(), longing, @box.count(longing) - 1)
+  proof plan.asks_no_more(@planned, still_open(@planned, @sights, @tossed, @distance))
   @box.take_out(longing)
 }
 
 pub fn Ferry.toss_off(edit self, longing: Longing, side: Side) -> Bool {
   claim result == (old @phase == :sailing and old @box.count(longing) > 0)
   claim if result {
-    @tossed.last() is some(item) and item.longing == longing and Side.of(item.x) == side
+    @tossed.last() is some(toss) and toss.longing == longing and Side.of(toss.x) == side
   }
 
   claim if old @next_sight() is some(next)
@@ -448,7 +448,7 @@ pub fn Ferry.step(edit self) {
 
   // The plan begins as packed, and no tick changes it for a sight that's still open.
   claim if old @phase == :boarding and @phase == :ready { @is_planned_as_packed() }
-  claim if old @phase is not :boarding | :returning { @choices == old @choices }
+  claim if old @phase is not :boarding | :returning { @planned == old @planned }
 
   // Those who board are those who were counted.
   claim if old @phase.is_at_jetty() {
@@ -513,12 +513,12 @@ pub fn Ferry.lures(self) -> List<Lure> {
   claim if @phase == :sailing {
     result.size
       == @sights.count(sight => is_near(sight.distance, @distance))
-        + @tossed.count(item => is_near(item.distance, @distance))
+        + @tossed.count(toss => is_near(toss.distance, @distance))
   }
 
   if @phase != :sailing { return [] }
   afloat = @sights.map(sight => (sight.longing, sight.x(), sight.distance))
-    + @tossed.map(item => (item.longing, item.x, item.distance))
+    + @tossed.map(toss => (toss.longing, toss.x, toss.distance))
   afloat
     .filter(((_, _, distance)) => is_in_range(distance, @distance))
     .map(((longing, x, distance)) => Lure {
@@ -557,7 +557,7 @@ fn Ferry.close_booking(edit self) {
   @invited = @booked
   @sights = course.chart(@census.aboard, edit @rng)
   @box.pack_for(@sights, edit @rng)
-  @choices = @sights.map(sight => some(sight.remedy))
+  @planned = @sights.map(sight => some(sight.packed))
   @phase = :ready
 }
 
@@ -570,7 +570,7 @@ fn Ferry.sail(edit self) {
 
   spec was = @plan()
   @distance += eased(sailing_speed, @distance, river_width(@sights) - @distance)
-  proof plan.asks_no_more(was, still_open(@choices, @sights, @tossed, @distance))
+  proof plan.asks_no_more(was, still_open(@planned, @sights, @tossed, @distance))
   @farthest = @distance
   @ship_water()
   if @phase == :sailing and @distance >= river_width(@sights) { @phase = :landing }
@@ -684,7 +684,7 @@ fn Ferry.open_booking(edit self) {
 
   @crossing += 1
   (@phase, @invited, @booked) = (:boarding, booked_load, 0)
-  (@sights, @choices, @tossed) = ([], [], [])
+  (@sights, @planned, @tossed) = ([], [], [])
   (@farthest, @bilge, @spilled) = (0, 0, 0)
 }
 
@@ -694,36 +694,36 @@ pub spec fn Ferry.crowd(self, longing: Longing) -> Int {
   headcount(@census.aboard, longing) + tally(@census.queuing[..@yet_to_board()], longing)
 }
 
-// The choices for the sights that are neither gone nor answered.
+// What's planned for the sights that are neither gone nor answered.
 spec fn still_open(
-  choices: [Longing?],
+  planned: [Longing?],
   sights: [Sight],
-  tossed: [Item],
+  tossed: [Toss],
   distance: Int,
 ) -> [Longing?] {
-  require choices.size == sights.size
+  require planned.size == sights.size
   claim result.size == sights.size
   claim every turn, sight in sights {
-    result[turn] == if is_closed(sight, tossed, distance) { none } else { choices[turn] }
+    result[turn] == if is_closed(sight, tossed, distance) { none } else { planned[turn] }
   }
 
   range_list(0, sights.size)
-    .map(turn => if is_closed(sights[turn], tossed, distance) { none } else { choices[turn] })
+    .map(turn => if is_closed(sights[turn], tossed, distance) { none } else { planned[turn] })
 }
 
-spec fn is_closed(sight: Sight, tossed: [Item], distance: Int) -> Bool {
+spec fn is_closed(sight: Sight, tossed: [Toss], distance: Int) -> Bool {
   is_tossed_for(tossed, sight, sight.side.opposite())
     or sight.distance < distance - course.notice_range
 }
 
 pub spec fn Ferry.is_planned_as_packed(self) -> Bool {
-  every turn, sight in @sights { @plan()[turn] == sight.remedy }
+  every turn, sight in @sights { @plan()[turn] == sight.packed }
 }
 
 // Whether each sight that's still open has the item that it had.
 pub spec fn keeps_plan(before: Ferry, after: Ferry) -> Bool {
   after.sights == before.sights and every turn, sight in after.sights {
-    if after.is_open(sight) { after.choices[turn] == before.choices[turn] }
+    if after.is_open(sight) { after.planned[turn] == before.planned[turn] }
   }
 }
 
@@ -745,7 +745,7 @@ pub spec fn asks_nothing_new(before: Ferry, after: Ferry) -> Bool {
 // After a toss, a sight that's still open loses its item just if the box is short of that kind, and
 // it's the last to count on one.
 spec fn is_cut_back_fairly(before: Ferry, after: Ferry, longing: Longing) -> Bool {
-  kept = still_open(before.choices, after.sights, after.tossed, after.distance)
+  kept = still_open(before.planned, after.sights, after.tossed, after.distance)
   is_short = counts_on(kept, longing) > after.box.count(longing)
   every turn, item in after.plan() {
     item == if is_short and is_last_with(kept, turn, longing) { none } else { kept[turn] }
@@ -758,38 +758,38 @@ spec fn is_cut_back_fairly(before: Ferry, after: Ferry, longing: Longing) -> Boo
 spec fn is_one_toss(before: Ferry, after: Ferry) -> Bool {
   before.phase == :sailing
     and after.tossed.size == before.tossed.size + 1
-    and after.tossed.last() is some(item)
+    and after.tossed.last() is some(toss)
     and every longing: Longing {
       after.box.count(longing)
-        == before.box.count(longing) - (if longing == item.longing { 1 } else { 0 })
+        == before.box.count(longing) - (if longing == toss.longing { 1 } else { 0 })
     }
 }
 
 // Whether each item was tossed for the sight that it was packed for, and no sight got two.
-pub spec fn is_as_packed(tossed: [Item], sights: [Sight]) -> Bool {
-  every turn, item in tossed {
-    sights.any(sight => sight.distance == item.distance and sight.remedy == item.longing)
-      and every earlier in 0..turn { tossed[earlier].distance != item.distance }
+pub spec fn is_as_packed(tossed: [Toss], sights: [Sight]) -> Bool {
+  every turn, toss in tossed {
+    sights.any(sight => sight.distance == toss.distance and sight.packed == toss.longing)
+      and every earlier in 0..turn { tossed[earlier].distance != toss.distance }
   }
 }
 
 // Whether anything has gone off one side for a sight.
-pub spec fn is_tossed_for(tossed: [Item], sight: Sight, side: Side) -> Bool {
-  tossed.any(item => item.distance == sight.distance and Side.of(item.x) == side)
+pub spec fn is_tossed_for(tossed: [Toss], sight: Sight, side: Side) -> Bool {
+  tossed.any(toss => toss.distance == sight.distance and Side.of(toss.x) == side)
 }
 
-spec fn untried(sights: [Sight], tossed: [Item]) -> [Sight] {
-  sights.filter(sight => not tossed.any(item => item.distance == sight.distance))
+spec fn untried(sights: [Sight], tossed: [Toss]) -> [Sight] {
+  sights.filter(sight => not tossed.any(toss => toss.distance == sight.distance))
 }
 
 // An item that's tossed as it was packed leaves one sight fewer that needs its kind.
-proof fn answers_one_sight(sights: [Sight], tossed: [Item], item: Item) {
+proof fn answers_one_sight(sights: [Sight], tossed: [Toss], toss: Toss) {
   spec was = untried(sights, tossed)
-  spec now = untried(sights, tossed + [item])
-  claim if is_as_packed(tossed + [item], sights) {
+  spec now = untried(sights, tossed + [toss])
+  claim if is_as_packed(tossed + [toss], sights) {
     is_as_packed(tossed, sights) and every longing: Longing {
-      now.count(sight => sight.remedy == longing) + (if longing == item.longing { 1 } else { 0 })
-        <= was.count(sight => sight.remedy == longing)
+      now.count(sight => sight.packed == longing) + (if longing == toss.longing { 1 } else { 0 })
+        <= was.count(sight => sight.packed == longing)
     }
   }
 }
@@ -799,9 +799,9 @@ spec fn Ferry.is_in_view(self, longing: Longing, side: Side) -> Bool {
     sight => sight.longing == longing and sight.side == side and is_near(sight.distance, @distance)
   )
     or @tossed.any(
-      item => item.longing == longing
-        and Side.of(item.x) == side
-        and is_near(item.distance, @distance)
+      toss => toss.longing == longing
+        and Side.of(toss.x) == side
+        and is_near(toss.distance, @distance)
     )
 }
 

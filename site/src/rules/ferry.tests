@@ -33,7 +33,7 @@ test "the ferry leaves on the tick that the last extra boards, and takes nobody 
   for _ in 0..ticks {
     ferry.wave_aboard(5000)
     ferry.cast_off()
-    expect ferry.phase == :last_call and not ferry.toss_off(ferry.sights[0].remedy, :left)
+    expect ferry.phase == :last_call and not ferry.toss_off(ferry.sights[0].packed, :left)
     ferry.step()
   }
 
@@ -74,14 +74,14 @@ test "orders are ignored while the booked load is still coming aboard" {
 
 test "an item can only be tossed under way, lands in the river, and drifts level with the next sight" {
   var ferry = Ferry(1)
-  longing = ferry.sights[0].remedy
+  longing = ferry.sights[0].packed
   held = ferry.box.count(longing)
   expect not ferry.toss(longing, -40 * metre, 0)
 
   ferry.cast_off()
   expect ferry.toss(longing, -1, 900 * metre)
   expect ferry.tossed == [
-    Item {
+    Toss {
       longing,
       x: -38 * metre,
       splash: 52 * metre,
@@ -142,7 +142,7 @@ test "what isn't tossed stays in the box, landed or swamped, and can't be used u
 
   expect ferry.box.size() == packed
   for kind, count in ferry.stock() { expect count >= kept[kind] }
-  expect ferry.plan() == ferry.sights.map(sight => some(sight.remedy))
+  expect ferry.plan() == ferry.sights.map(sight => some(sight.packed))
 }
 
 // A booked load under way. Each group has a size and stands at one x, and the rest are on the keel.
@@ -357,7 +357,7 @@ test "a safe plan with a loaf for every sight spills nobody" {
   (seed, extras) = each((265, 0), (564_493, 9600))
   var ferry = Ferry(u32(seed))
   ferry.box = LostProperty.empty()
-  ferry.box.pack_for(ferry.sights.map(sight => Sight { ..sight, remedy: :bread }), edit ferry.rng)
+  ferry.box.pack_for(ferry.sights.map(sight => Sight { ..sight, packed: :bread }), edit ferry.rng)
   ferry.box.pack_for(ferry.sights, edit ferry.rng)
   ferry.wave_aboard(extras)
   for turn in 0..5 { _ = ferry.change_plan(turn, :bread) }
@@ -374,13 +374,13 @@ fn bound_for(counts: [Size], sights: [(Longing, Side, Longing)], ticks: Int) -> 
   ferry.cast_off()
   ferry.run_while(:last_call)
   ferry.sights = List.filled_by(sights.size, turn => {
-    (longing, side, remedy) = sights[turn]
-    Sight { ..ferry.sights[turn], longing, side, remedy }
+    (longing, side, packed) = sights[turn]
+    Sight { ..ferry.sights[turn], longing, side, packed }
   })
 
   ferry.box = LostProperty.empty()
   ferry.box.pack_for(ferry.sights, edit ferry.rng)
-  ferry.choices = ferry.sights.map(sight => some(sight.remedy))
+  ferry.planned = ferry.sights.map(sight => some(sight.packed))
   ferry.ticks = ticks
   ferry
 }

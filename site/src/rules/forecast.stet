@@ -34,7 +34,7 @@ pub fn forecasts(ferry: Ferry) -> List<Forecast?> {
   // While the booked load is all aboard and dry, a sight that has its packed item reads safe.
   claim if ferry.invited == ferry.booked and ferry.spilled == 0 and ferry.bilge == 0 {
     every turn, sight in ferry.sights {
-      if ferry.plan()[turn] == sight.remedy and not is_tossed_for(ferry.tossed, sight, sight.side) {
+      if ferry.plan()[turn] == sight.packed and not is_tossed_for(ferry.tossed, sight, sight.side) {
         result[turn] is some(:rail(_, :safe))
       }
     }

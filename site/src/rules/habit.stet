@@ -100,7 +100,7 @@ spec fn is_in_order(ferry: Ferry) -> Bool {
   is_as_packed(ferry.tossed, ferry.sights)
     and if ferry.next_sight() is some(next) {
       not is_tossed_for(ferry.tossed, next, next.side)
-        and (ferry.planned_for(next) else next.remedy) == next.remedy
+        and (ferry.planned_for(next) else next.packed) == next.packed
     }
 }
 
@@ -113,10 +113,10 @@ spec fn tosses_when_due(before: Ferry, after: Ferry, lead: Int) -> Bool {
       and next.distance - before.distance <= lead
       and not is_tossed_for(before.tossed, next, next.side.opposite()) {
     after.tossed.size == before.tossed.size + 1
-      and after.tossed.last() is some(item)
-      and item.longing == planned
-      and item.distance == next.distance
-      and Side.of(item.x) != next.side
+      and after.tossed.last() is some(toss)
+      and toss.longing == planned
+      and toss.distance == next.distance
+      and Side.of(toss.x) != next.side
   } else {
     after.tossed == before.tossed
   }

@@ -56,7 +56,7 @@ test "after a slip, habit tosses the loaf at its usual time, or at once if that 
   expect ferry.tossed.size == 1
   for _ in 0..3 {
     _ = habit.act(edit ferry)
-    expect ferry.tossed[1..].map(item => (item.longing, Side.of(item.x))) == [(:bread, :right)]
+    expect ferry.tossed[1..].map(toss => (toss.longing, Side.of(toss.x))) == [(:bread, :right)]
     ferry.step()
   }
 }
@@ -88,6 +88,6 @@ test "habit tosses what's planned, and nothing for a sight that has lost its ite
     ferry.step()
   }
 
-  expect ferry.tossed.map(item => item.longing) == [:music, :rain, :gossip, :bread]
+  expect ferry.tossed.map(toss => toss.longing) == [:music, :rain, :gossip, :bread]
   expect ferry.farthest > ferry.sights[4].distance
 }

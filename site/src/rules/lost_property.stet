@@ -4,7 +4,7 @@ import ./course { Sight }
 import ./longings { Longing }
 
 pub const capacity = 12
-const spares = 3
+const spares_packed = 3
 
 pub type LostProperty { items: List<Longing> = [] }
   // The box never holds more than twelve things.
@@ -20,46 +20,46 @@ pub fn LostProperty.size(self) -> Size {
 
 pub fn LostProperty.count(self, longing: Longing) -> Size { count_in(@items, longing) }
 
-// Whether each of these sights has a remedy of its own in the box.
+// Whether each of these sights has a packed item of its own in the box.
 pub spec fn LostProperty.answers(self, sights: [Sight]) -> Bool {
   every longing: Longing {
-    @count(longing) >= sights.count(sight => sight.remedy == longing)
+    @count(longing) >= sights.count(sight => sight.packed == longing)
   }
 }
 
-// Packs the remedy for each sight on top of what was kept, and then a few oddments that may help
-// with the extras, if there's room for them.
+// Packs an item for each sight on top of what was kept, and then a few spares that may help with
+// the extras, if there's room for them.
 pub fn LostProperty.pack_for(edit self, sights: [Sight], edit rng: Rng) {
   proved require sights.size <= 5
   claim is_packed_fairly(old self, self, sights)
 
-  // However full the box was, the booked load has its remedies, and the last of a kind stays.
+  // However full the box was, the booked load has its items, and the last of a kind stays.
   claim @answers(sights)
   claim every longing: Longing {
     if (old self).count(longing) > 0 { @count(longing) > 0 }
   }
 
   // These are drawn even if none will fit, so that what's kept has no effect on later sights.
-  oddments = rng.sample(Longing.all, spares)
-  remedies = sights.map(sight => sight.remedy)
-  var items = @items + remedies
-  prove every kind: Longing { count_in(remedies, kind) == needs(sights, kind) }
+  spares = rng.sample(Longing.all, spares_packed)
+  needed = sights.map(sight => sight.packed)
+  var items = @items + needed
+  prove every kind: Longing { count_in(needed, kind) == needs(sights, kind) }
   prove every kind: Longing { count_in(items, kind) == @count(kind) + needs(sights, kind) }
-  drop_doubles(edit items, @items, remedies)
-  drop_unneeded(edit items, remedies)
-  fitting = oddments[..min(spares, capacity - items.size)]
+  drop_doubles(edit items, @items, needed)
+  drop_unneeded(edit items, needed)
+  fitting = spares[..min(spares_packed, capacity - items.size)]
 
-  // The oddments are all of different kinds.
-  prove oddments[0] != oddments[1] and oddments[0] != oddments[2] and oddments[1] != oddments[2]
+  // The spares are all of different kinds.
+  prove spares[0] != spares[1] and spares[0] != spares[2] and spares[1] != spares[2]
   prove every kind: Longing { count_in(fitting, kind) <= 1 }
   @items = items + fitting
 }
 
 // While there are too many, a kept item takes the place of a new one of its kind.
-fn drop_doubles(edit items: List<Longing>, kept: [Longing], remedies: [Longing]) {
+fn drop_doubles(edit items: List<Longing>, kept: [Longing], needed: [Longing]) {
   claim is_thinned(old items, items)
   claim every kind: Longing {
-    enough = max(count_in(kept, kind), count_in(remedies, kind))
+    enough = max(count_in(kept, kind), count_in(needed, kind))
     count_in(items, kind) >= min(count_in(old items, kind), enough)
       and if items.size > capacity { count_in(items, kind) <= enough }
   }
@@ -68,25 +68,25 @@ fn drop_doubles(edit items: List<Longing>, kept: [Longing], remedies: [Longing])
     invariant is_thinned(old items, items)
 
     doubled = Longing.all.first_where(
-      kind => count_in(items, kind) > max(count_in(kept, kind), count_in(remedies, kind))
+      kind => count_in(items, kind) > max(count_in(kept, kind), count_in(needed, kind))
     ) else return
     remove_one(edit items, doubled)
   }
 }
 
-// The booked load's remedies have to fit, so as a last resort something that was kept gives way.
-fn drop_unneeded(edit items: List<Longing>, remedies: [Longing]) {
-  proved require remedies.size <= 5
+// The booked load's items have to fit, so as a last resort something that was kept gives way.
+fn drop_unneeded(edit items: List<Longing>, needed: [Longing]) {
+  proved require needed.size <= 5
   claim is_thinned(old items, items) and items.size <= capacity
-  claim is_levelled(old items, items, remedies)
+  claim is_levelled(old items, items, needed)
 
   while items.size > capacity {
-    invariant is_thinned(old items, items) and is_levelled(old items, items, remedies)
+    invariant is_thinned(old items, items) and is_levelled(old items, items, needed)
 
     // With eight or more to spare among six kinds, some kind has two.
     proof all_are_counted(items)
-    proof all_are_counted(remedies)
-    remove_one(edit items, most_to_spare(items, remedies))
+    proof all_are_counted(needed)
+    remove_one(edit items, most_to_spare(items, needed))
   }
 }
 
@@ -114,13 +114,13 @@ fn remove_one(edit items: List<Longing>, longing: Longing) {
   _ = items.swap_remove(items.find(longing) else panic("there's one to remove"))
 }
 
-fn most_to_spare(items: [Longing], remedies: [Longing]) -> Longing {
+fn most_to_spare(items: [Longing], needed: [Longing]) -> Longing {
   claim every other: Longing {
-    count_in(items, other) - count_in(remedies, other)
-      <= count_in(items, result) - count_in(remedies, result)
+    count_in(items, other) - count_in(needed, other)
+      <= count_in(items, result) - count_in(needed, result)
   }
 
-  Longing.all.max_by(longing => count_in(items, longing) - count_in(remedies, longing))
+  Longing.all.max_by(longing => count_in(items, longing) - count_in(needed, longing))
     else panic("there are six longings")
 }
 
@@ -148,7 +148,7 @@ spec fn had_to_go(lost: Longing, kept: LostProperty, box: LostProperty, sights: 
 }
 
 spec fn needs(sights: [Sight], longing: Longing) -> Int {
-  sights.count(sight => sight.remedy == longing)
+  sights.count(sight => sight.packed == longing)
 }
 
 // Whether nothing was added, and nothing removed that would have fitted.
@@ -159,12 +159,12 @@ spec fn is_thinned(before: [Longing], after: [Longing]) -> Bool {
 }
 
 // Whether each kind that has lost an item had the most to spare, and still has one.
-spec fn is_levelled(before: [Longing], after: [Longing], remedies: [Longing]) -> Bool {
+spec fn is_levelled(before: [Longing], after: [Longing], needed: [Longing]) -> Bool {
   every lost: Longing {
-    spare = count_in(after, lost) - count_in(remedies, lost)
+    spare = count_in(after, lost) - count_in(needed, lost)
     if count_in(after, lost) < count_in(before, lost) {
       spare > 0 and every other: Longing {
-        count_in(after, other) - count_in(remedies, other) <= spare + 1
+        count_in(after, other) - count_in(needed, other) <= spare + 1
       }
     }
   }

@@ -1,6 +1,6 @@
-test "the box has a remedy for each sight and three spares, and each can be taken out once" {
+test "the box has an item for each sight and three spares, and each can be taken out once" {
   var rng = random.new(1)
-  dog = Sight { longing: :dogs, side: :left, distance: 0, remedy: :bread }
+  dog = Sight { longing: :dogs, side: :left, distance: 0, packed: :bread }
   var box = LostProperty.empty()
   box.pack_for([dog, dog], edit rng)
   expect box.count(:bread) >= 2
@@ -16,12 +16,12 @@ test "the box has a remedy for each sight and three spares, and each can be take
 // Counts are in the order bones, loaves, umbrellas, letters, daisies, fiddles.
 fn LostProperty.counts(self) -> List<Size> { Longing.all.map(longing => @count(longing)) }
 
-fn packed_on(kept: [Size], remedies: [Longing], edit rng: Rng) -> List<Size> {
+fn packed_on(kept: [Size], needed: [Longing], edit rng: Rng) -> List<Size> {
   var box = LostProperty {
     items: Longing.all.flat_map(longing => List.filled(kept[Int(longing)], longing)),
   }
 
-  sights = remedies.map(remedy => Sight { longing: :dogs, side: :left, distance: 0, remedy })
+  sights = needed.map(packed => Sight { longing: :dogs, side: :left, distance: 0, packed })
   box.pack_for(sights, edit rng)
   box.counts()
 }
@@ -44,14 +44,14 @@ test "next, a kept item takes the place of a new one, and all that was kept stay
   expect packed_on([2, 3, 1, 1, 2, 3], needs, edit rng) == [2, 3, 1, 1, 2, 3]
 }
 
-test "last, the kind with the most to spare gives way to the booked load's remedies" {
+test "last, the kind with the most to spare gives way to the booked load's items" {
   var rng = random.new(1)
   expect packed_on([12, 0, 0, 0, 0, 0], needs, edit rng) == [7, 2, 0, 0, 2, 1]
   expect packed_on([1, 0, 1, 9, 0, 1], needs, edit rng) == [1, 2, 1, 5, 2, 1]
   expect packed_on([4, 4, 4, 0, 0, 0], needs, edit rng) == [2, 4, 3, 0, 2, 1]
 }
 
-test "whatever was kept, the remedies fit, no kind is lost, and the night's luck is the same" {
+test "whatever was kept, the sights' items fit, no kind is lost, and the night's luck is the same" {
   var rng = random.new(each(0..10))
   for _ in 0..200 {
     var kept = List.filled(6, Size(0))

@@ -96,7 +96,7 @@ test "through any mix of changes, tosses and passing sights, the plan matches a 
   var model = Model {
     box: Longing.all.flat_map(longing => List.filled(ferry.box.count(longing), longing)),
     open: List.filled_by(ferry.sights.size, turn => turn),
-    items: ferry.sights.map(sight => some(sight.remedy)),
+    items: ferry.sights.map(sight => some(sight.packed)),
   }
 
   while ferry.next_sight() is not none and ferry.phase != :swamped {

@@ -5,7 +5,7 @@ import shading { Quad, Rgba, Vec2, exp, mix, saturate, sin, smoothstep, vec2 }
 import ../rules/course { Sight }
 import ../rules/crowd { ticks_per_second }
 import ../rules/deck { half_length, in_metres }
-import ../rules/ferry { Ferry, Item }
+import ../rules/ferry { Ferry, Toss }
 import ../rules/longings { Longing }
 import ./colors { foam, glow_of }
 import ./items
@@ -25,7 +25,7 @@ pub data Flotsam { longing: Longing, is_sight: Bool, at: Vec2, radius: F32, aflo
 
 pub fn around(ferry: Ferry, stage: Stage) -> List<Flotsam> {
   List.filled_by(ferry.sights.size, turn => drifting(stage, ferry.sights[turn], turn))
-    + ferry.tossed.map(item => tossed(stage, item))
+    + ferry.tossed.map(toss => tossed(stage, toss))
 }
 
 // Before a crossing, the sights are all brought into view, dwindling into the distance in turn.
@@ -55,13 +55,13 @@ fn drifting(stage: Stage, sight: Sight, turn: Int) -> Flotsam {
 }
 
 // An item flies from the stern, and looks larger at the top of its arc.
-fn tossed(stage: Stage, item: Item) -> Flotsam {
-  seconds = max(stage.time - F32(item.tossed_at) / ticks_per_second, 0)
+fn tossed(stage: Stage, toss: Toss) -> Flotsam {
+  seconds = max(stage.time - F32(toss.tossed_at) / ticks_per_second, 0)
   flown = saturate(seconds / flight_seconds)
-  drifted = in_river(stage, item.x, item.splash)
-    .mix(in_river(stage, item.x, item.distance), smoothstep(flight_seconds, 3, seconds))
+  drifted = in_river(stage, toss.x, toss.splash)
+    .mix(in_river(stage, toss.x, toss.distance), smoothstep(flight_seconds, 3, seconds))
   Flotsam {
-    longing: item.longing,
+    longing: toss.longing,
     is_sight: false,
     at: vec2(0, in_metres(half_length)).mix(drifted, flown),
     radius: item_radius * (1 + flown * (1 - flown) * 4),
