@@ -5,7 +5,7 @@ import ./rules/forecast { Forecast, Verdict, forecasts, worst }
 import ./rules/longings { Longing }
 import ./rules/phase { Phase }
 
-// `crowds`, `next_wave` and `stock` have an entry for each longing.
+// `crowds`, `next_wave` and the box's `contents` have an entry for each longing.
 pub data Report {
   phase: Phase,
   crossing: Int,
@@ -23,7 +23,7 @@ pub data Report {
   percent_flooded: Int,
   crowds: List<Size>,
   next_wave: List<Size>,
-  stock: List<Size>,
+  contents: List<Size>,
   sights: List<Sighting>,
 }
 
@@ -58,7 +58,7 @@ pub fn Report.of(ferry: Ferry) -> Report {
     percent_flooded: ferry.percent_flooded(),
     crowds: ferry.crowds(),
     next_wave: ferry.next_wave(),
-    stock: Longing.all.map(longing => ferry.box.count(longing)),
+    contents: ferry.box.contents(),
     sights: List.filled_by(
       outlook.size,
       turn => sighting_of(ferry, ferry.sights[turn], outlook[turn]),
@@ -92,7 +92,7 @@ pub fn Report.crowd(self, longing: Longing) -> Size { @crowds[Int(longing)] }
 
 pub fn Report.in_next_wave(self, longing: Longing) -> Size { @next_wave[Int(longing)] }
 
-pub fn Report.in_box(self, longing: Longing) -> Size { @stock[Int(longing)] }
+pub fn Report.in_box(self, longing: Longing) -> Size { @contents[Int(longing)] }
 
 // How many millimetres the low rail is above the river. It's negative when the rail is under.
 pub fn Report.clearance(self) -> Int { @freeboard - @lean.abs() }

@@ -9,7 +9,7 @@ import ./words
 
 pub view LostPropertyBox(report: Report) {
   <section class="panel box">
-    <h2>"Lost property, {report.stock.sum()} of {capacity}"</h2>
+    <h2>"Lost property, {report.contents.sum()} of {capacity}"</h2>
     <ul>
       for longing in Longing.all { <Compartment report={report} longing={longing}/> }
     </ul>

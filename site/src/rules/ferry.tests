@@ -118,9 +118,6 @@ test "a full ferry that's left to itself is swamped, and everyone wades back to 
   expect (ferry.census.queuing.size, ferry.census.aboard.size) == (150_000, 30_000)
 }
 
-// How many bones, loaves, umbrellas, letters, daisies and fiddles the box has.
-fn Ferry.stock(self) -> List<Size> { Longing.all.map(longing => @box.count(longing)) }
-
 test "what isn't tossed stays in the box, landed or swamped, and can't be used until it's packed again" {
   set_time_limit(5m)
   (extras, ending, kept, packed) = each(
@@ -136,12 +133,12 @@ test "what isn't tossed stays in the box, landed or swamped, and can't be used u
   expect ferry.phase == ending
   while ferry.phase != :ready {
     expect not ferry.toss_off(:rain, :left) and not ferry.change_plan(0, :rain)
-    expect ferry.stock() == kept
+    expect ferry.box.contents() == kept
     ferry.step()
   }
 
   expect ferry.box.size() == packed
-  for kind, count in ferry.stock() { expect count >= kept[kind] }
+  for kind, count in ferry.box.contents() { expect count >= kept[kind] }
   expect ferry.plan() == ferry.sights.map(sight => some(sight.packed))
 }
 
@@ -218,10 +215,12 @@ test "no more extras are offered than are left in the queue" {
   expect (ferry.invited, ferry.room()) == (booked_load + left, 0)
 }
 
-// Casts off as soon as it can, answers each sight, and returns how near a rail came to the water.
-fn Ferry.cross(edit self, lead: Int) -> Int {
+// Casts off as soon as it can, and tosses each planned item once its sight is within `lead`. It
+// stops as the crossing ends, and returns how near a rail came to the water.
+fn Ferry.cross(edit self, lead: Int = habit.usual_lead) -> Int {
   @run_while(:boarding)
   @cast_off()
+  @run_while(:last_call)
   var clearance = @freeboard()
   while @phase == :sailing {
     habit.answer_sight(edit self, lead: lead)
@@ -229,14 +228,14 @@ fn Ferry.cross(edit self, lead: Int) -> Int {
     clearance = min(clearance, @freeboard() - @lean().abs())
   }
 
-  @run_while(:landing)
   clearance
 }
 
 test "the box gets the booked load across without shipping a drop" {
   set_time_limit(5m)
   var ferry = Ferry(u32(each(1..=4)))
-  expect ferry.cross(course.notice_range) > 0
+  expect ferry.cross(lead: course.notice_range) > 0
+  ferry.run_while(:landing)
   expect (ferry.census.delivered.size, ferry.soakings) == (booked_load, 0)
 }
 
@@ -254,7 +253,8 @@ test "the box is enough for a lopsided load too" {
   set_time_limit(5m)
   counts = lopsided_loads[each(0..lopsided_loads.size)]
   var ferry = with_only(counts, 1)
-  expect ferry.cross(course.notice_range) > 0
+  expect ferry.cross(lead: course.notice_range) > 0
+  ferry.run_while(:landing)
   ferry.step()
   expect (ferry.phase, ferry.soakings) == (:dawn, 0)
 }
@@ -265,7 +265,8 @@ test "the box is enough after a wait at the jetty, even for one who tosses two m
   set_time_limit(5m)
   var ferry = with_only([15_500, 14_500, 0, 0, 0, 0], 241)
   ferry.ticks = 5427
-  expect ferry.cross(42 * metre) > 0
+  expect ferry.cross(lead: 42 * metre) > 0
+  ferry.run_while(:landing)
   expect (ferry.census.delivered.size, ferry.soakings) == (population, 0)
 }
 
@@ -281,7 +282,8 @@ test "the box is enough for loads of all sorts of sizes and mixes" {
   rng.shuffle(edit counts)
 
   var ferry = with_only(counts, u32(seed))
-  expect ferry.cross(course.notice_range) > 0
+  expect ferry.cross(lead: course.notice_range) > 0
+  ferry.run_while(:landing)
   expect (ferry.census.delivered.size, ferry.soakings) == (population, 0)
 }
 
@@ -310,20 +312,6 @@ test "the next wave is exactly those who board, and the crowds count them from w
   expect ferry.crowds() == headcounts(ferry.census.aboard)
 }
 
-// Casts off, and leaves the tossing to habit. Returns how near a rail came to the water.
-fn Ferry.follow_plan(edit self) -> Int {
-  @cast_off()
-  @run_while(:last_call)
-  var clearance = @freeboard(), at_oar = habit.Habit()
-  while @phase == :sailing {
-    _ = at_oar.act(edit self)
-    @step()
-    clearance = min(clearance, @freeboard() - @lean().abs())
-  }
-
-  clearance
-}
-
 // Changes the plan at random until it reads safe, and returns false if it never does.
 fn Ferry.stumble_on_safe_plan(edit self, edit rng: Rng) -> Bool {
   for _ in 0..400 {
@@ -344,7 +332,7 @@ test "with any number of extras, a plan that reads safe spills nobody" {
     ferry.ticks = rng.below(20_000)
     ferry.wave_aboard(extras)
     if not ferry.stumble_on_safe_plan(edit rng) { continue }
-    expect ferry.follow_plan() > 0
+    expect ferry.cross() > 0
     expect (ferry.phase, ferry.census.aboard.size, ferry.soakings)
       == (:landing, booked_load + extras, 0)
     return
@@ -362,7 +350,7 @@ test "a safe plan with a loaf for every sight spills nobody" {
   ferry.wave_aboard(extras)
   for turn in 0..5 { _ = ferry.change_plan(turn, :bread) }
   expect ferry.plan() == List.filled(5, some(Longing.bread)) and worst(forecasts(ferry)) == :safe
-  expect ferry.follow_plan() > 0
+  expect ferry.cross() > 0
   expect (ferry.phase, ferry.soakings) == (:landing, 0)
 }
 
@@ -403,7 +391,7 @@ test "huge crowds can spill from 25 cm of rail, however well they match, and so 
   }
 
   expect forecasts(ferry) == List.filled(2, some(Forecast.rail(25, :close)))
-  expect ferry.follow_plan() < 0 and ferry.spilled > 0
+  expect ferry.cross() < 0 and ferry.spilled > 0
 }
 
 test "the largest crowds that do read safe stay dry, at their worst" {
@@ -432,5 +420,5 @@ test "the largest crowds that do read safe stay dry, at their worst" {
   }
 
   expect worst(forecasts(ferry)) == :safe
-  expect ferry.follow_plan() > 0 and ferry.spilled == 0
+  expect ferry.cross() > 0 and ferry.spilled == 0
 }

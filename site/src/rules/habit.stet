@@ -5,7 +5,7 @@ import ./ferry { Ferry, is_as_packed, is_tossed_for, keeps_plan, sailing_speed }
 import ./phase { Phase }
 
 // He tosses on the last tick before a sight draws level with the bow.
-const usual_lead = deck.half_length + sailing_speed
+pub const usual_lead = deck.half_length + sailing_speed
 
 const seconds_at_jetty = 18
 const seconds_at_dawn = 25

@@ -20,6 +20,9 @@ pub fn LostProperty.size(self) -> Size {
 
 pub fn LostProperty.count(self, longing: Longing) -> Size { count_in(@items, longing) }
 
+// How many bones, loaves, umbrellas, letters, daisies and fiddles it has.
+pub fn LostProperty.contents(self) -> List<Size> { Longing.all.map(longing => @count(longing)) }
+
 // Whether each of these sights has a packed item of its own in the box.
 pub spec fn LostProperty.answers(self, sights: [Sight]) -> Bool {
   every longing: Longing {

@@ -14,8 +14,6 @@ test "the box has an item for each sight and three spares, and each can be taken
 }
 
 // Counts are in the order bones, loaves, umbrellas, letters, daisies, fiddles.
-fn LostProperty.counts(self) -> List<Size> { Longing.all.map(longing => @count(longing)) }
-
 fn packed_on(kept: [Size], needed: [Longing], edit rng: Rng) -> List<Size> {
   var box = LostProperty {
     items: Longing.all.flat_map(longing => List.filled(kept[Int(longing)], longing)),
@@ -23,7 +21,7 @@ fn packed_on(kept: [Size], needed: [Longing], edit rng: Rng) -> List<Size> {
 
   sights = needed.map(packed => Sight { longing: :dogs, side: :left, distance: 0, packed })
   box.pack_for(sights, edit rng)
-  box.counts()
+  box.contents()
 }
 
 // These are the second crossing's, on the night that the page opens with.
