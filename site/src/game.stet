@@ -101,7 +101,7 @@ pub fn play(canvas: HTMLCanvasElement) {
   loop {
     now = await Window.next_frame()
     seconds = (now - replace(edit last_frame, now)) / 1000.0
-    if @has_gpu != true or @is_paused { world.forget_gpu() }
+    if @has_gpu != true or @is_paused { world.drop_gpu_copy() }
     if @has_gpu != true { continue }
 
     // A hidden tab gets no frames, so the gap is limited.

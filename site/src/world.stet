@@ -41,7 +41,7 @@ pub fn World.step(edit self, held: Vec2?) {
   @ferry.step()
   @viewpoint.follow(@ferry)
   @chatter.step(@ferry, @stage())
-  @forget_gpu()
+  @drop_gpu_copy()
 }
 
 // A touch on the river tosses an item there, if it can. Any other raises the spyglass, and returns
@@ -61,7 +61,9 @@ fn World.shows_river(self, stage: Stage, at: Vec2) -> Bool {
   not is_ferry and not banks.covers(stage, at) and not @spyglass.covers(stage, at)
 }
 
-pub fn World.forget_gpu(edit self) { @shades = none }
+// The shades are copied afresh for the next frame. Call this if they've moved, or the GPU may have
+// gone.
+pub fn World.drop_gpu_copy(edit self) { @shades = none }
 
 fn World.stage(self) -> Stage { @viewpoint.stage(@pixels, 1, covered: @covered) }
 

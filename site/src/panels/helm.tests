@@ -68,6 +68,15 @@ test "whatever is tossed, the helm advises until something has gone off the far 
   }
 }
 
+// habit.tests plays these two nights.
+test "at dawn, the helm compares the night with the timetable" {
+  dawn = Report { ..Report.of(Ferry(265)), phase: :dawn }
+  expect advice(Report { ..dawn, crossing: 5, soakings: 4940 })
+    == "Everyone is across, in 5 crossings and with 4,940 soakings. One better than the timetable."
+  expect advice(Report { ..dawn, crossing: 6, soakings: 0 })
+    == "Everyone is across, in 6 crossings and with 0 soakings. Just as the timetable says. Extras would be quicker."
+}
+
 test "with extras, the helm gives the plan's worst verdict until the order to cast off" {
   var ferry = Ferry(265)
   ferry.wave_aboard(1)

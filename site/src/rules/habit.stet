@@ -7,6 +7,7 @@ import ./phase { Phase }
 // He tosses on the last tick before a sight draws level with the bow.
 pub const usual_lead = deck.half_length + sailing_speed
 
+const seconds_before_extras = 3
 const seconds_at_jetty = 18
 const seconds_at_dawn = 25
 
@@ -56,20 +57,22 @@ pub fn Habit.act(edit self, edit ferry: Ferry) -> Bool {
   claim if old ferry.phase == :last_call { identical(ferry, old ferry) }
 
   if ferry.phase == :sailing { answer_sight(edit ferry) }
-  seconds = @seconds_left(ferry.phase)
-  if ferry.phase == :ready { prepare_to_leave(edit ferry, seconds) }
+  is_time_up = @seconds_left(ferry.phase) == 0
+  if ferry.phase == :ready {
+    if @ticks_waited >= seconds_before_extras * ticks_per_second { take_extras(edit ferry) }
+    if is_time_up { ferry.cast_off() }
+  }
 
-  is_night_over = ferry.phase == :dawn and seconds == 0
+  is_night_over = ferry.phase == :dawn and is_time_up
   is_waiting = ferry.phase is :ready | :dawn and not is_night_over
   @ticks_waited = if is_waiting { @ticks_waited + 1 } else { 0 }
   is_night_over
 }
 
 // He starts the night with only the booked load, and grows bolder with each crossing.
-fn prepare_to_leave(edit ferry: Ferry, seconds_left: Int) {
+fn take_extras(edit ferry: Ferry) {
   wanted = ferry.booked + (ferry.crossing - 1) * 10_000
-  if seconds_left < 16 and wanted > ferry.invited { ferry.wave_aboard(wanted - ferry.invited) }
-  if seconds_left == 0 { ferry.cast_off() }
+  if wanted > ferry.invited { ferry.wave_aboard(wanted - ferry.invited) }
 }
 
 // How long it is until he casts off, or begins another night.

@@ -4,19 +4,36 @@ import ./longings { population }
 test "left to habit, Charon has every shade across by dawn, though some of them get wet" {
   set_time_limit(20m)
   var ferry = Ferry(265), habit = Habit(), extras = List<Int>()
+  var loads = List<Int>(), spills = List<Int>()
   while ferry.phase != :dawn {
-    was_ready = ferry.phase == :ready
+    was = ferry.phase
     _ = habit.act(edit ferry)
-    if was_ready and ferry.phase == :sailing {
+    if was == :ready and ferry.phase == :sailing {
+      loads.push(ferry.census.aboard.size)
       extras.push(ferry.census.aboard.size - ferry.booked)
     }
 
     ferry.step()
+    if was == :sailing and ferry.phase != :sailing { spills.push(ferry.spilled) }
     expect ferry.invited > ferry.booked or ferry.spilled == 0
   }
 
-  expect extras[..4] == [0, 10_000, 20_000, 30_000] and ferry.soakings > 0
+  expect extras[..4] == [0, 10_000, 20_000, 30_000]
+  expect loads == [30_000, 40_000, 50_000, 60_000, 4940] and spills == [0, 0, 3556, 1384, 0]
+  expect (ferry.crossing, ferry.soakings) == (5, 4940)
   expect ferry.census.delivered.sorted() == List.filled_by(population, ticket => u32(ticket))
+}
+
+test "with no extras, and each item tossed when habit would, the night is six dry crossings" {
+  set_time_limit(20m)
+  var ferry = Ferry(265)
+  while ferry.phase != :dawn {
+    ferry.cast_off()
+    answer_sight(edit ferry)
+    ferry.step()
+  }
+
+  expect (ferry.crossing, ferry.soakings) == (6, 0)
 }
 
 test "habit at the end of its count waits for the extras it waves on, but adds none to Charon's" {

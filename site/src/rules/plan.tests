@@ -58,7 +58,7 @@ test "a sight that goes by unanswered frees its item, and a swamping ends the pl
   expect full.plan().all(item => item is none) and not full.change_plan(4, :dogs)
 }
 
-// The plan as the ticket words it. It keeps its own count of the box, and of the open sights.
+// The plan as README.md words it. It keeps its own count of the box, and of the open sights.
 data Model { box: List<Longing>, open: List<Int>, items: List<Longing?> }
 
 fn Model.having(self, longing: Longing) -> List<Int> {

@@ -42,7 +42,7 @@ pub fn over(water: Rgb, stage: Stage, at: Vec2, light: Rgb) -> Rgb {
     .mix(strakes(place, edge) * lit, stage.inside(outside_hull))
     .mix(rail(stage, place, edge) * lit, stage.inside(edge - rail_width))
     .mix(planks(place, edge) * lit, stage.inside(edge - 0.2))
-  flooded(timber, stage, place, edge).mix(afloat, stage.sunk * 0.85)
+  flooded(timber, stage, place, edge).mix(afloat, stage.murk())
 }
 
 fn strakes(place: Vec2, edge: F32) -> Rgb {

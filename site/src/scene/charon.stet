@@ -20,7 +20,7 @@ pub fn over(below: Rgb, stage: Stage, place: Vec2) -> Rgb {
   if at.length() > reach { return below }
   body = swayed(stage, at)
   robed = face(cloaked(below, stage, body, cloak(body, stage.time)), stage, body - vec2(0, -10))
-  rowing(robed, stage, at).mix(below, stage.sunk * 0.85)
+  rowing(robed, stage, at).mix(below, stage.murk())
 }
 
 // Whether `over` draws anything at a place.

@@ -12,7 +12,7 @@ const flame_radius: F32 = 1.3
 // `place` is measured on the deck, so that these lean with it.
 pub fn over(below: Rgb, stage: Stage, place: Vec2) -> Rgb {
   if place.y > 0 { return below }
-  prow(below, stage, place - figurehead).mix(below, stage.sunk * 0.85)
+  prow(below, stage, place - figurehead).mix(below, stage.murk())
 }
 
 // Whether `over` draws anything at a place.

@@ -5,6 +5,9 @@ import ./stage { Stage }
 // How many metres across the lens shows.
 const field: F32 = 4.4
 
+// The lens's radius once it's open, as a share of the window's height.
+const radius: F32 = 0.19
+
 // It stays up for this long after the pointer lets go, so that a tap is enough to use it.
 const lingering_ticks = 30
 
@@ -51,7 +54,7 @@ pub fn Spyglass.close_up(self, stage: Stage, pixels: F32) -> Stage {
 
 // Where a place in the scene falls on the lens, whose rim is a circle of radius 1.
 pub fn Spyglass.on_lens(self, stage: Stage, at: Vec2) -> Vec2 {
-  (at - stage.from_window(@spot)) / (stage.span * 0.19 * max(@opening, 0.01))
+  (at - stage.from_window(@spot)) / (stage.span * radius * max(@opening, 0.01))
 }
 
 // Whether the lens or its rim is drawn at a place in the scene.

@@ -55,6 +55,9 @@ pub fn Stage.far_bank(self) -> F32 { @travelled - @river_width - in_metres(moori
 // The true angle would be too slight to see from above, so the picture exaggerates it.
 pub fn Stage.roll(self) -> F32 { shading.tanh(@lean * 1.2) * 0.34 }
 
+// How much of the ferry the water hides as it goes under. A little always shows through.
+pub fn Stage.murk(self) -> F32 { @sunk * 0.85 }
+
 // Where a place on the deck appears. The high side is nearer to the eye, and so looks larger.
 pub fn Stage.from_deck(self, place: Vec2) -> Vec2 {
   roll = @roll()
