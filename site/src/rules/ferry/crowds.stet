@@ -5,6 +5,11 @@ pub spec fn Ferry.crowd(self, longing: Longing) -> Int {
   headcount(@census.aboard, longing) + tally(@census.queuing[..@yet_to_board()], longing)
 }
 
+// Whether each crowd is the size that it was. So those who board are those who were counted.
+spec fn keeps_crowds(before: Ferry, after: Ferry) -> Bool {
+  every longing: Longing { after.crowd(longing) == before.crowd(longing) }
+}
+
 // The size of each longing's crowd. At the jetty, that includes the extras who have yet to board.
 pub fn Ferry.crowds(self) -> List<Size> {
   claim result.size == Longing.all.size

@@ -1,6 +1,13 @@
 // Which sights and tossed items are in range, and so draw a crowd.
 part of ferry
 
+// No two of the ferry's sights are ever in range together.
+spec fn Ferry.has_sights_apart(self) -> Bool {
+  @sights.size <= 5
+    and course.is_well_spaced(@sights)
+    and if @phase.has_plan() { @sights.size >= 2 }
+}
+
 spec fn is_near(thing: Int, ferry: Int) -> Bool {
   ferry - course.notice_range <= thing <= ferry + course.notice_range
 }

@@ -1,6 +1,20 @@
 // The item that's planned for each open sight.
 part of ferry
 
+// The plan never counts on more of an item than the box holds.
+spec fn Ferry.has_plan_covered(self) -> Bool {
+  @planned.size == @sights.size
+    and if @phase.has_plan() {
+      is_covered(still_open(@planned, @sights, @tossed, @distance), @box)
+    }
+}
+
+// The plan begins as packed, and no tick changes it for a sight that's still open.
+spec fn tick_leaves_plan_alone(before: Ferry, after: Ferry) -> Bool {
+  (if before.phase == :boarding and after.phase == :ready { after.is_planned_as_packed() })
+    and if before.phase is not :boarding | :returning { after.planned == before.planned }
+}
+
 // A sight is open until it's answered or gone, or the crossing ends.
 pub fn Ferry.is_open(self, sight: Sight) -> Bool {
   claim if @phase.is_at_jetty() and @sights.has(sight) { result }

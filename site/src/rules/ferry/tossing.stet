@@ -28,41 +28,6 @@ pub spec fn is_tossed_for(tossed: [Toss], sight: Sight, side: Side) -> Bool {
   tossed.any(toss => toss.distance == sight.distance and Side.of(toss.x) == side)
 }
 
-// Whether one more item is in the river, and the box has lost just that.
-spec fn is_one_toss(before: Ferry, after: Ferry) -> Bool {
-  before.phase == :sailing
-    and after.tossed.size == before.tossed.size + 1
-    and after.tossed.last() is some(toss)
-    and every longing: Longing {
-      after.box.count(longing)
-        == before.box.count(longing) - (if longing == toss.longing { 1 } else { 0 })
-    }
-}
-
-// Whether each item was tossed for the sight that it was packed for, and no sight got two.
-pub spec fn is_as_packed(tossed: [Toss], sights: [Sight]) -> Bool {
-  every turn, toss in tossed {
-    sights.any(sight => sight.distance == toss.distance and sight.packed == toss.longing)
-      and every earlier in 0..turn { tossed[earlier].distance != toss.distance }
-  }
-}
-
-spec fn untried(sights: [Sight], tossed: [Toss]) -> [Sight] {
-  sights.filter(sight => not tossed.any(toss => toss.distance == sight.distance))
-}
-
-// An item that's tossed as it was packed leaves one sight fewer that needs its kind.
-proof fn answers_one_sight(sights: [Sight], tossed: [Toss], toss: Toss) {
-  spec was = untried(sights, tossed)
-  spec now = untried(sights, tossed + [toss])
-  claim if is_as_packed(tossed + [toss], sights) {
-    is_as_packed(tossed, sights) and every longing: Longing {
-      now.count(sight => sight.packed == longing) + (if longing == toss.longing { 1 } else { 0 })
-        <= was.count(sight => sight.packed == longing)
-    }
-  }
-}
-
 // Throws an item as near to a place in the river as Charon can. Returns false if he has none of
 // that kind, or isn't under way.
 pub fn Ferry.toss(edit self, longing: Longing, x: Int, ahead: Int) -> Bool {

@@ -1,6 +1,33 @@
 // How the ferry sits in the water, and what happens when a rail goes under.
 part of ferry
 
+// The ferry never carries on with a full bilge.
+spec fn Ferry.is_afloat_or_swamped(self) -> Bool {
+  (if @phase is :sailing | :landing { @freeboard() > 0 })
+    and if @phase == :swamped { @bilge == hull.brimful }
+}
+
+// Several claims lapse once someone spills, so that count can't be allowed to run ahead.
+spec fn counts_each_spill(before: Ferry, after: Ferry) -> Bool {
+  after.spilled - before.spilled == after.soakings - before.soakings or after.phase == :boarding
+}
+
+spec fn tick_ships_water_fairly(before: Ferry, after: Ferry) -> Bool {
+  left_deck = before.census.aboard.size - after.census.aboard.size
+
+  // Under way, what the river does follows from where everyone stands once they've moved.
+  (if before.phase == :sailing {
+    is_shipping_fair(before, after) and is_spilling_fair(before, after)
+  })
+    // A moored ferry ships no water, however it leans.
+    and if before.phase is :boarding | :landing or before.phase.is_at_jetty() {
+      after.bilge == before.bilge
+    }
+    // Nobody goes in at any other time, unless the ferry is swamped, and each soaking is counted.
+    and after.soakings - before.soakings
+      == (if before.phase is :sailing | :swamped { left_deck } else { 0 })
+}
+
 pub fn Ferry.lean(self) -> Int {
   claim result == @census.aboard.sum(passenger => Int(passenger.stance.x)) / hull.stiffness
 
