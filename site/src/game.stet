@@ -6,11 +6,11 @@ import shading { Vec2, vec2 }
 import ./chatter { Remark }
 import ./night { Night }
 import ./report { Report }
-import ./rules/course { Sight }
 import ./rules/crowd { ticks_per_second }
 import ./rules/deck { Side }
-import ./rules/ferry { Ferry, asks_nothing_new, wave }
+import ./rules/ferry { wave }
 import ./rules/habit { Habit }
+import ./rules/hand { Cue, Hand, lets_hand_stay }
 import ./rules/longings { Longing }
 import ./world { World }
 
@@ -21,29 +21,43 @@ const first_night = 265
 pub type Order =
   | wave_aboard
   | cast_off
-  | pick(Longing)
   | plan(turn: Size, item: Longing)
   | toss_off(Longing, Side)
   | touch(Vec2)
+  | raise_spyglass
   | new_night
+
+// A pick takes its turn among the orders, or else one that was given just before it would move the
+// hand afterwards. Nothing gets a turn while the GPU is away.
+type Input = order(Order) | pick(item: Longing, has_turn: Bool)
 
 pub var has_gpu: Bool? = none
 pub var report: Report? = none
 pub var remarks: List<Remark> = []
 pub var is_paused = false
-pub var in_hand = Longing.bread
 
 // The ferry runs itself until an order is carried out.
 pub var at_oar: Habit? = Habit()
 var held: Vec2? = none
 var covered = Vec2.zero()
-var orders: List<Order> = []
+
+// What the last tick left in hand, and what the player has done since.
+var last_in_hand = Longing.bread
+var inputs: List<Input> = []
+
+// A pick shows at once, without waiting for its tick.
+pub live in_hand = match @inputs.last_where(input => input is :pick(_, _)) {
+  some(:pick(item, _)) => item
+  else => @last_in_hand
+}
 
 // It's carried out at the next tick. Without a GPU there are no ticks, and orders are dropped, or
 // else every click at the frozen river would be carried out at once when it thawed.
 pub fn order(take given: Order) {
-  if @has_gpu == true { @orders.push(given) }
+  if @has_gpu == true { @inputs.push(:order(given)) }
 }
+
+pub fn take_in_hand(item: Longing) { @inputs.push(:pick(item, @has_gpu == true)) }
 
 // Plans what's in hand for a sight, counting from 0.
 pub fn plan(turn: Size) { order(:plan(turn, @in_hand)) }
@@ -58,13 +72,6 @@ pub fn drag(spot: Vec2) {
 }
 
 pub fn let_go() { @held = none }
-
-// A pick shows at once. It also takes its turn among the orders, or else one that was given just
-// before it would move the hand afterwards.
-pub fn take_in_hand(longing: Longing) {
-  @in_hand = longing
-  order(:pick(longing))
-}
 
 pub fn set_paused(is_on: Bool) { @is_paused = is_on }
 
@@ -116,77 +123,70 @@ pub fn play(canvas: HTMLCanvasElement) {
 }
 
 fn tick(edit world: World) {
-  for given in replace(edit @orders, []) { carry_out(edit world, given) }
-  move_on(edit world)
+  var hand = Hand { item: @in_hand }
+  for input in replace(edit @inputs, []) {
+    match input {
+      :order(given) => carry_out(edit world, edit hand, given)
+      :pick(item, has_turn) => if has_turn { hand.item = item }
+    }
+  }
+
+  move_on(edit world, edit hand)
+  @last_in_hand = hand.item
   @report = Report.of(world.ferry)
   @remarks = world.chatter.remarks
 }
 
-fn carry_out(edit world: World, given: Order) {
-  // Only a pick can put the hand at odds with the helm.
-  claim if (old world.ferry).agrees_with(old @in_hand) and given is not :pick(_) {
-    world.ferry.agrees_with(@in_hand)
-  }
+fn carry_out(edit world: World, edit hand: Hand, given: Order) {
+  claim if (old hand).agrees_with_helm(old world.ferry) { hand.agrees_with_helm(world.ferry) }
 
-  before = coming_up(world.ferry)
-  if not obey(edit world, given) { return }
+  cue = Cue.of(world.ferry)
+  if not obey(edit world, hand, given) { return }
   @at_oar = none
 
   // A press that tosses doesn't drag the spyglass over the river, where it would take the next.
   if given is :touch(_) { let_go() }
-  if given is :plan(_, _) | :new_night or coming_up(world.ferry) != before {
-    reach_for_next(world.ferry)
+  if given is :plan(_, _) | :new_night {
+    hand.reach_for_next(world.ferry)
+  } else {
+    hand.follow(world.ferry, cue)
   }
 }
 
-fn move_on(edit world: World) {
-  claim if (old world.ferry).agrees_with(old @in_hand) { world.ferry.agrees_with(@in_hand) }
+fn move_on(edit world: World, edit hand: Hand) {
+  claim if (old hand).agrees_with_helm(old world.ferry) { hand.agrees_with_helm(world.ferry) }
 
-  before = coming_up(world.ferry)
+  cue = Cue.of(world.ferry)
   follow_habit(edit world)
   world.step(@held)
-  if coming_up(world.ferry) != before { reach_for_next(world.ferry) }
+  hand.follow(world.ferry, cue)
 }
 
-// The first sight comes into view as the booking closes, and comes up again as the ferry leaves.
-fn coming_up(ferry: Ferry) -> (Sight?, Bool) { (ferry.next_sight(), ferry.phase == :sailing) }
-
-// Charon's hand goes to the next open sight's item, if it has one.
-fn reach_for_next(ferry: Ferry) {
-  claim ferry.agrees_with(@in_hand)
-
-  sight = ferry.sights.first_where(sight => ferry.is_open(sight)) else return
-  @in_hand = ferry.planned_for(sight) else return
-}
-
-// Returns false if nothing came of the order.
-fn obey(edit world: World, given: Order) -> Bool {
+// Returns false if the order left the ferry as it was.
+fn obey(edit world: World, hand: Hand, given: Order) -> Bool {
   claim result == (given is :new_night or not identical(world.ferry, old world.ferry))
-  claim if given is not :plan(_, _) | :new_night { asks_nothing_new(old world.ferry, world.ferry) }
-  claim if given is not :pick(_) { @in_hand == old @in_hand }
+  claim if given is not :plan(_, _) | :new_night { lets_hand_stay(old world.ferry, world.ferry) }
 
   match given {
     :wave_aboard if world.ferry.room() > 0 => world.ferry.wave_aboard(wave)
     :cast_off if world.ferry.phase == :ready => world.ferry.cast_off()
     :wave_aboard | :cast_off => return false
-    :pick(longing) => {
-      @in_hand = longing
-      return false
-    }
     :plan(turn, item) => return world.ferry.change_plan(turn, item)
     :new_night => world = another_night()
     :toss_off(longing, side) => return world.ferry.toss_off(longing, side)
-    :touch(spot) => return world.touch(@in_hand, spot)
+    :touch(spot) => return world.touch(hand.item, spot)
+    :raise_spyglass => {
+      world.raise_spyglass()
+      return false
+    }
   }
 
   true
 }
 
 fn follow_habit(edit world: World) {
-  claim asks_nothing_new(old world.ferry, world.ferry)
-  claim if old world.ferry.phase == :sailing {
-    coming_up(world.ferry) == coming_up(old world.ferry)
-  }
+  claim lets_hand_stay(old world.ferry, world.ferry)
+  claim if old world.ferry.phase == :sailing { Cue.of(world.ferry) == Cue.of(old world.ferry) }
 
   var acting = @at_oar else return
   if acting.act(edit world.ferry) { world = another_night() }

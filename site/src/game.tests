@@ -78,6 +78,37 @@ test "picks and orders that come within one tick move the hand in their own orde
   expect watching.in_hand(tab) == name
 }
 
+test "picks go round the box and leave habit on, and it tosses what's planned whatever is in hand" {
+  set_time_limit(80m)
+  tab = open_wide()
+  for name in [umbrella, letter, "potted daisy", fiddle, bone, loaf] {
+    tab.press("down")
+    expect watching.in_hand(tab) == name
+  }
+
+  wait_for(tab, "A paddling dog")
+  expect tab.is_visible("Habit has the oar. Toss something, or switch it off, to take over.")
+  tab.click(item(:gardens))
+  press_keys(tab, "right")
+  expect watching.contents(tab) == [2, 3, 1, 1, 0, 1] and tab.is_checked("Force of habit")
+
+  wait(12s)
+  expect watching.contents(tab) == [2, 2, 1, 1, 0, 1] and watching.in_hand(tab) == "potted daisy"
+  expect ledger(tab) == ["150,000", "30,000", "0", "0"]
+}
+
+test "a pick shows while the GPU is away, and is still in hand when it's back" {
+  set_time_limit(80m)
+  tab = open_river()
+  tab.lose_gpu(missing_for: 2s)
+  wait(1s)
+  tab.press("down")
+  expect watching.in_hand(tab) == umbrella
+  wait(4s)
+  press_keys(tab, "w")
+  expect advice(tab).starts_with("5,000 extras.") and watching.in_hand(tab) == umbrella
+}
+
 // ## Presses on the picture
 
 test "a click on the figurehead or in the spyglass only moves the spyglass, and leaves habit on" {

@@ -1,5 +1,4 @@
 // The keyboard's shortcuts. The same list fills the help sheet.
-import shading { vec2 }
 import widgets/shortcuts { Command, Listener }
 import ./game
 import ./rules/deck { Side }
@@ -42,8 +41,7 @@ pub fn hear(key: KeyEvent) {
     :rummage(by) =>
       game.take_in_hand(Longing.all[(Int(game.in_hand) + by).floor_mod(Longing.all.size)])
     :plan(turn) => game.plan(turn)
-    // Under way, the middle of the window is always on the deck, so this never tosses anything.
-    :spyglass => game.order(:touch(vec2(0.5, 0.5)))
+    :spyglass => game.order(:raise_spyglass)
     :help => game.set_paused(true)
   }
 }

@@ -4,7 +4,9 @@ import graphics
 import shading { Vec2, vec2 }
 import ./chatter { Chatter }
 import ./rules/deck { metre }
-import ./rules/ferry { Ferry, HeadStart, asks_nothing_new }
+import ./rules/ferry { Ferry, HeadStart }
+import ./rules/hand { lets_hand_stay }
+import ./rules/longings { Longing }
 import ./scene/banks
 import ./scene/boat
 import ./scene/charon
@@ -15,7 +17,6 @@ import ./scene/shades { Shades }
 import ./scene/spyglass { Spyglass }
 import ./scene/stage { Stage }
 import ./scene/viewpoint { Viewpoint }
-import ./rules/longings { Longing }
 
 // `shades` is only a copy for the GPU, and is made again after each tick.
 pub type World {
@@ -35,7 +36,7 @@ pub fn World.new(seed: u32, already_across: HeadStart = 0) -> World {
 
 // `held` is where the pointer is, if it's down.
 pub fn World.step(edit self, held: Vec2?) {
-  claim asks_nothing_new(old @ferry, @ferry)
+  claim lets_hand_stay(old @ferry, @ferry)
 
   @spyglass.step(held)
   @ferry.step()
@@ -54,6 +55,9 @@ pub fn World.touch(edit self, longing: Longing, spot: Vec2) -> Bool {
   @spyglass.raise(spot)
   false
 }
+
+// Raises it in the middle of the window.
+pub fn World.raise_spyglass(edit self) { @spyglass.raise(vec2(0.5, 0.5)) }
 
 fn World.shows_river(self, stage: Stage, at: Vec2) -> Bool {
   place = stage.to_deck(at)

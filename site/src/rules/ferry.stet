@@ -4,6 +4,7 @@ import ./census { Census, Wader, headcount, headcounts, splits_evenly, tally }
 import ./course { Sight, balances, is_in_range, river_width }
 import ./crowd { Lure, Surroundings }
 import ./deck { Side, in_metres, metre }
+import ./hand { lets_hand_stay }
 import ./hull { booked_load, full_load }
 import ./longings { Longing, population }
 import ./lost_property { LostProperty, is_packed_fairly }

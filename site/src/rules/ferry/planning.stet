@@ -124,18 +124,3 @@ spec fn is_cut_back_fairly(before: Ferry, after: Ferry, longing: Longing) -> Boo
     item == if is_short and is_last_with(kept, turn, longing) { none } else { kept[turn] }
   }
 }
-
-// Whether an item is the one that's planned for the next sight, if the ferry is under way and that
-// has one. That's when the helm says to toss it.
-pub spec fn Ferry.agrees_with(self, item: Longing) -> Bool {
-  if @phase == :sailing and @next_sight() is some(next) { (@planned_for(next) else item) == item }
-}
-
-// Whether no other item has come to be planned for the next sight, while it has stayed the next.
-pub spec fn asks_nothing_new(before: Ferry, after: Ferry) -> Bool {
-  if before.phase == :sailing and after.next_sight() == before.next_sight() {
-    every item: Longing {
-      if before.agrees_with(item) { after.agrees_with(item) }
-    }
-  }
-}

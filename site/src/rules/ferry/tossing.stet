@@ -49,7 +49,7 @@ pub fn Ferry.toss(edit self, longing: Longing, x: Int, ahead: Int) -> Bool {
   }
 
   claim if result { is_cut_back_fairly(old self, self, longing) } else { identical(self, old self) }
-  claim asks_nothing_new(old self, self)
+  claim lets_hand_stay(old self, self)
 
   // Answering a sight with its planned item never costs another sight its own.
   claim every turn, sight in @sights {
