@@ -35,8 +35,8 @@ canvas { position: fixed; inset: 0; width: 100%; height: 100%; touch-action: non
     ". gap box" 1fr
     "helm gap menu" auto / 17.5rem 1fr 17.5rem;
   align-items: start;
-  gap: 0.7rem;
-  padding: 0.9rem;
+  gap: 0.3rem;
+  padding: 0.3rem;
   color: var(--parchment);
   font-variant-numeric: lining-nums tabular-nums;
   line-height: 1.3;
@@ -44,7 +44,7 @@ canvas { position: fixed; inset: 0; width: 100%; height: 100%; touch-action: non
 }
 
 .panel {
-  padding: 0.8rem 0.9rem;
+  padding: 0.35rem 0.6rem;
   border: 1px solid #e8b25c26;
   border-radius: 0.7rem;
   background: #050a12dd;
@@ -61,10 +61,10 @@ canvas { position: fixed; inset: 0; width: 100%; height: 100%; touch-action: non
 .gap { grid-area: gap; align-self: stretch; }
 
 .ledger { grid-area: ledger; }
-.ledger h1 { margin-bottom: 0.6rem; font-size: 1.5rem; font-weight: 400; line-height: 1.15; }
-.ledger dl { display: grid; grid-template-columns: 1fr 1fr; gap: 0.3rem; }
+.ledger h1 { font-size: 1.1rem; font-weight: 400; line-height: 1.15; }
+.ledger dl { display: grid; grid-template-columns: repeat(4, 1fr); gap: 0.3rem; }
 .ledger dt { color: var(--faded); font-size: 0.82rem; }
-.ledger dd { font-size: 1.15rem; }
+.ledger dd { font-size: 1rem; }
 
 .lookout { grid-area: lookout; }
 .lookout ol { display: grid; gap: 0.15rem; }
@@ -81,7 +81,7 @@ canvas { position: fixed; inset: 0; width: 100%; height: 100%; touch-action: non
   gap: 0 0.5rem;
   width: 100%;
   height: 100%;
-  padding: 0.2rem 0.4rem;
+  padding: 0.1rem 0.4rem;
   border-radius: inherit;
   line-height: 1.2;
   opacity: 1;
@@ -106,7 +106,7 @@ canvas { position: fixed; inset: 0; width: 100%; height: 100%; touch-action: non
 .lookout .is-passed, .lookout .is-unreached { opacity: 0.35; }
 
 .trim { grid-area: trim; text-align: center; }
-.trim svg { display: block; width: 100%; margin-bottom: 0.4rem; }
+.trim svg { display: none; width: 100%; margin-bottom: 0.4rem; }
 .trim .hull { fill: #5a2c18; stroke: var(--brass); stroke-width: 1.2; stroke-linejoin: round; }
 .trim .lantern { fill: #ffe6b0; }
 .trim .water { fill: #0d4358c0; }
@@ -135,7 +135,7 @@ canvas { position: fixed; inset: 0; width: 100%; height: 100%; touch-action: non
 .box .gone .item > :not(.next-wave) { opacity: 0.45; }
 .box .hint { margin-top: 0.5rem; }
 
-.menu { grid-area: menu; display: flex; align-items: center; gap: 0.7rem; justify-self: end; align-self: end; padding: 0.3rem 0.7rem; white-space: nowrap; }
+.menu { grid-area: menu; display: flex; align-items: center; gap: 0.7rem; justify-self: end; align-self: end; white-space: nowrap; }
 
 .bubble {
   position: fixed;
@@ -158,6 +158,12 @@ canvas { position: fixed; inset: 0; width: 100%; height: 100%; touch-action: non
 
 .bubble::after { content: ""; position: absolute; top: 100%; left: var(--tail); height: 0.9rem; border-left: 2px solid; }
 
+/* In the smallest windows, a remark above the stern at the jetty could reach the first sight. */
+@media (568px <= width <= 660px) and (height <= 620px), (height <= 360px) {
+  main:has(.orders) .bubble { translate: calc(-1 * var(--tail)) 0.9rem; }
+  main:has(.orders) .bubble::after { top: auto; bottom: 100%; }
+}
+
 @starting-style { .bubble { opacity: 0; } }
 
 .help { width: 36rem; padding-bottom: 0; }
@@ -168,9 +174,59 @@ canvas { position: fixed; inset: 0; width: 100%; height: 100%; touch-action: non
 
 .no-gpu { position: fixed; inset: 40% 1rem auto; text-align: center; }
 
-/* In a tall window, the panels become strips above and below the ferry. In a small square one,
-   those would leave no room for the sights, so the panels stay at the sides if they fit. */
-@media (max-aspect-ratio: 5 / 4) and (min-height: 531px), (max-aspect-ratio: 5 / 4) and (max-width: 567px) {
+/* The layouts. A window gets just one of them, so their order doesn't matter.
+
+   Tall  is for a window that's no wider than 5:4. The panels are strips above and below the ferry.
+         But if it's 568 or more wide and 530 or less high, strips would leave no room for the
+         sights, so it goes by its height as the wider windows do.
+   Wide  is for a height over 620. The panels are at the sides, and show everything.
+   Low   is for 461 to 620. It's what the rules above give, and each of the others starts from it.
+   Flat  is for 460 or less, as on a phone on its side. */
+
+/* Wide */
+@media (aspect-ratio > 5 / 4) and (height > 620px) {
+  .panels { gap: 0.7rem; padding: 0.9rem; }
+  .panel { padding: 0.8rem 0.9rem; }
+  .ledger h1 { margin-bottom: 0.6rem; font-size: 1.5rem; }
+  .ledger dl { grid-template-columns: 1fr 1fr; }
+  .ledger dd { font-size: 1.15rem; }
+  .lookout button { padding-block: 0.2rem; }
+  .trim svg { display: block; }
+  .menu { padding: 0.3rem 0.7rem; }
+}
+
+/* Flat */
+@media (height <= 460px) and ((aspect-ratio > 5 / 4) or (width >= 568px)) {
+  .lookout button { grid-template: "icon rush number" auto "icon plan plan" minmax(1.2rem, auto) / auto 1fr auto; column-gap: 0.3rem; padding-inline: 0.2rem; }
+
+  /* The lookout and the helm need a whole side to themselves. They share one cell, so that the helm
+     stays at the foot of the window however much it has to say. */
+  @media (height <= 400px) {
+    .panels {
+      grid-template:
+        "lookout gap ledger" auto
+        "lookout gap trim" auto
+        "lookout gap box" minmax(0, 1fr)
+        "lookout gap menu" auto / 17.5rem 1fr 17.5rem;
+      line-height: 1.15;
+    }
+
+    .panel { padding-block: 0.25rem; }
+    .panel h2 { margin-bottom: 0.2rem; }
+    .helm { grid-area: lookout; gap: 0.25rem; }
+    .helm p { font-size: 1rem; }
+    .helm button { height: auto; min-height: 2.5rem; padding-block: 0; }
+    .trim { display: flex; align-items: baseline; justify-content: space-between; }
+    .box .item { padding-block: 0.15rem; }
+  }
+
+  @media (height <= 360px) {
+    .box .hint { display: none; }
+  }
+}
+
+/* Tall */
+@media (aspect-ratio <= 5 / 4) and ((height > 530px) or (width < 568px)) {
   html { font-size: clamp(12px, min(1.5vh, 3.3vw), 20px); }
 
   .panels {
@@ -181,82 +237,39 @@ canvas { position: fixed; inset: 0; width: 100%; height: 100%; touch-action: non
       "gap gap" 1fr
       "helm helm" auto
       "box box" auto / 1fr auto;
-    gap: 0.3rem;
-    padding: 0.3rem;
   }
 
-  .panel { padding: 0.35rem 0.5rem; }
-  .panel h2, .lookout small span, .trim svg, .box .hint { display: none; }
-  .ledger h1 { margin: 0; font-size: 1.1rem; }
-  .ledger dl { grid-template-columns: repeat(4, 1fr); }
-  .ledger dd { font-size: 1rem; }
+  .panel h2, .lookout small span, .box .hint { display: none; }
   .box li:has(.next-wave) .toss { display: none; }
   .box li:has(.next-wave) .item { padding-inline: 0.25rem; }
   .box .item[aria-pressed="false"] { background: #ffffff0d; }
-  .trim { display: flex; flex-wrap: wrap; align-items: center; justify-content: space-between; align-self: stretch; column-gap: 0.5rem; padding-block: 0; }
+  .trim { display: flex; flex-wrap: wrap; align-items: center; justify-content: space-between; align-self: stretch; column-gap: 0.5rem; }
   .orders, .box ul { grid-template-columns: 1fr 1fr; }
-  .lookout { padding: 0.2rem; }
   .lookout ol { grid-auto-columns: minmax(0, 1fr); grid-auto-flow: column; }
-  .lookout button { grid-template: "number icon ." auto "rush rush rush" auto "plan plan plan" minmax(2.4rem, auto) / 1fr auto 1fr; padding: 0.15rem 0.1rem; text-align: center; }
-  .lookout b { position: absolute; clip-path: inset(50%); }
+  .lookout button { grid-template: "number icon ." auto "rush rush rush" auto "plan plan plan" minmax(2.4rem, auto) / 1fr auto 1fr; padding-inline: 0.1rem; text-align: center; }
   .plan { display: grid; justify-content: center; align-self: start; font-size: min(0.98rem, 3.2vw); }
 
+  /* The strips have their own padding, except in a low window that's exactly 5:4. */
+  @media (aspect-ratio < 5 / 4), (height > 620px) {
+    .panel { padding-inline: 0.5rem; }
+    .trim { padding-block: 0; }
+    .lookout { padding: 0.2rem; }
+    .lookout button { padding-block: 0.15rem; }
+  }
+
   /* On a phone, a long forecast takes two lines. */
-  @media (max-width: 600px) {
+  @media (width <= 600px) {
     .lookout button { grid-template-rows: auto auto minmax(3.6rem, auto); }
   }
-}
 
-/* The narrowest has only just room for the box's two columns. */
-@media (max-width: 350px) {
-  .box .toss { flex-basis: 1.5rem; }
-  .box .item { gap: 0.2rem; padding-inline: 0.1rem; }
-}
-
-/* A phone on its side has no height to spare. */
-@media (min-aspect-ratio: 5 / 4) and (max-height: 620px), (min-width: 568px) and (max-height: 530px) {
-  .panels { gap: 0.3rem; padding: 0.3rem; }
-  .panel { padding: 0.35rem 0.6rem; }
-  .ledger h1 { margin: 0; font-size: 1.1rem; }
-  .ledger dl { grid-template-columns: repeat(4, 1fr); }
-  .ledger dd { font-size: 1rem; }
-  .lookout button { padding-block: 0.1rem; }
-  .trim svg { display: none; }
-}
-
-/* There the sights' names make way for the plan, though a screen reader still has them. */
-@media (min-aspect-ratio: 5 / 4) and (max-height: 460px), (min-width: 568px) and (max-height: 460px) {
-  .lookout button { grid-template: "icon rush number" auto "icon plan plan" minmax(1.2rem, auto) / auto 1fr auto; column-gap: 0.3rem; padding-inline: 0.2rem; }
-  .lookout b { position: absolute; clip-path: inset(50%); }
-}
-
-/* Lower still, the lookout and the helm need a whole side to themselves. They share one cell, so
-   that the helm stays at the foot of the window however much it has to say. */
-@media (min-aspect-ratio: 5 / 4) and (max-height: 400px) {
-  .panels {
-    grid-template:
-      "lookout gap ledger" auto
-      "lookout gap trim" auto
-      "lookout gap box" minmax(0, 1fr)
-      "lookout gap menu" auto / 17.5rem 1fr 17.5rem;
-    line-height: 1.15;
+  /* The narrowest has only just room for the box's two columns. */
+  @media (width <= 350px) {
+    .box .toss { flex-basis: 1.5rem; }
+    .box .item { gap: 0.2rem; padding-inline: 0.1rem; }
   }
-
-  .panel { padding-block: 0.25rem; }
-  .panel h2 { margin-bottom: 0.2rem; }
-  .helm { grid-area: lookout; gap: 0.25rem; }
-  .helm p { font-size: 1rem; }
-  .helm button { height: auto; min-height: 2.5rem; padding-block: 0; }
-  .trim { display: flex; align-items: baseline; justify-content: space-between; }
-  .box .item { padding-block: 0.15rem; }
 }
 
-@media (min-aspect-ratio: 5 / 4) and (max-height: 360px) {
-  .box .hint { display: none; }
-}
-
-/* The ferry is so small at the jetty that a remark above its stern could reach the first sight. */
-@media (min-width: 568px) and (max-width: 660px) and (max-height: 620px), (max-height: 360px) {
-  main:has(.orders) .bubble { translate: calc(-1 * var(--tail)) 0.9rem; }
-  main:has(.orders) .bubble::after { top: auto; bottom: 100%; }
+/* In Flat and Tall, the sights' names make way for the plan, though a screen reader still has them. */
+@media (height <= 460px), (aspect-ratio <= 5 / 4) and ((height > 530px) or (width < 568px)) {
+  .lookout b { position: absolute; clip-path: inset(50%); }
 }
