@@ -1,10 +1,10 @@
 import test_tabs { BoundingBox, BrowserTab, becomes_true, css, open_tab, wait }
 import ./complaints
+import ./helpers/opening { open_river }
+import ./helpers/pixels { jetty_view, landing_view, look, river_view }
+import ./helpers/pressing { hold_at, tab_to_and_press }
+import ./helpers/reading { Counts, advice, first_load, in_hand, ledger, stock }
 import ./keyboard
-import ./watching {
-  advice, count, landing, ledger, look, moored, open_river, press, stock, tab_to_and_press,
-  under_way,
-}
 
 with test_tabs
 
@@ -16,7 +16,7 @@ test "a browser with no GPU is told so" {
 test "the first screen has the booked load aboard, the queue behind it, and the sights ahead" {
   set_time_limit(80m)
   tab = open_river()
-  expect ledger(tab) == ["150,000", "30,000", "0", "0"]
+  expect ledger(tab) == first_load
   expect tab.texts(css(".ledger dt")) == ["Queuing", "Aboard", "Wading", "Delivered"]
   expect tab.texts(css(".trim p, .trim small")) == ["58 cm to spare", "Bilge 0% full"]
   expect tab.texts(css(".lookout b")) == [
@@ -28,7 +28,7 @@ test "the first screen has the booked load aboard, the queue behind it, and the 
     "4,500 will rush to the right",
   ]
 
-  seen = look(tab, moored)
+  seen = look(tab, jetty_view)
   expect Set.of(seen.glows_around(0, 0, 20)).size >= 5
   expect seen.main_glow(0, 49, 1.5) == :dogs  // The head of the queue.
   expect seen.main_glow(-46, -12, 4) == :dogs
@@ -51,7 +51,7 @@ test "extras come aboard from the queue, and bring the rails down" {
   tab.click("Wave 5,000 more aboard")
   tab.click("Wave 5,000 more aboard")
   wait(4s)
-  expect ledger(tab) == ["140,000", "40,000", "0", "0"]
+  expect ledger(tab) == Counts { queuing: 140_000, aboard: 40_000 }
   expect not tab.is_checked("Force of habit")
   expect advice(tab).starts_with("10,000 extras.")
 
@@ -64,17 +64,18 @@ test "the ferry waits for the extras while the helm counts them down, and then l
   tab = open_river()
   for key in ["w", "w", "w", "w", "w", "w", "c"] { tab.press(key) }
   wait(1s)
-  expect advice(tab) == "Casting off once 26,000 more are aboard." and count(tab, 1) == 34_000
+  expect advice(tab) == "Casting off once 26,000 more are aboard." and ledger(tab).aboard == 34_000
   expect tab.is_disabled("That's the lot") and tab.is_disabled("Cast off")
   expect tab.is_disabled("Toss the warm loaf right") and not tab.is_checked("Force of habit")
 
   wait(6s)
   expect advice(tab) == "Casting off once 2,000 more are aboard."
   expect tab.count(css(".is-ahead")) == 5
-  expect look(tab, moored).main_glow(42, -31.5, 4) == :gossip
+  expect look(tab, jetty_view).main_glow(42, -31.5, 4) == :gossip
 
   wait(200ms)
-  expect ledger(tab) == ["120,000", "60,000", "0", "0"] and not tab.is_visible("Cast off")
+  expect ledger(tab) == Counts { queuing: 120_000, aboard: 60_000 }
+    and not tab.is_visible("Cast off")
   expect advice(tab) == "A paddling dog on the left! Toss the warm loaf off the right."
 }
 
@@ -85,14 +86,15 @@ test "no order, and no habit, changes a ferry that's waiting for its extras" {
   wait(200ms)
   tab.click("Force of habit")
   for key in ["w", "c", "right"] { tab.press(key) }
-  press(tab, moored, 45, 10)
+  hold_at(tab, jetty_view, 45, 10)
   tab.pointer_up()
   wait(400ms)
   expect advice(tab).starts_with("Casting off once ") and tab.is_checked("Force of habit")
 
   wait(2s)
   expect advice(tab).starts_with("A paddling dog")
-  expect ledger(tab) == ["145,000", "35,000", "0", "0"] and tab.is_visible("warm loaf ×3")
+  expect ledger(tab) == Counts { queuing: 145_000, aboard: 35_000 }
+    and tab.is_visible("warm loaf ×3")
 }
 
 test "a loaf tossed on the right balances the dog on the left" {
@@ -102,17 +104,17 @@ test "a loaf tossed on the right balances the dog on the left" {
   wait(5s)
   expect advice(tab) == "A paddling dog on the left! Toss the warm loaf off the right."
   expect tab.texts(css("[aria-pressed=true] :is(b, small)")) == ["warm loaf ×3", "5,000 miss bread"]
-  press(tab, under_way, 45, -20)
+  hold_at(tab, river_view, 45, -20)
   tab.pointer_up()
   wait(6400ms)
   expect tab.texts(css(".is-alongside b, [aria-pressed=true] b"))
     == ["A paddling dog", "warm loaf ×2"]
 
-  seen = look(tab, under_way)
+  seen = look(tab, river_view)
   expect seen.main_glow(-43, 0, 4) == :dogs and seen.main_glow(-26, 0, 2) == :dogs
   expect seen.main_glow(45, 1, 3) == :bread and seen.main_glow(26, 0, 2) == :bread
   expect seen.main_glow(-39, 35, 3) is none
-  expect ledger(tab) == ["150,000", "30,000", "0", "0"]
+  expect ledger(tab) == first_load
 
   wait(6s)
   expect advice(tab) == "A pair of gossips on the right! Toss the chewed bone off the left."
@@ -120,7 +122,7 @@ test "a loaf tossed on the right balances the dog on the left" {
   expect tab.texts(css(".is-passed :is(b, small)")) == ["A paddling dog", "Gone"]
   tab.click("Toss the chewed bone left")
   wait(7800ms)
-  next = look(tab, under_way)
+  next = look(tab, river_view)
   expect next.main_glow(-41, 0, 2) == :dogs and next.main_glow(25, 0, 2) == :gossip
 }
 
@@ -146,7 +148,7 @@ test "after a slip off the dog's own side, the helm goes on advising, and habit 
   expect tab.is_visible("warm loaf ×2") and stock(tab) == 6
 
   // The number moves a little with the tick of each toss. With no loaf, it's over 6,000.
-  expect 1600 < count(tab, 2) < 1700
+  expect 1600 < ledger(tab).wading < 1700
 }
 
 test "anything off the far side answers the dog, and habit adds no second counterweight" {
@@ -154,8 +156,7 @@ test "anything off the far side answers the dog, and habit adds no second counte
   tab = open_river()
   pass_the_dog(tab, ["wet umbrella right"], "A paddling dog on the left. Keep an eye on the rail.")
   expect tab.is_visible("warm loaf ×3") and stock(tab) == 7
-  expect ledger(tab) == ["150,000", "30,000", "0", "0"]
-    and not tab.has_text(css(".helm"), "overboard")
+  expect ledger(tab) == first_load and not tab.has_text(css(".helm"), "overboard")
 }
 
 test "once a slip has used up the loaves, the helm says so, and habit tosses nothing for the dog" {
@@ -179,10 +180,10 @@ test "a dog that goes unanswered tips the ferry, and its admirers wade back to t
   expect tab.bounding_boxes(css(".bubble")).all(bubble => 150 < bubble.x < 330)
   expect (tab.attribute(css(".trim g"), "transform") else "").contains("rotate(-")
   expect not tab.is_visible("Bilge 0% full")
-  expect count(tab, 2) > 500 and count(tab, 1) + count(tab, 2) == 30_000
-  expect tab.is_visible("{ledger(tab)[2]} overboard on this crossing")
+  expect ledger(tab).wading > 500 and ledger(tab).aboard + ledger(tab).wading == 30_000
+  expect tab.is_visible("{ledger(tab).wading.with_commas()} overboard on this crossing")
 
-  seen = look(tab, under_way)
+  seen = look(tab, river_view)
 
   // The waders are brighter than any reflection, and are all on the left.
   file = List.filled_by(25, step => seen.color(-35, 43 + F64(step) * 0.4))
@@ -194,8 +195,8 @@ test "a dog that goes unanswered tips the ferry, and its admirers wade back to t
   expect seen.is_timber(29.3, 0) and not seen.is_timber(-33, -8)
 
   wait(30s)
-  expect count(tab, 0) > 150_000
-  expect count(tab, 0) + count(tab, 1) + count(tab, 2) == 180_000
+  expect ledger(tab).queuing > 150_000
+  expect ledger(tab).queuing + ledger(tab).aboard + ledger(tab).wading == 180_000
 }
 
 test "left alone, the ferry crosses by habit, lands its passengers, and loads again" {
@@ -205,13 +206,13 @@ test "left alone, the ferry crosses by habit, lands its passengers, and loads ag
   wait(110s)
   expect advice(tab).starts_with("The far bank.")
 
-  seen = look(tab, landing)
+  seen = look(tab, landing_view)
   expect seen.main_glow(-24, -70, 2) == :dogs and seen.main_glow(24, -70, 2) == :music
   grass = seen.color(60, -100)
   expect grass.g > grass.b > grass.r
 
   wait(8s)
-  expect ledger(tab) == ["150,000", "0", "0", "30,000"]
+  expect ledger(tab) == Counts { queuing: 150_000, delivered: 30_000 }
   expect advice(tab) == "Back for the next lot."
 
   // The keys work at any time, but neither order may take effect with the load part aboard.
@@ -219,20 +220,19 @@ test "left alone, the ferry crosses by habit, lands its passengers, and loads ag
   for key in ["w", "c"] { tab.press(key) }
   wait(1s)
   expect advice(tab) == "The booked load is coming aboard. Mind the gap."
-  expect 0 < count(tab, 1) < 30_000 and count(tab, 0) + count(tab, 1) == 150_000
+  expect 0 < ledger(tab).aboard < 30_000 and ledger(tab).queuing + ledger(tab).aboard == 150_000
   expect tab.is_visible("The mist is lifting…") and stock(tab) == 3
   expect not tab.is_visible("Cast off")
 
   wait(5s)
-  expect ledger(tab) == ["120,000", "30,000", "0", "30,000"]
+  expect ledger(tab) == Counts { queuing: 120_000, aboard: 30_000, delivered: 30_000 }
   expect tab.is_visible("Drifting ahead on crossing 2") and tab.count(css(".is-ahead")) == 5
   expect stock(tab) == 11
 
   // Charon has in his hand what was packed for the new first sight.
   tab.click("Cast off")
   wait(1s)
-  (in_hand, _) = tab.texts(css("[aria-pressed=true] b"))[0].cut_text(" ×")
-  expect advice(tab).contains("! Toss the {in_hand} off the ")
+  expect advice(tab).contains("! Toss the {in_hand(tab)} off the ")
 }
 
 test "a full ferry that's left to itself is swamped, and comes back dry for another load" {
@@ -240,7 +240,8 @@ test "a full ferry that's left to itself is swamped, and comes back dry for anot
   tab = open_river()
   for _ in 0..6 { tab.click("Wave 5,000 more aboard") }
   wait(8s)
-  expect ledger(tab) == ["120,000", "60,000", "0", "0"] and tab.is_disabled("That's the lot")
+  expect ledger(tab) == Counts { queuing: 120_000, aboard: 60_000 }
+    and tab.is_disabled("That's the lot")
 
   tab.click("Cast off")
   expect becomes_true(40s, () => tab.is_visible("Bilge 100% full"))
@@ -250,19 +251,19 @@ test "a full ferry that's left to itself is swamped, and comes back dry for anot
 
   // Waders stream off both sides, and the skull on the prow is dim under the water.
   wait(3s)
-  seen = look(tab, under_way)
+  seen = look(tab, river_view)
   expect seen.glows_around(-45, 25, 3).size > 8 and seen.glows_around(45, 25, 3).size > 8
   expect seen.brightness(0.4, -49.3) < 110
 
   expect becomes_true(5s, () => advice(tab) == "Back for the next lot.")
   expect tab.is_visible("60,000 overboard on this crossing")
-  expect count(tab, 0) + count(tab, 2) == 180_000
+  expect ledger(tab).queuing + ledger(tab).wading == 180_000
 
   expect becomes_true(20s, () => tab.is_visible("Cast off"))
-  expect count(tab, 1) == 30_000 and count(tab, 0) + count(tab, 2) == 150_000
+  expect ledger(tab).aboard == 30_000 and ledger(tab).queuing + ledger(tab).wading == 150_000
   expect tab.is_visible("Drifting ahead on crossing 2") and stock(tab) == 12
   expect tab.is_visible("Bilge 0% full") and not tab.has_text(css(".helm"), "overboard")
-  afloat = look(tab, moored)
+  afloat = look(tab, jetty_view)
   expect afloat.is_timber(-31, 0) and afloat.is_timber(31, 0)
   expect afloat.brightness(0.4, -49.3) > 130
 }
@@ -286,20 +287,20 @@ test "the night waits while the GPU is away, and is drawn again when it's back" 
   tab = open_river()
   tab.lose_gpu(missing_for: 30s)
   wait(35s)
-  expect ledger(tab) == ["150,000", "30,000", "0", "0"] and tab.is_visible("Cast off")
-  expect look(tab, moored).main_glow(0, 49, 1.5) == :dogs
+  expect ledger(tab) == first_load and tab.is_visible("Cast off")
+  expect look(tab, jetty_view).main_glow(0, 49, 1.5) == :dogs
 }
 
 test "the spyglass magnifies whoever is under it, for as long as it's held" {
   set_time_limit(80m)
   tab = open_river()
-  press(tab, moored, 0, 49)
+  hold_at(tab, jetty_view, 0, 49)
   wait(3s)
-  expect look(tab, moored).main_glow(-15, 49, 5) == :dogs
+  expect look(tab, jetty_view).main_glow(-15, 49, 5) == :dogs
 
   tab.pointer_up()
   wait(2s)
-  expect look(tab, moored).main_glow(-15, 49, 5) is none
+  expect look(tab, jetty_view).main_glow(-15, 49, 5) is none
   expect tab.is_checked("Force of habit")
 }
 
@@ -312,11 +313,11 @@ test "a key raises the spyglass too, for as long as it's held" {
     tab.key_repeat("s")
   }
 
-  expect look(tab, moored).has_spyglass_in_middle()
+  expect look(tab, jetty_view).has_spyglass_in_middle()
 
   tab.key_up("s")
   wait(2s)
-  expect not look(tab, moored).has_spyglass_in_middle()
+  expect not look(tab, jetty_view).has_spyglass_in_middle()
   expect tab.is_checked("Force of habit")
 }
 
@@ -326,10 +327,10 @@ test "the keys give orders, and nothing moves while the help is open" {
   tab.press("w")
   tab.press("?")
   wait(3s)
-  expect tab.is_visible("Standing orders") and count(tab, 1) == 30_000
+  expect tab.is_visible("Standing orders") and ledger(tab).aboard == 30_000
   tab.click("Back to work")
   wait(2s)
-  expect count(tab, 1) == 35_000
+  expect ledger(tab).aboard == 35_000
 
   // A key that's held down tosses only one item.
   for key in ["c", "up"] { tab.press(key) }
@@ -342,7 +343,7 @@ test "the keys give orders, and nothing moves while the help is open" {
   tab.click("Help")
   tab.click("Start a new night")
   wait(1s)
-  expect ledger(tab) == ["150,000", "30,000", "0", "0"] and tab.is_visible("Cast off")
+  expect ledger(tab) == first_load and tab.is_visible("Cast off")
 }
 
 test "all that a mouse can do, the keyboard can do alone" {
@@ -364,11 +365,11 @@ test "all that a mouse can do, the keyboard can do alone" {
   wait(3s)
   tab.press("s")
   wait(400ms)
-  expect look(tab, under_way).has_spyglass_in_middle() and stock(tab) == 6
+  expect look(tab, river_view).has_spyglass_in_middle() and stock(tab) == 6
 
   tab_to_and_press(tab, "Help")
   tab_to_and_press(tab, "Start a new night")
-  expect ledger(tab) == ["150,000", "30,000", "0", "0"] and tab.is_visible("Cast off")
+  expect ledger(tab) == first_load and tab.is_visible("Cast off")
 }
 
 test "the panels fit a phone, either way up, and leave the ferry clear" {
@@ -394,7 +395,7 @@ test "in a nearly square window, no part of the dog is drawn under the left pane
   set_time_limit(80m)
   tab = open_river()
   tab.resize(1280, 1000)
-  _ = look(tab, moored)
+  _ = look(tab, jetty_view)
 
   // Its outline is far brighter than its ripples.
   lookout = tab.bounding_box(css(".lookout"))
@@ -411,7 +412,7 @@ test "a key that does nothing leaves habit at the oar, and the booked load dry" 
   tab.click("Force of habit")
   tab.press("w")
   wait(12s)
-  expect ledger(tab) == ["150,000", "30,000", "0", "0"] and tab.is_checked("Force of habit")
+  expect ledger(tab) == first_load and tab.is_checked("Force of habit")
 }
 
 test "clicks on a river that's waiting for its GPU don't empty the box when it's back" {
@@ -440,7 +441,7 @@ test "no key, button or press is saved up while the GPU is away, at the jetty or
   }
 
   for label in tab.texts(css(".helm button")) { tab.click(label) }
-  press(tab, under_way, 45, -20)
+  hold_at(tab, river_view, 45, -20)
   tab.pointer_up()
 
   wait(5s)

@@ -1,18 +1,14 @@
 import test_tabs { BrowserTab, becomes_true, css, wait }
-import ./night { JoinedLate }
-import ./watching
-import ./watching {
-  Framing, advice, click_at, heading, item, ledger, look, open_river, open_wide, planned,
-  press_keys, stock, tap_at, under_way, wait_for,
+import ./helpers/opening { open_river, open_wide }
+import ./helpers/pixels { Framing, look, river_view }
+import ./helpers/pressing { click_at, hold_at, item, plan_by_mouse, press_keys, tap_at }
+import ./helpers/reading {
+  Counts, advice, bone, contents, daisy, fiddle, first_load, forecasts, heading, in_hand, ledger,
+  letter, loaf, stock, umbrella, wait_for,
 }
+import ./night { JoinedLate }
 
 with test_tabs
-
-const bone = "chewed bone"
-const loaf = "warm loaf"
-const umbrella = "wet umbrella"
-const letter = "private letter"
-const fiddle = "old fiddle"
 
 // ## Charon's hand
 
@@ -29,34 +25,34 @@ test "with the fiddle picked at the jetty, the arrows still toss what the helm n
     (fiddle, "right", 0),
   ] {
     expect becomes_true(20s, () => advice(tab).ends_with("! Toss the {name} off the {side}."))
-    expect watching.in_hand(tab) == name
+    expect in_hand(tab) == name
     press_keys(tab, side)
     expect tab.is_visible("{name} ×{left}")
   }
 
   wait_for(tab, "Back for the next lot.")
-  expect ledger(tab) == ["150,000", "0", "0", "30,000"]
+  expect ledger(tab) == Counts { queuing: 150_000, delivered: 30_000 }
 }
 
 test "the hand goes to the first sight's item when the last extra is aboard, and not at the order" {
   set_time_limit(80m)
   tab = open_wide()
   press_keys(tab, "w w w")
-  watching.plan(tab, :dogs, 1)
+  plan_by_mouse(tab, :dogs, 1)
   tab.click(item(:rain))
   press_keys(tab, "c")
   expect advice(tab).starts_with("Casting off once ")
   while advice(tab).starts_with("Casting off once ") {
-    expect watching.in_hand(tab) == umbrella
+    expect in_hand(tab) == umbrella
     wait(200ms)
   }
 
   expect advice(tab) == "A paddling dog on the left! Toss the chewed bone off the right."
-  expect watching.in_hand(tab) == bone
+  expect in_hand(tab) == bone
 
   tab.click(item(:music))
   wait(2s)
-  expect watching.in_hand(tab) == fiddle
+  expect in_hand(tab) == fiddle
 }
 
 test "whatever was picked at the jetty, and whoever casts off, the loaf is in hand as the ferry leaves" {
@@ -64,10 +60,10 @@ test "whatever was picked at the jetty, and whoever casts off, the loaf is in ha
   (picks, is_by_habit) = each(("down down down", false), ("up up", true))
   tab = open_river()
   press_keys(tab, picks)
-  expect watching.in_hand(tab) == if is_by_habit { fiddle } else { "potted daisy" }
+  expect in_hand(tab) == if is_by_habit { fiddle } else { daisy }
   if not is_by_habit { tab.press("c") }
   wait_for(tab, "A paddling dog")
-  expect watching.in_hand(tab) == loaf and tab.is_checked("Force of habit") == is_by_habit
+  expect in_hand(tab) == loaf and tab.is_checked("Force of habit") == is_by_habit
 }
 
 test "picks and orders that come within one tick move the hand in their own order" {
@@ -75,26 +71,26 @@ test "picks and orders that come within one tick move the hand in their own orde
   (keys, name) = each(("down c", loaf), ("c down", umbrella), ("up 1 down down", umbrella))
   tab = open_river()
   press_keys(tab, keys)
-  expect watching.in_hand(tab) == name
+  expect in_hand(tab) == name
 }
 
 test "picks go round the box and leave habit on, and it tosses what's planned whatever is in hand" {
   set_time_limit(80m)
   tab = open_wide()
-  for name in [umbrella, letter, "potted daisy", fiddle, bone, loaf] {
+  for name in [umbrella, letter, daisy, fiddle, bone, loaf] {
     tab.press("down")
-    expect watching.in_hand(tab) == name
+    expect in_hand(tab) == name
   }
 
   wait_for(tab, "A paddling dog")
   expect tab.is_visible("Habit has the oar. Toss something, or switch it off, to take over.")
   tab.click(item(:gardens))
   press_keys(tab, "right")
-  expect watching.contents(tab) == [2, 3, 1, 1, 0, 1] and tab.is_checked("Force of habit")
+  expect contents(tab) == [2, 3, 1, 1, 0, 1] and tab.is_checked("Force of habit")
 
   wait(12s)
-  expect watching.contents(tab) == [2, 2, 1, 1, 0, 1] and watching.in_hand(tab) == "potted daisy"
-  expect ledger(tab) == ["150,000", "30,000", "0", "0"]
+  expect contents(tab) == [2, 2, 1, 1, 0, 1] and in_hand(tab) == daisy
+  expect ledger(tab) == first_load
 }
 
 test "a pick shows while the GPU is away, and is still in hand when it's back" {
@@ -103,10 +99,10 @@ test "a pick shows while the GPU is away, and is still in hand when it's back" {
   tab.lose_gpu(missing_for: 2s)
   wait(1s)
   tab.press("down")
-  expect watching.in_hand(tab) == umbrella
+  expect in_hand(tab) == umbrella
   wait(4s)
   press_keys(tab, "w")
-  expect advice(tab).starts_with("5,000 extras.") and watching.in_hand(tab) == umbrella
+  expect advice(tab).starts_with("5,000 extras.") and in_hand(tab) == umbrella
 }
 
 // ## Presses on the picture
@@ -121,7 +117,7 @@ test "a click on the figurehead or in the spyglass only moves the spyglass, and 
   click_at(tab, 405, 395)
   wait(200ms)
   expect heading(tab) == "Lost property, 8 of 12" and tab.is_checked("Force of habit")
-  expect look(tab, Framing { ..under_way, width: 1280, height: 800 }).has_spyglass_at(405, 395)
+  expect look(tab, Framing { ..river_view, width: 1280, height: 800 }).has_spyglass_at(405, 395)
 
   click_at(tab, 636, 95)
   wait(200ms)
@@ -167,7 +163,7 @@ test "a slow click on the river doesn't bring the spyglass there, so the next on
   press_keys(tab, "c")
   wait(4s)
   for x in [-20.0, 45, 45] {
-    watching.press(tab, under_way, x, 0)
+    hold_at(tab, river_view, x, 0)
     wait(400ms)
     tab.pointer_up()
   }
@@ -194,8 +190,8 @@ test "habit that's switched on late at the jetty counts from 18, and takes its e
   wait(2s)
   tab.click("Force of habit")
   wait(2s)
-  expect advice(tab).starts_with("The box holds enough") and ledger(tab)[1] == "30,000"
-  expect watching.forecasts(tab)
+  expect advice(tab).starts_with("The box holds enough") and ledger(tab).aboard == 30_000
+  expect forecasts(tab)
     == ["58 cm, safe", "33 cm, safe", "33 cm, safe", "33 cm, safe", "33 cm, safe"]
 
   tab.click("Force of habit")
@@ -207,7 +203,7 @@ test "habit that's switched on late at the jetty counts from 18, and takes its e
   wait(14400ms)
   expect countdown(tab) == "Casting off by habit in 1 s"
   wait(600ms)
-  expect advice(tab).starts_with("A paddling dog") and ledger(tab)[1] == "40,000"
+  expect advice(tab).starts_with("A paddling dog") and ledger(tab).aboard == 40_000
 }
 
 test "habit that's switched on late at dawn leaves the verdict up for 25 seconds"
@@ -222,7 +218,7 @@ test "habit that's switched on late at dawn leaves the verdict up for 25 seconds
   wait(24800ms)
   expect advice(tab).starts_with("Everyone is across")
   wait(600ms)
-  expect ledger(tab) == ["150,000", "30,000", "0", "0"]
+  expect ledger(tab) == first_load
 }
 
 // Watches habit until it has acted, and returns each figure that it showed.

@@ -1,5 +1,7 @@
 import test_tabs { becomes_true, css, wait }
-import ./watching { advice, at_dawn, ledger, look, moored, next_wave, open_river, stock }
+import ./helpers/opening { open_river }
+import ./helpers/pixels { dawn_view, jetty_view, look }
+import ./helpers/reading { Counts, advice, figures, first_load, ledger, next_wave, stock }
 
 pub data JoinedLate { across: HeadStart }
 
@@ -14,7 +16,8 @@ test "the last extras are offered by their number"
   expect advice(tab).contains("There's room for 700 more,")
   tab.click("Wave 700 more aboard")
   wait(1s)
-  expect ledger(tab) == ["0", "30,700", "0", "149,300"] and tab.is_disabled("That's the lot")
+  expect ledger(tab) == Counts { aboard: 30_700, delivered: 149_300 }
+    and tab.is_disabled("That's the lot")
 
   tab.press("w")
   wait(1s)
@@ -27,13 +30,9 @@ test "the ferry waits for the last of the queue, and no longer"
   tab = open_river()
   for key in ["w", "c"] { tab.press(key) }
   wait(1s)
-  expect ledger(tab) == ["0", "33,000", "0", "147,000"] and not tab.is_visible("Cast off")
+  expect ledger(tab) == Counts { aboard: 33_000, delivered: 147_000 }
+    and not tab.is_visible("Cast off")
   expect tab.count(css(".is-coming")) == 1
-}
-
-// The number that each of these begins with.
-fn figures(texts: [Text]) -> List<Int> {
-  texts.map(text => text.cut(' ').0.replace(",", "").to_int() else panic("no number"))
 }
 
 test "the last wave adds to each crowd just what the box showed"
@@ -50,7 +49,7 @@ test "the last wave adds to each crowd just what the box showed"
     expect next_wave(tab).is_empty()
   }
 
-  expect ledger(tab)[1] == "33,000"
+  expect ledger(tab).aboard == 33_000
 }
 
 test "dawn comes when the last shade has landed, and waits for Charon to begin another night"
@@ -63,22 +62,22 @@ test "dawn comes when the last shade has landed, and waits for Charon to begin a
 
   tab.click("Cast off")
   expect becomes_true(1m, () => tab.is_visible("Begin another night"))
-  expect ledger(tab) == ["0", "0", "0", "180,000"]
+  expect ledger(tab) == Counts { delivered: 180_000 }
   expect advice(tab)
     == "Everyone is across, in 1 crossing and with 0 soakings. Hades very nearly smiles."
 
   // Habit would have moved on by now.
   wait(26s)
-  expect ledger(tab) == ["0", "0", "0", "180,000"]
-  seen = look(tab, at_dawn)
+  expect ledger(tab) == Counts { delivered: 180_000 }
+  seen = look(tab, dawn_view)
   expect seen.glows_around(0, 0, 20).is_empty()
   expect seen.main_glow(-50, -85, 4) == :dogs and seen.main_glow(50, -85, 4) == :music
 
   tab.click("Begin another night")
   wait(1s)
-  expect ledger(tab) == ["150,000", "30,000", "0", "0"] and stock(tab) == 8
+  expect ledger(tab) == first_load and stock(tab) == 8
   expect tab.is_visible("Cast off") and not tab.is_checked("Force of habit")
-  loaded = look(tab, moored)
+  loaded = look(tab, jetty_view)
   expect Set.of([10.0, 14, 17, 20].flat_map(reach => loaded.glows_around(0, 0, reach))).size == 6
 }
 
@@ -88,9 +87,9 @@ test "left alone at dawn, habit counts down to another night"
   tab = open_river()
   expect becomes_true(80s, () => tab.is_visible("Another night falls in 25 s"))
   wait(24s)
-  expect tab.is_visible("Another night falls in 1 s") and ledger(tab)[3] == "180,000"
+  expect tab.is_visible("Another night falls in 1 s") and ledger(tab).delivered == 180_000
 
   wait(1400ms)
-  expect ledger(tab) == ["150,000", "30,000", "0", "0"]
+  expect ledger(tab) == first_load
   expect tab.is_visible("Casting off by habit in 18 s") and tab.is_checked("Force of habit")
 }

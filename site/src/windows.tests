@@ -1,7 +1,10 @@
 // The panels have to be usable in any window from 568×320 up, or from 320×568 up.
 import test_tabs { BoundingBox, BrowserTab, becomes_true, css, wait }
+import ./helpers/layout { expect_legible, is_within }
+import ./helpers/opening { open_river }
+import ./helpers/pressing { press_keys, tap_at }
+import ./helpers/reading { advice, wait_for }
 import ./night { JoinedLate, Night }
-import ./watching { advice, expect_legible, is_within, open_river, press_keys, tap_at, wait_for }
 
 with test_tabs
 

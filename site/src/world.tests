@@ -1,7 +1,7 @@
 import shading { Rgb, black, rgb }
 import ./rules/deck { Side }
 
-fn under_way(pixels: Vec2, already_across: HeadStart = 0) -> World {
+fn sailing_world(pixels: Vec2, already_across: HeadStart = 0) -> World {
   var world = World(265, already_across: already_across)
   world.pixels = pixels
   world.ferry.cast_off()
@@ -29,7 +29,7 @@ fn World.tossed_by(self, at: Vec2) -> Side? {
 
 test "a press on the crowd at the bow of a leaning ferry raises the spyglass, and tosses nothing" {
   set_time_limit(2m)
-  var world = under_way(vec2(800, 500))
+  var world = sailing_world(vec2(800, 500))
   while world.ferry.lean() > -800 { world.step(none) }
   expect not world.press(world.stage().from_deck(vec2(-4, -41)))
 
@@ -38,7 +38,7 @@ test "a press on the crowd at the bow of a leaning ferry raises the spyglass, an
 }
 
 test "a press on the queue tosses nothing, though the ferry has cast off" {
-  var world = under_way(vec2(800, 500))
+  var world = sailing_world(vec2(800, 500))
   expect not world.press(shades.queuer(world.stage(), 0, 2000).at)
 }
 
@@ -61,7 +61,7 @@ fn World.dry_shades(self) -> List<Vec2> {
 test "all the way across, a press on open water tosses an item to that side, and one on a crowd never does" {
   set_time_limit(10m)
   (already_across, pixels) = each((0, vec2(800, 500)), (179_400, vec2(390, 800)))
-  var world = under_way(pixels, already_across: already_across)
+  var world = sailing_world(pixels, already_across: already_across)
   while world.ferry.phase == :sailing {
     if world.ferry.ticks % 20 == 1 {
       for at in world.dry_shades() { world.expect_no_toss(at) }
@@ -109,7 +109,7 @@ fn drawn_at(stage: Stage, lens: Spyglass, at: Vec2) -> Drawn {
 test "a press never tosses where the ferry or the spyglass is drawn, and always does on the river" {
   set_time_limit(20m)
   (pixels, raised_at) = each((vec2(1280, 800), 80), (vec2(390, 800), 240))
-  var world = under_way(pixels)
+  var world = sailing_world(pixels)
   while world.ferry.ticks < raised_at { world.step(none) }
   expect not world.press(vec2(-24, 0))
   for tick in 1..=40 {
@@ -132,7 +132,7 @@ test "a press never tosses where the ferry or the spyglass is drawn, and always 
 }
 
 test "two fingers that land on the spyglass together toss nothing, though the first moves it" {
-  var world = under_way(vec2(800, 500))
+  var world = sailing_world(vec2(800, 500))
   expect not world.press(vec2(-24, 0))
   for _ in 0..10 { world.step(none) }
   expect not world.press(vec2(-8, 0)) and not world.press(vec2(-40, 0))

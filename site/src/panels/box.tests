@@ -1,16 +1,13 @@
 import test_tabs { BrowserTab, becomes_true, css, wait }
-import ../night { JoinedLate, Night }
-import ../watching {
-  contents, forecasts, heading, ledger, open_river, open_wide, plan, planned, press_keys, stock,
+import ../helpers/opening { open_river, open_wide }
+import ../helpers/pressing { plan_by_mouse, press_keys }
+import ../helpers/reading {
+  Counts, bone, contents, daisy, fiddle, forecasts, heading, ledger, loaf, planned, stock, umbrella,
   wait_for,
 }
+import ../night { JoinedLate, Night }
 
 with test_tabs
-
-const loaf = "warm loaf"
-const umbrella = "wet umbrella"
-const daisy = "potted daisy"
-const fiddle = "old fiddle"
 
 fn wait_for_booking(tab: BrowserTab) { expect becomes_true(1m, () => tab.is_visible("Cast off")) }
 
@@ -46,13 +43,13 @@ test "what's left after a tidy crossing is kept, and the next two bookings are p
     == ["58 cm, safe", "33 cm, safe", "33 cm, safe", "33 cm, safe", "33 cm, safe"]
 
   // One of the umbrellas was kept, and both are spares.
-  for number in [3, 4] { plan(tab, :rain, number) }
+  for number in [3, 4] { plan_by_mouse(tab, :rain, number) }
   expect planned(tab) == [daisy, loaf, umbrella, umbrella, loaf]
   expect forecasts(tab)[2..4] == ["58 cm, safe", "58 cm, safe"]
 
   // The second crossing is sailed as it was packed.
-  plan(tab, :gardens, 3)
-  plan(tab, :music, 4)
+  plan_by_mouse(tab, :gardens, 3)
+  plan_by_mouse(tab, :music, 4)
   expect planned(tab) == [daisy, loaf, daisy, fiddle, loaf]
   sail_plainly(tab)
   expect heading(tab) == "Lost property, 6 of 12" and contents(tab) == [2, 2, 2, 0, 0, 0]
@@ -84,7 +81,7 @@ test "once everything has been tossed, the box has just what's newly packed" {
   set_time_limit(80m)
   tab = open_wide()
   sail_plainly(tab)
-  for name in ["chewed bone", loaf, umbrella] { tab.click("Toss the {name} left") }
+  for name in [bone, loaf, umbrella] { tab.click("Toss the {name} left") }
   wait(200ms)
   expect heading(tab) == "Lost property, 0 of 12"
 
@@ -98,7 +95,8 @@ test "things are kept for the last load of a night, but not for the next night"
   tab = open_wide()
   sail_plainly(tab)
   wait_for_booking(tab)
-  expect ledger(tab) == ["0", "3,000", "0", "177,000"] and contents(tab) == [2, 2, 1, 2, 0, 1]
+  expect ledger(tab) == Counts { aboard: 3000, delivered: 177_000 }
+    and contents(tab) == [2, 2, 1, 2, 0, 1]
 
   sail_plainly(tab)
   wait_for(tab, "Everyone is across")

@@ -1,6 +1,7 @@
 import test_tabs { BrowserTab, css, wait }
-import ../watching
-import ../watching { advice, click_at, forecasts, open_river, open_wide, press_keys, tap_at }
+import ../helpers/opening { open_river, open_wide }
+import ../helpers/pressing { click_at, item, press_keys, tap_at }
+import ../helpers/reading { advice, forecasts, in_hand }
 
 with test_tabs
 
@@ -40,7 +41,7 @@ fn press_on(tab: BrowserTab, target: Str, by_touch: Bool) {
 // All that a press on the panels could change.
 fn settings(tab: BrowserTab) -> (Text, Text, Bool, Bool) {
   is_habit = tab.is_checked("Force of habit")
-  (advice(tab), watching.in_hand(tab), is_habit, tab.is_visible("Standing orders"))
+  (advice(tab), in_hand(tab), is_habit, tab.is_visible("Standing orders"))
 }
 
 test "however a press closes Help, no control takes another for half a second, and then it does" {
@@ -64,9 +65,7 @@ test "however a press closes Help, no control takes another for half a second, a
     wait(200ms)
     before = settings(tab)
     expect not tab.is_visible("Standing orders")
-    for target in [
-      css(".menu input"), "Cast off", watching.item(:music), watching.item(:rain), "Help",
-    ] {
+    for target in [css(".menu input"), "Cast off", item(:music), item(:rain), "Help"] {
       press_on(tab, target, by_touch)
     }
 

@@ -1,16 +1,14 @@
 import test_tabs { BoundingBox, BrowserTab, becomes_true, css, wait }
-import ../watching
-import ../watching {
-  advice, expect_legible, forecasts, in_hand, is_within, item, ledger, next_wave, open_river, plan,
-  planned, press_keys, sight, stock, tab_to_and_press,
+import ../helpers/layout { expect_legible, is_within }
+import ../helpers/opening { open_river }
+import ../helpers/pressing { item, plan_by_mouse, press_keys, sight, tab_to_and_press }
+import ../helpers/reading {
+  Counts, advice, bone, daisy, fiddle, forecasts, in_hand, ledger, letter, loaf, next_wave, planned,
+  stock, umbrella,
 }
 
 with test_tabs
 
-const bone = "chewed bone"
-const loaf = "warm loaf"
-const letter = "private letter"
-const fiddle = "old fiddle"
 const nothing = "Nothing planned"
 
 test "the plan begins as packed, and its forecasts count the extras before they're aboard" {
@@ -22,7 +20,7 @@ test "the plan begins as packed, and its forecasts count the extras before they'
   expect next_wave(tab) == ["+1,500", "+500", "+1,000", "+0", "+1,000", "+1,000"]
 
   press_keys(tab, "w w w")
-  expect watching.count(tab, 1) < 32_000
+  expect ledger(tab).aboard < 32_000
   expect tab.texts(css(".lookout small"))[0] == "8,000 will rush to the left"
   expect tab.is_visible("8,000 miss dogs")
   expect forecasts(tab)
@@ -65,7 +63,7 @@ test "the same can be done by touch on a phone, and habit then lands them all" {
   }
 
   expect becomes_true(1m, () => advice(tab) == "Back for the next lot.")
-  expect ledger(tab) == ["135,000", "0", "0", "45,000"]
+  expect ledger(tab) == Counts { queuing: 135_000, delivered: 45_000 }
 }
 
 test "the plan can be changed while the extras board, and the ferry still leaves by itself" {
@@ -77,26 +75,29 @@ test "the plan can be changed while the extras board, and the ferry still leaves
   expect next_wave(tab).is_empty()
 
   press_keys(tab, "c")
-  for turn, longing in [Longing.dogs, Longing.gossip, Longing.rain] { plan(tab, longing, turn + 1) }
+  for turn, longing in [Longing.dogs, Longing.gossip, Longing.rain] {
+    plan_by_mouse(tab, longing, turn + 1)
+  }
+
   expect forecasts(tab) == List.filled(5, "16 cm, close")
   expect advice(tab).starts_with("Casting off once ")
 
   expect becomes_true(10s, () => not tab.is_visible("Cast off"))
   expect advice(tab) == "A paddling dog on the left! Toss the chewed bone off the right."
-  expect ledger(tab) == ["120,000", "60,000", "0", "0"]
+  expect ledger(tab) == Counts { queuing: 120_000, aboard: 60_000 }
 }
 
 test "only a real change to the plan switches habit off, or moves Charon's hand" {
   set_time_limit(80m)
   tab = open_river()
-  plan(tab, :gardens, 1)
-  expect in_hand(tab) == "potted daisy"
-  plan(tab, :bread, 1)
+  plan_by_mouse(tab, :gardens, 1)
+  expect in_hand(tab) == daisy
+  plan_by_mouse(tab, :bread, 1)
   expect planned(tab) == [loaf, bone, letter, loaf, fiddle] and tab.is_checked("Force of habit")
 
-  plan(tab, :bread, 2)
+  plan_by_mouse(tab, :bread, 2)
   expect not tab.is_checked("Force of habit")
-  plan(tab, :bread, 3)
+  plan_by_mouse(tab, :bread, 3)
   expect planned(tab) == [loaf, loaf, loaf, letter, fiddle] and forecasts(tab)[3] == "8 cm, close"
 
   // A sight can be reached by the Tab key too.
@@ -133,8 +134,8 @@ test "loaves tossed off the dog's own side leave no telling, and go from the las
   expect advice(tab) == "A paddling dog on the left, and nothing is planned for it!"
 
   // With nothing planned for the next sight, the hand stays where it is.
-  plan(tab, :rain, 4)
-  expect planned(tab)[3] == "wet umbrella" and in_hand(tab) == "wet umbrella"
+  plan_by_mouse(tab, :rain, 4)
+  expect planned(tab)[3] == umbrella and in_hand(tab) == umbrella
 }
 
 test "on a phone, either way up, the plan and the next wave are whole, and no panel covers another" {

@@ -5,7 +5,7 @@ fn Ferry.run_while(edit self, phase: Phase) {
   while @phase == phase { @step() }
 }
 
-fn under_way(seed: u32, extras: Size) -> Ferry {
+fn sailing_ferry(seed: u32, extras: Size) -> Ferry {
   var ferry = Ferry(seed)
   ferry.wave_aboard(extras)
   while ferry.census.aboard.size < ferry.invited { ferry.step() }
@@ -93,7 +93,7 @@ test "an item can only be tossed under way, lands in the river, and drifts level
 }
 
 test "if a sight goes unanswered, the river slops in and its admirers spill out on that side" {
-  var ferry = under_way(1, 0)
+  var ferry = sailing_ferry(1, 0)
   sight = ferry.sights[0]
   while ferry.distance < sight.distance + 30 * metre { ferry.step() }
   waders = ferry.census.wading
@@ -106,7 +106,7 @@ test "if a sight goes unanswered, the river slops in and its admirers spill out 
 
 test "a full ferry that's left to itself is swamped, and everyone wades back to the queue" {
   set_time_limit(5m)
-  var ferry = under_way(1, 30_000)
+  var ferry = sailing_ferry(1, 30_000)
   ferry.run_while(:sailing)
   expect ferry.phase == :swamped
 
@@ -124,7 +124,7 @@ test "what isn't tossed stays in the box, landed or swamped, and can't be used u
     (0, Phase.landing, [1, 1, 1, 0, 0, 0], 11),
     (30_000, Phase.swamped, [2, 3, 1, 1, 0, 1], 12),
   )
-  var ferry = under_way(265, extras)
+  var ferry = sailing_ferry(265, extras)
   while ferry.phase == :sailing {
     if extras == 0 { habit.answer_sight(edit ferry) }
     ferry.step()
@@ -183,7 +183,7 @@ test "a rail that's under water loses one of those who stand at it for each 16 m
 }
 
 test "the bilge doesn't read as full while there's a millimetre of freeboard left" {
-  ferry = Ferry { ..under_way(1, 0), bilge: 58_399 }
+  ferry = Ferry { ..sailing_ferry(1, 0), bilge: 58_399 }
   expect (ferry.freeboard(), ferry.percent_flooded()) == (1, 99)
   expect Ferry { ..ferry, bilge: 29_200 }.percent_flooded() == 50
 }

@@ -1,7 +1,8 @@
 import test_tabs { BoundingBox, BrowserTab, css, wait }
 import ../complaints { Mood }
+import ../helpers/opening { open_river }
+import ../helpers/pixels { Framing, look }
 import ../rules/deck { Side }
-import ../watching { open_river }
 import ./boat
 import ./viewpoint { Viewpoint }
 
@@ -13,9 +14,9 @@ test "the dog and the loaf are drawn level with each other, on opposite sides" {
   for _ in 0..100 { ferry.step() }
 
   things = around(ferry, Viewpoint.of(ferry).stage(vec2(800, 500), 1))
-  (dog, loaf) = (things[0], things[5])
-  expect dog.longing == :dogs and (dog.at - vec2(-43, 0)).length() < 1
-  expect loaf.longing == :bread and (loaf.at - vec2(41, 0)).length() < 1
+  (sight, toss) = (things[0], things[5])
+  expect sight.longing == :dogs and (sight.at - vec2(-43, 0)).length() < 1
+  expect toss.longing == :bread and (toss.at - vec2(41, 0)).length() < 1
 }
 
 // The corners of a drawing reach a little beyond its radius.
@@ -111,7 +112,7 @@ test "the page draws the sights at the jetty where these tests take them to be" 
   (tab, ferry) = (open_river(), Ferry(265))
   for (width, height) in [(1280, 1000), (1024, 768), (1280, 800), (390, 800), (700, 700)] {
     stage = stage_in(tab, ferry, width, height)
-    seen = watching.look(tab, watching.Framing {
+    seen = look(tab, Framing {
       astern: F64(stage.astern),
       span: F64(stage.span),
       width: F64(width),
