@@ -1,4 +1,4 @@
-import test_tabs { BoundingBox, BrowserTab, becomes_true, css, open_tab, wait }
+import test_tabs { BrowserTab, becomes_true, css, open_tab, wait }
 import ./complaints
 import ./helpers/opening { open_river }
 import ./helpers/pixels { jetty_view, landing_view, look, river_view }
@@ -370,25 +370,6 @@ test "all that a mouse can do, the keyboard can do alone" {
   tab_to_and_press(tab, "Help")
   tab_to_and_press(tab, "Start a new night")
   expect ledger(tab) == first_load and tab.is_visible("Cast off")
-}
-
-test "the panels fit a phone, either way up, and leave the ferry clear" {
-  set_time_limit(80m)
-  tab = open_river()
-  for (width, height) in [(390, 800), (800, 390)] {
-    tab.resize(width, height)
-    middle = BoundingBox {
-      x: F64(width) / 2 - 90,
-      y: F64(height) / 2 - 90,
-      width: 180,
-      height: 180,
-    }
-
-    for panel in tab.bounding_boxes(css(".panel")) {
-      expect panel.x + panel.width <= F64(width) and panel.y + panel.height <= F64(height)
-      expect not panel.overlaps(middle)
-    }
-  }
 }
 
 test "in a nearly square window, no part of the dog is drawn under the left panels" {

@@ -1,18 +1,16 @@
 // The panels have to be usable in any window from 568×320 up, or from 320×568 up.
 import test_tabs { BoundingBox, BrowserTab, becomes_true, css, wait }
-import ./helpers/layout { expect_legible, is_within }
+import ./helpers/layout { expect_usable, is_within, phones_on_side, resize, usual_phones, windows }
 import ./helpers/opening { open_river }
 import ./helpers/pressing { press_keys, tap_at }
-import ./helpers/reading { advice, wait_for }
+import ./helpers/reading { advice, next_wave, planned, wait_for }
 import ./night { JoinedLate, Night }
 
 with test_tabs
 
-const phones: List<(Int, Int)> = [(568, 320), (667, 331), (683, 330), (844, 340)]
-
 test "on a phone on its side, a second tap on the wave button waves again, and doesn't cast off" {
   set_time_limit(80m)
-  (width, height) = phones[each(0..phones.size)]
+  (width, height) = phones_on_side[each(0..phones_on_side.size)]
   tab = open_river(by_touch: true)
   tab.resize(width, height)
   button = tab.bounding_box("Wave 5,000 more aboard")
@@ -24,37 +22,10 @@ test "on a phone on its side, a second tap on the wave button waves again, and d
   expect advice(tab).starts_with("10,000 extras.") and tab.is_enabled("Cast off")
 }
 
-// These are the extremes, and both sides of each size at which the layout changes.
-fn windows() -> List<(Int, Int)> {
-  heights = [360, 361, 400, 401, 455, 460, 461, 530, 531, 620, 621, 1400]
-  phones
-    + heights.map(height => (568, height)).list()
-    + [(1920, 320), (1920, 621), (800, 621), (1280, 800), (320, 568), (351, 568), (390, 1000)]
-}
-
-// Each panel is in the window and clear of the others, and each control is whole in its panel.
-fn expect_usable(tab: BrowserTab, width: Int, height: Int) {
-  tab.resize(width, height)
-  window = BoundingBox { x: 0, y: 0, width: F64(width), height: F64(height) }
-  panels = tab.bounding_boxes(css(".panel"))
-  for i, panel in panels {
-    expect is_within(panel, window) and not panels[..i].any(other => other.overlaps(panel))
-  }
-
-  for control in tab.bounding_boxes(css("button, input")) {
-    expect panels.any(panel => is_within(control, panel))
-  }
-
-  expect not tab.overflows_horizontally(css(".panel, .helm button"))
-  if tab.count(css(".plan")) == 5 {
-    for words in [".planned", ".forecast"] { expect_legible(tab, words, ".lookout button") }
-  }
-}
-
 // Returns where the helm's buttons are in each window.
 fn try_windows(tab: BrowserTab) -> List<List<BoundingBox>> {
   var buttons = List<List<BoundingBox>>()
-  for (width, height) in windows() {
+  for (width, height) in windows {
     expect_usable(tab, width, height)
     if tab.is_visible("Cast off") { buttons.push(tab.bounding_boxes(css(".helm button"))) }
   }
@@ -67,7 +38,7 @@ test "in any window, every control is whole from the jetty to a spill, and no wa
   set_time_limit(80m)
   tab = open_river(by_touch: true)
   buttons = try_windows(tab)
-  expect buttons.size == windows().size
+  expect buttons.size == windows.size
 
   tab.tap("Force of habit")
   expect try_windows(tab) == buttons
@@ -89,6 +60,27 @@ test "in any window, every control is whole from the jetty to a spill, and no wa
   _ = try_windows(tab)
 }
 
+test "with a mouse too, the panels fit any window while the plan and the next wave are at their longest" {
+  set_time_limit(80m)
+  tab = open_river()
+  for (width, height) in usual_phones {
+    expect_usable(tab, width, height)
+    (across, down) = (F64(width) / 2, F64(height) / 2)
+    middle = BoundingBox { x: across - 90, y: down - 90, width: 180, height: 180 }
+    expect not tab.bounding_boxes(css(".panel")).any(panel => panel.overlaps(middle))
+  }
+
+  // These bring the longest advice, the widest crowds, and the longest plans.
+  for (keys, waves_shown) in [("1", 6), ("w w w w w", 6), ("c", 0), ("left left left", 0)] {
+    press_keys(tab, keys)
+    if keys == "c" { wait_for(tab, "A paddling dog", within: 10s) }
+    expect planned(tab).size == 5 and next_wave(tab).size == waves_shown
+    _ = try_windows(tab)
+  }
+
+  expect planned(tab).count(name => name == "Nothing planned") == 2
+}
+
 test "in any window, every control is whole at dawn, and so are Help's"
     with Night = JoinedLate { across: 179_999 } {
   set_time_limit(80m)
@@ -102,10 +94,10 @@ test "in any window, every control is whole at dawn, and so are Help's"
 
   tab.tap("Help")
   wait(1s)
-  for (width, height) in windows() {
-    tab.resize(width, height)
+  for (width, height) in windows {
+    window = resize(tab, width, height)
     help = tab.bounding_box(css(".help"))
-    expect is_within(help, BoundingBox { x: 0, y: 0, width: F64(width), height: F64(height) })
+    expect is_within(help, window)
     expect tab.bounding_boxes(css(".help button")).all(button => is_within(button, help))
   }
 }

@@ -1,5 +1,4 @@
-import test_tabs { BoundingBox, BrowserTab, becomes_true, css, wait }
-import ../helpers/layout { expect_legible, is_within }
+import test_tabs { BrowserTab, becomes_true, css, wait }
 import ../helpers/opening { open_river }
 import ../helpers/pressing { item, plan_by_mouse, press_keys, sight, tab_to_and_press }
 import ../helpers/reading {
@@ -136,36 +135,6 @@ test "loaves tossed off the dog's own side leave no telling, and go from the las
   // With nothing planned for the next sight, the hand stays where it is.
   plan_by_mouse(tab, :rain, 4)
   expect planned(tab)[3] == umbrella and in_hand(tab) == umbrella
-}
-
-test "on a phone, either way up, the plan and the next wave are whole, and no panel covers another" {
-  set_time_limit(80m)
-  tab = open_river()
-  windows = [(320, 568), (390, 800), (667, 375), (844, 390), (800, 470), (1100, 630)]
-
-  // These bring the longest advice, the widest crowds, and the longest plans.
-  for keys in ["1", "w w w w w", "c", "left left left"] {
-    press_keys(tab, keys)
-    if keys == "c" {
-      expect becomes_true(10s, () => not tab.is_visible("Cast off"))
-    }
-
-    for (width, height) in windows {
-      tab.resize(width, height)
-      window = BoundingBox { x: 0, y: 0, width: F64(width), height: F64(height) }
-      panels = tab.bounding_boxes(css(".panel"))
-      for i, panel in panels {
-        expect is_within(panel, window) and not panels[..i].any(other => other.overlaps(panel))
-      }
-
-      box = tab.bounding_box(css(".box"))
-      expect tab.bounding_boxes(css(".box button")).all(button => is_within(button, box))
-      for words in [".planned", ".forecast"] { expect_legible(tab, words, ".lookout button") }
-      if keys is "1" | "w w w w w" { expect_legible(tab, ".next-wave", ".item") }
-    }
-  }
-
-  expect planned(tab).count(name => name == nothing) == 2
 }
 
 test "the help says that only safe is a promise, and can be left again on a small phone" {

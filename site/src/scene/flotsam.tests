@@ -87,13 +87,13 @@ test "at the jetty, in a window of any shape, each sight is whole and clear of t
   set_time_limit(80m)
   (tab, ferry) = (open_river(), Ferry(265))
   tab.click("Force of habit")
-  var windows: List<(Int, Int)> = [(1024, 768), (1280, 1024), (320, 568), (667, 375), (800, 390)]
-  windows.extend([(568, 320), (667, 331), (683, 330), (844, 340), (568, 455), (568, 531)])
+  var shapes: List<(Int, Int)> = [(1024, 768), (1280, 1024), (320, 568), (667, 375), (800, 390)]
+  shapes.extend([(568, 320), (667, 331), (683, 330), (844, 340), (568, 455), (568, 531)])
   for width in [390, 600, 760, 1000, 1280, 1920] {
-    for height in [600, 800, 1000, 1400] { windows.push((width, height)) }
+    for height in [600, 800, 1000, 1400] { shapes.push((width, height)) }
   }
 
-  for (width, height) in windows { expect_whole_sights(tab, ferry, width, height) }
+  for (width, height) in shapes { expect_whole_sights(tab, ferry, width, height) }
 }
 
 test "on a phone, the sights stay whole while the forecasts and the advice change" with test_tabs {
