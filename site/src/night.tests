@@ -1,6 +1,7 @@
 import test_tabs { becomes_true, css, wait }
 import ./helpers/opening { open_river }
 import ./helpers/pixels { dawn_view, jetty_view, look }
+import ./helpers/pressing { press_keys }
 import ./helpers/reading { Counts, advice, figures, first_load, ledger, next_wave, stock }
 
 pub data JoinedLate { across: HeadStart }
@@ -28,8 +29,8 @@ test "the ferry waits for the last of the queue, and no longer"
     with test_tabs, Night = JoinedLate { across: 147_000 } {
   set_time_limit(80m)
   tab = open_river()
-  for key in ["w", "c"] { tab.press(key) }
-  wait(1s)
+  press_keys(tab, "w c")
+  wait(800ms)
   expect ledger(tab) == Counts { aboard: 33_000, delivered: 147_000 }
     and not tab.is_visible("Cast off")
   expect tab.count(css(".is-coming")) == 1

@@ -3,7 +3,7 @@ import ../helpers/opening { open_river }
 import ../helpers/pressing { item, plan_by_mouse, press_keys, sight, tab_to_and_press }
 import ../helpers/reading {
   Counts, advice, bone, daisy, fiddle, forecasts, in_hand, ledger, letter, loaf, next_wave, planned,
-  stock, umbrella,
+  stock, umbrella, wait_for,
 }
 
 with test_tabs
@@ -61,7 +61,8 @@ test "the same can be done by touch on a phone, and habit then lands them all" {
     expect tab.is_visible("{name} ×{left}") and planned(tab).size == 4 - turn
   }
 
-  expect becomes_true(1m, () => advice(tab) == "Back for the next lot.")
+  wait_for(tab, "Back for the next lot.", within: 1m)
+  expect advice(tab) == "Back for the next lot."
   expect ledger(tab) == Counts { queuing: 135_000, delivered: 45_000 }
 }
 

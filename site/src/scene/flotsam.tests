@@ -1,7 +1,7 @@
 import test_tabs { BoundingBox, BrowserTab, css, wait }
 import ../complaints { Mood }
 import ../helpers/opening { open_river }
-import ../helpers/pixels { Framing, look }
+import ../helpers/pixels { Framing, jetty_view, look }
 import ../rules/deck { Side }
 import ./boat
 import ./viewpoint { Viewpoint }
@@ -147,5 +147,18 @@ test "at the jetty, nobody's remark covers a sight, whichever side it's on" with
   // Both the deck and the queue still have their say.
   for mood in [Mood.idle, Mood.queuing] {
     expect complaints.lines_for(mood).count(line => heard.has(line)) >= 3
+  }
+}
+
+test "in a nearly square window, no part of the dog is drawn under the left panels" with test_tabs {
+  set_time_limit(80m)
+  tab = open_river()
+  tab.resize(1280, 1000)
+  _ = look(tab, jetty_view)
+
+  // Its outline is far brighter than its ripples.
+  lookout = tab.bounding_box(css(".lookout"))
+  for y in 0..600 by 2 {
+    expect tab.color_at(css("canvas"), lookout.x + lookout.width, F64(y)).g < 170
   }
 }
