@@ -179,17 +179,3 @@ test "a full ferry that's left to itself is swamped, and comes back dry for anot
   expect afloat.is_timber(-31, 0) and afloat.is_timber(31, 0)
   expect afloat.brightness(0.4, -49.3) > 130
 }
-
-test "after a swamping at the dog, the sights beyond it read as not reached until the next booking" {
-  set_time_limit(80m)
-  tab = open_river()
-  press_keys(tab, "w w w w w w c")
-  wait_for(tab, "Swamped!", within: 40s)
-  while tab.is_visible("Drifting ahead on crossing 1") {
-    expect tab.texts(css(".lookout small"))
-      == ["Gone", "Not reached", "Not reached", "Not reached", "Not reached"]
-    wait(200ms)
-  }
-
-  expect tab.is_visible("The mist is lifting…") and tab.count(css(".lookout li")) == 0
-}

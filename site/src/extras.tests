@@ -3,7 +3,7 @@ import test_tabs { css, wait }
 import ./helpers/opening { open_river }
 import ./helpers/pixels { jetty_view, look }
 import ./helpers/pressing { hold_at, press_keys }
-import ./helpers/reading { Counts, advice, ledger }
+import ./helpers/reading { Counts, advice, ledger, wait_for }
 
 with test_tabs
 
@@ -22,7 +22,7 @@ test "extras come aboard from the queue, and bring the rails down" {
   expect tab.texts(css(".trim p")) == ["43 cm to spare"]
 }
 
-test "the ferry waits for the extras while the helm counts them down, and then leaves by itself" {
+test "a full ferry waits while the helm counts down its extras, leaves by itself, and never passes the dog" {
   set_time_limit(80m)
   tab = open_river()
   press_keys(tab, "w w w w w w c")
@@ -40,6 +40,16 @@ test "the ferry waits for the extras while the helm counts them down, and then l
   expect ledger(tab) == Counts { queuing: 120_000, aboard: 60_000 }
     and not tab.is_visible("Cast off")
   expect advice(tab) == "A paddling dog on the left! Toss the warm loaf off the right."
+
+  // The sights beyond the dog read as not reached until the next booking.
+  wait_for(tab, "Swamped!", within: 40s)
+  while tab.is_visible("Drifting ahead on crossing 1") {
+    expect tab.texts(css(".lookout small"))
+      == ["Gone", "Not reached", "Not reached", "Not reached", "Not reached"]
+    wait(200ms)
+  }
+
+  expect tab.is_visible("The mist is lifting…") and tab.count(css(".lookout li")) == 0
 }
 
 test "no order, and no habit, changes a ferry that's waiting for its extras" {

@@ -89,15 +89,3 @@ test "picks go round the box and leave habit on, and it tosses what's planned wh
   expect contents(tab) == [2, 2, 1, 1, 0, 1] and in_hand(tab) == daisy
   expect ledger(tab) == first_load
 }
-
-test "a pick shows while the GPU is away, and is still in hand when it's back" {
-  set_time_limit(80m)
-  tab = open_river()
-  tab.lose_gpu(missing_for: 2s)
-  wait(1s)
-  tab.press("down")
-  expect in_hand(tab) == umbrella
-  wait(4s)
-  press_keys(tab, "w")
-  expect advice(tab).starts_with("5,000 extras.") and in_hand(tab) == umbrella
-}

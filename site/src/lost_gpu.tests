@@ -3,7 +3,7 @@ import test_tabs { css, wait }
 import ./helpers/opening { open_river }
 import ./helpers/pixels { jetty_view, look, river_view }
 import ./helpers/pressing { hold_at }
-import ./helpers/reading { advice, first_load, ledger, stock }
+import ./helpers/reading { advice, first_load, in_hand, ledger, stock, umbrella }
 import ./keyboard
 
 with test_tabs
@@ -12,27 +12,22 @@ test "the night waits while the GPU is away, and is drawn again when it's back" 
   set_time_limit(80m)
   tab = open_river()
   tab.lose_gpu(missing_for: 30s)
-  wait(35s)
+  wait(1s)
+
+  // A pick isn't an order, so it shows at once, and lasts.
+  tab.press("down")
+  expect in_hand(tab) == umbrella
+  wait(34s)
+  expect in_hand(tab) == umbrella
   expect ledger(tab) == first_load and tab.is_visible("Cast off")
   expect look(tab, jetty_view).main_glow(0, 49, 1.5) == :dogs
-}
-
-test "clicks on a river that's waiting for its GPU don't empty the box when it's back" {
-  set_time_limit(80m)
-  tab = open_river()
-  tab.click("Cast off")
-  wait(400ms)
-  tab.lose_gpu(missing_for: 5s)
-  wait(3s)
-  for _ in 0..3 { tab.click("Toss the warm loaf right") }
-  wait(5s)
-  expect stock(tab) == 8
 }
 
 test "no key, button or press is saved up while the GPU is away, at the jetty or under way" {
   set_time_limit(80m)
   tab = open_river()
-  if each(false, true) { tab.click("Cast off") }
+  is_under_way = each(false, true)
+  if is_under_way { tab.click("Cast off") }
   wait(400ms)
   tab.lose_gpu(missing_for: 5s)
   wait(3s)
@@ -43,10 +38,14 @@ test "no key, button or press is saved up while the GPU is away, at the jetty or
   }
 
   for label in tab.texts(css(".helm button")) { tab.click(label) }
+  for _ in 0..3 {
+    if is_under_way { tab.click("Toss the warm loaf right") }
+  }
+
   hold_at(tab, river_view, 45, -20)
   tab.pointer_up()
 
   wait(5s)
   expect not tab.is_visible("This page needs WebGPU.")
-  expect (ledger(tab), advice(tab), stock(tab)) == before
+  expect (ledger(tab), advice(tab), stock(tab)) == before and stock(tab) == 8
 }

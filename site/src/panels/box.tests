@@ -1,5 +1,5 @@
 import test_tabs { BrowserTab, becomes_true, css, wait }
-import ../helpers/opening { open_river, open_wide }
+import ../helpers/opening { open_wide }
 import ../helpers/pressing { plan_by_mouse, press_keys }
 import ../helpers/reading {
   Counts, bone, contents, daisy, fiddle, forecasts, heading, ledger, loaf, planned, stock, umbrella,
@@ -104,12 +104,4 @@ test "things are kept for the last load of a night, but not for the next night"
   tab.click("Begin another night")
   wait(1s)
   expect heading(tab) == "Lost property, 8 of 12" and stock(tab) == 8
-}
-
-test "the help explains what's kept, and the limit" {
-  set_time_limit(80m)
-  tab = open_river()
-  tab.click("Help")
-  expect tab.is_visible("What you don't toss stays in the box,")
-  expect tab.has_text(css(".help"), "there's room for twelve things")
 }

@@ -76,7 +76,7 @@ test "however a press closes Help, no control takes another for half a second, a
   }
 }
 
-test "a click works at once after a key closes Help, and a key works a button at once after a click does" {
+test "Help explains the box, and a click works at once after a key closes it, as a key does after a click" {
   set_time_limit(80m)
   tab = open_river()
   for key in ["escape", "enter"] {
@@ -88,8 +88,22 @@ test "a click works at once after a key closes Help, and a key works a button at
   }
 
   tab.click("Help")
+  expect tab.is_visible("What you don't toss stays in the box,")
+  expect tab.has_text(css(".help"), "there's room for twelve things")
   tab.click("Back to work")
   tab.press_in("Wave 5,000 more aboard", "enter")
   wait(200ms)
   expect advice(tab).starts_with("5,000 extras.")
+}
+
+test "the help says that only safe is a promise, and can be left again on a small phone" {
+  set_time_limit(80m)
+  tab = open_river(by_touch: true)
+  tab.resize(320, 568)
+  tab.tap("Help")
+  expect tab.is_visible("Only “safe” is a promise.")
+  expect tab.bounding_box(css(".help h2")).y > 0
+  expect not tab.overflows_horizontally(css(".help"))
+  tab.tap("Back to work")
+  expect not tab.is_visible("Standing orders")
 }

@@ -10,7 +10,7 @@ with test_tabs
 
 const nothing = "Nothing planned"
 
-test "the plan begins as packed, and its forecasts count the extras before they're aboard" {
+test "the forecasts count 15,000 extras before they're aboard, and one swap makes the plan safe" {
   set_time_limit(80m)
   tab = open_river()
   expect planned(tab) == [loaf, bone, letter, loaf, fiddle]
@@ -26,19 +26,15 @@ test "the plan begins as packed, and its forecasts count the extras before they'
     == ["37 cm, safe", "50 cm under, wet", "63 cm under, wet", "25 cm, safe", "25 cm, safe"]
   expect advice(tab) == "15,000 extras. The plan looks wet."
   expect next_wave(tab) == ["+500", "+1,000", "+500", "+1,000", "+1,000", "+1,000"]
+
+  press_keys(tab, "down down 2")
+  expect_safe_swap(tab)
 }
 
 fn expect_safe_swap(tab: BrowserTab) {
   expect planned(tab) == [loaf, letter, bone, loaf, fiddle] and in_hand(tab) == loaf
   expect forecasts(tab)[1..3] == ["37 cm, safe", "25 cm, safe"]
   expect advice(tab) == "15,000 extras. The plan looks safe."
-}
-
-test "one swap by the keys makes 15,000 extras safe" {
-  set_time_limit(80m)
-  tab = open_river()
-  press_keys(tab, "w w w down down 2")
-  expect_safe_swap(tab)
 }
 
 test "the same can be done by touch on a phone, and habit then lands them all" {
@@ -136,16 +132,4 @@ test "loaves tossed off the dog's own side leave no telling, and go from the las
   // With nothing planned for the next sight, the hand stays where it is.
   plan_by_mouse(tab, :rain, 4)
   expect planned(tab)[3] == umbrella and in_hand(tab) == umbrella
-}
-
-test "the help says that only safe is a promise, and can be left again on a small phone" {
-  set_time_limit(80m)
-  tab = open_river(by_touch: true)
-  tab.resize(320, 568)
-  tab.tap("Help")
-  expect tab.is_visible("Only “safe” is a promise.")
-  expect tab.bounding_box(css(".help h2")).y > 0
-  expect not tab.overflows_horizontally(css(".help"))
-  tab.tap("Back to work")
-  expect not tab.is_visible("Standing orders")
 }

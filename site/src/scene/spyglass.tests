@@ -5,7 +5,7 @@ import ../helpers/pressing { hold_at }
 
 with test_tabs
 
-test "the spyglass magnifies whoever is under it, for as long as it's held" {
+test "the spyglass magnifies whoever is under it, for as long as the pointer or its key is held" {
   set_time_limit(80m)
   tab = open_river()
   hold_at(tab, jetty_view, 0, 49)
@@ -16,11 +16,7 @@ test "the spyglass magnifies whoever is under it, for as long as it's held" {
   wait(2s)
   expect look(tab, jetty_view).main_glow(-15, 49, 5) is none
   expect tab.is_checked("Force of habit")
-}
 
-test "a key raises the spyglass too, for as long as it's held" {
-  set_time_limit(80m)
-  tab = open_river()
   tab.key_down("s")
   for _ in 0..3 {
     wait(1s)
