@@ -1,4 +1,4 @@
-import test_tabs { BrowserTab, css, wait }
+import test_tabs { BrowserTab, becomes_true, css, wait }
 import ./helpers/opening { open_river, open_wide }
 import ./helpers/pixels { Framing, look, river_view }
 import ./helpers/pressing { click_at, hold_at, press_keys, tap_at }
@@ -8,6 +8,8 @@ import ./night { JoinedLate }
 with test_tabs
 
 // ## Presses on the picture
+
+const wide_view = Framing { ..river_view, width: 1280, height: 800 }
 
 test "a click on the figurehead or in the spyglass only moves the spyglass, and leaves habit on" {
   set_time_limit(80m)
@@ -19,11 +21,24 @@ test "a click on the figurehead or in the spyglass only moves the spyglass, and 
   click_at(tab, 405, 395)
   wait(200ms)
   expect heading(tab) == "Lost property, 8 of 12" and tab.is_checked("Force of habit")
-  expect look(tab, Framing { ..river_view, width: 1280, height: 800 }).has_spyglass_at(405, 395)
+  expect look(tab, wide_view).has_spyglass_at(405, 395)
 
   click_at(tab, 636, 95)
   wait(200ms)
   expect heading(tab) == "Lost property, 8 of 12" and tab.is_checked("Force of habit")
+}
+
+test "a drag from the crowd takes the spyglass over the river, and tosses nothing" {
+  set_time_limit(80m)
+  tab = open_wide()
+  press_keys(tab, "c")
+  wait(4s)
+  tab.point_at(css("canvas"), 640, 420)
+  tab.pointer_down()
+  tab.point_at(css("canvas"), 950, 420)
+  wait(1s)
+  tab.pointer_up()
+  expect look(tab, wide_view).has_spyglass_at(950, 420) and stock(tab) == 8
 }
 
 test "on a phone, a tap in the spyglass tosses nothing" {
@@ -153,5 +168,27 @@ test "however it's been switched, habit shows its whole countdown, at the jetty 
 
     expect watch_countdown(tab, words) == List.filled_by(seconds, gone => seconds - gone)
     expect not advice(tab).starts_with(begins)
+  }
+}
+
+test "Help holds habit's countdown, and a new night that's started there has habit off" {
+  set_time_limit(80m)
+  tab = open_wide()
+  expect becomes_true(6s, () => countdown(tab) == "Casting off by habit in 13 s")
+  tab.press("?")
+  wait(30s)
+  expect countdown(tab) == "Casting off by habit in 13 s"
+  tab.press("escape")
+  expect watch_countdown(tab, "Casting off by habit in ") == List.filled_by(13, gone => 13 - gone)
+  expect advice(tab).starts_with("A paddling dog")
+
+  expect becomes_true(12s, () => tab.is_visible("warm loaf ×2"))
+  tab.click("Help")
+  tab.click("Start a new night")
+  for delay in [200ms, 30s] {
+    wait(delay)
+    expect tab.is_visible("Drifting ahead on crossing 1") and ledger(tab) == first_load
+    expect heading(tab) == "Lost property, 8 of 12"
+    expect tab.is_enabled("Cast off") and not tab.is_checked("Force of habit")
   }
 }

@@ -2,8 +2,8 @@ import test_tabs { BrowserTab, becomes_true, css, wait }
 import ../helpers/opening { open_river }
 import ../helpers/pressing { item, plan_by_mouse, press_keys, sight, tab_to_and_press }
 import ../helpers/reading {
-  Counts, advice, bone, daisy, fiddle, forecasts, in_hand, ledger, letter, loaf, next_wave, planned,
-  stock, umbrella, wait_for,
+  Counts, advice, bone, contents, daisy, fiddle, forecasts, in_hand, ledger, letter, loaf,
+  next_wave, planned, stock, umbrella, wait_for,
 }
 
 with test_tabs
@@ -60,12 +60,22 @@ test "the same can be done by touch on a phone, and habit then lands them all" {
   wait_for(tab, "Back for the next lot.", within: 1m)
   expect advice(tab) == "Back for the next lot."
   expect ledger(tab) == Counts { queuing: 135_000, delivered: 45_000 }
+  expect contents(tab) == [1, 1, 1, 0, 0, 0]
 }
 
 test "the plan can be changed while the extras board, and the ferry still leaves by itself" {
   set_time_limit(80m)
   tab = open_river()
-  press_keys(tab, "w w w w w w")
+  press_keys(tab, "w w w w w")
+  expect tab.is_visible(
+    "Pick an item, and press a sight to plan it. Each + is what the next wave would add."
+  )
+
+  press_keys(tab, "w")
+  expect tab.is_visible(
+    "Under way, click the river to toss what you've picked. Press the crowd for a closer look."
+  )
+
   expect forecasts(tab)
     == ["4 cm, close", "46 cm under, wet", "21 cm under, wet", "16 cm, close", "16 cm, close"]
   expect next_wave(tab).is_empty()
