@@ -94,9 +94,10 @@ pub fn Ferry.step(edit self) {
   })
 
   wade(edit @census, @phase)
-  prove if @phase.is_at_jetty() {
-    every longing: Longing { @crowd(longing) == (old self).crowd(longing) }
-  }
+
+  // The waders join the back of the queue, so the same extras are at its head.
+  prove @census.queuing[..@yet_to_board()] == (old @census.queuing)[..@yet_to_board()]
+  prove if @phase.is_at_jetty() { keeps_crowds(old self, self) }
 
   match @phase {
     :boarding => @board_the_booked()

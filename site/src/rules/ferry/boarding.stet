@@ -93,7 +93,7 @@ pub fn Ferry.cast_off(edit self) {
 }
 
 fn Ferry.admit(edit self) {
-  proved require @phase is :boarding | :ready | :last_call
+  proved require @phase == :boarding or @phase.is_at_jetty()
   claim if old @phase != :boarding {
     @census.aboard.size == min(old @census.aboard.size + gangway_flow, @invited)
       and keeps_crowds(old self, self)
