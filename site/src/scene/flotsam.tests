@@ -2,6 +2,7 @@ import test_tabs { BoundingBox, BrowserTab, css, wait }
 import ../complaints { Mood }
 import ../helpers/opening { open_river }
 import ../helpers/pixels { Framing, jetty_view, look }
+import ../helpers/pressing { press_keys }
 import ../rules/deck { Side }
 import ./boat
 import ./viewpoint { Viewpoint }
@@ -100,7 +101,7 @@ test "on a phone, the sights stay whole while the forecasts and the advice chang
   set_time_limit(80m)
   (tab, ferry) = (open_river(), Ferry(265))
   for keys in ["w w w", "down down 2", "w w w c"] {
-    for key in keys.split(' ') { tab.press(key) }
+    press_keys(tab, keys)
     for (width, height) in [(320, 568), (390, 800), (568, 320)] {
       expect_whole_sights(tab, ferry, width, height)
     }
